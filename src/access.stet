@@ -1,0 +1,17 @@
+// Who may do what. A handler's first parameter is one of these callers, and each role may do all
+// that the roles below it may.
+import json { Json }
+import server/verbs
+
+// The accounts library stores a role as its rank, so the ranks mustn't change.
+pub table Role | rank: Int {
+  guest        | 0
+  host         | 1
+  builder      | 2
+  lead         | 3
+  owner        | 4
+}
+
+pub Role is Json
+
+pub type Lead = verbs.HasRole<Text, 3>

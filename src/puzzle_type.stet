@@ -1,0 +1,30 @@
+// A reusable kind of puzzle: what it needs, what it reveals and the shape of its answer.
+import json { Json }
+import ./names { Name, Prose }
+
+// A place for one thing of a given kind, or for one or more if it's `many`. Designers make up the
+// kinds, such as "key" or "number-card".
+pub data Slot { kind: Name, many: Bool = false }
+
+pub type Slots = Map<Name, Slot> where it.size <= 16, "can have at most 16 slots"
+
+pub type Symbols = Text where 1 <= it.size <= 1_000, "must be 1 to 1,000 bytes"
+pub type Length = Int where 1 <= it <= 100
+
+pub data AnswerShape {
+  symbols: Symbols,
+  min_length: Length,
+  max_length: Length,
+  spelled_by: Name,  // The input slot whose clues carry the answer's fragments.
+} where min_length <= max_length, "min_length can't be over max_length"
+
+pub data PuzzleType {
+  description: Prose = "",
+  needs: Slots = Map(),
+  reveals: Slots = Map(),
+  answer: AnswerShape? = none,  // A lock that takes a key has none.
+}
+  where answer is none or answer is some(shape) and needs.has(shape.spelled_by),
+    "answer.spelled_by must name one of the slots in needs"
+
+pub PuzzleType is Json
