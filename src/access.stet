@@ -1,6 +1,7 @@
 // Who may do what. A handler's first parameter is one of these callers, and each role may do all
 // that the roles below it may.
 import json { Json }
+import server/http
 import server/verbs
 
 // The accounts library stores a role as its rank, so the ranks mustn't change.
@@ -15,3 +16,10 @@ pub table Role | rank: Int {
 pub Role is Json
 
 pub type Lead = verbs.HasRole<Text, 3>
+
+// Whoever OWNER_NAME names. main.stet makes theirs the server's staff role.
+pub type Owner = http.Staff<Text>
+
+pub fn role_of(rank: Int) -> Role {
+  Role.all.first_where(role => role.rank == rank) else panic("a stored rank comes from a Role")
+}

@@ -1,4 +1,5 @@
 // These tests run the real server on a simulated network, disk and clock.
+import json
 import server/scenarios { TestClient, anonymous, as_user, kill, start }
 
 with scenarios
@@ -12,6 +13,17 @@ fn enter(path: Str, name: Str) -> TestClient {
 }
 
 fn owner() -> TestClient { enter("/login", "olga") }
+
+// Someone who joins, and is given this role by the owner.
+fn hire(name: Str, role: Role) -> TestClient {
+  joined = anonymous().post("/join", "name={name}&password={name}+password", :form)
+  expect set_role(owner(), joined.text_at("id"), role) == 204
+  as_user(name).with_login(joined)
+}
+
+fn set_role(by: TestClient, id: Str, role: Role) -> Int {
+  by.put("/members/{id}/role", json.object().put("role", role.name).finish()).status()
+}
 
 const padlock = `
   {"needs":{"digits":{"kind":"card","many":true}},"reveals":{"opens":{"kind":"box"}},
@@ -44,5 +56,24 @@ test "a puzzle type that makes no sense is refused" {
     ] {
       expect olga.put("/puzzle-types/padlock", padlock.replace(good, bad)).status() == 400
     }
+  })
+}
+
+test "only the owner gives roles, and one that's taken away ends at once" {
+  with_server(() => {
+    (olga, lea) = (owner(), hire("lea", :lead))
+    listed = olga.get("/members")
+    expect listed.text_at("items.0.role") == "owner" and listed.text_at("items.1.role") == "lead"
+    (olga_id, lea_id) = (listed.text_at("items.0.id"), listed.text_at("items.1.id"))
+
+    expect lea.get("/members").status() == 403
+    expect set_role(lea, lea_id, :host) == 403
+    expect set_role(olga, lea_id, :owner) == 403
+    expect set_role(olga, olga_id, :guest) == 403
+    expect set_role(olga, "nobody", :host) == 404
+
+    expect lea.put("/puzzle-types/padlock", padlock).status() == 201
+    expect set_role(olga, lea_id, :builder) == 204
+    expect lea.put("/puzzle-types/padlock", padlock).status() == 403
   })
 }
