@@ -15,6 +15,8 @@ pub table Role | rank: Int {
 
 pub Role is Json
 
+pub type Host = verbs.HasRole<Text, 1>
+pub type Builder = verbs.HasRole<Text, 2>
 pub type Lead = verbs.HasRole<Text, 3>
 
 // Whoever OWNER_NAME names. main.stet makes theirs the server's staff role.

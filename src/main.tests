@@ -1,5 +1,7 @@
 // These tests run the real server on a simulated network, disk and clock.
 import json
+import server/access_test { Customer }
+import server/request_search
 import server/scenarios { TestClient, anonymous, as_user, kill, start }
 
 with scenarios
@@ -76,4 +78,51 @@ test "only the owner gives roles, and one that's taken away ends at once" {
     expect set_role(olga, lea_id, :builder) == 204
     expect lea.put("/puzzle-types/padlock", padlock).status() == 403
   })
+}
+
+test "puzzle types are listed in pages, shown and deleted" {
+  with_server(() => {
+    (lea, hal) = (hire("lea", :lead), hire("hal", :host))
+    for name in ["c", "a", "b"] {
+      expect lea.put("/puzzle-types/{name}", padlock).status() == 201
+    }
+
+    first = hal.get("/puzzle-types?limit=2")
+    expect first.int_at("items.size") == 2 and first.text_at("items.1.name") == "b"
+    rest = hal.get("/puzzle-types?from={first.text_at("next")}")
+    expect rest.text_at("items.0.name") == "c" and rest.json_at("next") == "null"
+    expect hal.get("/puzzle-types/a").text_at("needs.digits.kind") == "card"
+
+    expect lea.delete("/puzzle-types/a").status() == 204
+    expect lea.delete("/puzzle-types/a").status() == 404
+    expect hal.get("/puzzle-types/a").status() == 404
+  })
+}
+
+// Hires someone for each role, and has them save one of everything. The next two tests find each
+// route by themselves.
+fn set_up_staff(name: Str) -> Customer {
+  (lead, builder) = (hire("{name}-lead", :lead), hire("{name}-builder", :builder))
+  (host, guest) = (hire("{name}-host", :host), hire("{name}-guest", :guest))
+  expect lead.put("/puzzle-types/padlock-{name}", padlock).status() == 201
+
+  Customer {
+    people: [owner(), lead, builder, host, guest],
+    refused: [
+      (lead, "/members/*"),
+      (builder, "PUT DELETE /puzzle-types/*"),
+      (host, "PUT DELETE /puzzle-types/*"),
+      (guest, "/* except /join /login /logout /healthz"),
+    ],
+  }
+}
+
+test "each route refuses the roles that may not use it" {
+  set_time_limit(5m)
+  access_test.run(with_server, set_up_staff, [:shared("/*")])
+}
+
+test "no sequence of requests breaks a rule" (seed: request_search.Seed) {
+  set_time_limit(5m)
+  request_search.run(with_server, seed, set_up_staff)
 }
