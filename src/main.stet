@@ -11,12 +11,14 @@ import server/members
 import server/saved_state
 import ./access { Role }
 import ./accounts
+import ./room_routes
 import ./state { database }
 import ./type_routes
 
 fn add_routes(edit router: http.Router<Text>) {
   accounts.add_routes(edit router)
   type_routes.add_routes(edit router)
+  room_routes.add_routes(edit router)
   router.health("/healthz", () => true)
 }
 

@@ -1,5 +1,6 @@
 // These tests run the real server on a simulated network, disk and clock.
 import json
+import tasks
 import server/access_test { Customer }
 import server/request_search
 import server/scenarios { TestClient, anonymous, as_user, kill, start }
@@ -31,6 +32,21 @@ const padlock = `
   {"needs":{"digits":{"kind":"card","many":true}},"reveals":{"opens":{"kind":"box"}},
   "answer":{"symbols":"0123456789","min_length":3,"max_length":4,"spelled_by":"digits"}}
   `
+
+// Two cards open a chest, which has the key to the door.
+const study = `
+  {"name":"study","pieces":{
+    "desk":{"piece":"container","kind":"drawer"},
+    "red":{"piece":"clue","kind":"card","inside":"desk","fragment":"47"},
+    "blue":{"piece":"clue","kind":"card","fragment":"1"},
+    "dial":{"piece":"puzzle","type":"padlock","answer":"471","hints":["Look in the desk.","Red first."],
+      "inputs":{"digits":["red","blue"]},"rewards":{"opens":["chest"]}},
+    "chest":{"piece":"container","kind":"box"},
+    "brass":{"piece":"clue","kind":"key","inside":"chest"},
+    "door":{"piece":"puzzle","type":"keyhole","inputs":{"key":["brass"]},"hints":["Try the key."]}}}
+  `
+
+const card = `{"piece":"clue","kind":"card"}`
 
 test "a puzzle type is defined, and survives a crash" {
   with_server(() => {
@@ -99,19 +115,75 @@ test "puzzle types are listed in pages, shown and deleted" {
   })
 }
 
+test "a room is assembled a piece at a time" {
+  with_server(() => {
+    bea = hire("bea", :builder)
+    expect bea.post("/rooms", study).int_at("puzzles") == 2
+    expect bea.post("/rooms", study).text_at("error") == "taken"
+
+    expect bea.put("/rooms/study/pieces/green", card).status() == 201
+    expect bea.put("/rooms/study/pieces/red", card).status() == 200
+    expect bea.put("/rooms/attic/pieces/red", card).status() == 404
+    expect bea.delete("/rooms/study/pieces/blue").status() == 204
+    expect bea.delete("/rooms/study/pieces/blue").status() == 404
+
+    shown = bea.get("/rooms/study")
+    expect shown.text_at("pieces.green.kind") == "card"
+    expect not shown.body.contains(`"fragment"`)
+    expect bea.get("/rooms").text_at("items.0.name") == "study"
+
+    expect bea.delete("/rooms/study").status() == 204
+    expect bea.get("/rooms/study").status() == 404
+  })
+}
+
+test "a piece that makes no sense is refused" {
+  with_server(() => {
+    bea = hire("bea", :builder)
+    for (good, bad) in [
+      (`["red","blue"]`, `["red","red"]`),
+      (`["red","blue"]`, `["red"],"more":["red"]`),
+      (`"fragment":"1"`, `"fragment":""`),
+      (`"piece":"clue"`, `"piece":"trap"`),
+      (`"inside"`, `"within"`),
+      (`"blue":`, `"red":`),
+    ] {
+      expect bea.post("/rooms", study.replace(good, bad)).status() == 400
+    }
+  })
+}
+
+test "builders who work on one room at once keep each other's pieces, whatever fails" {
+  with_server(() => {
+    bea = hire("bea", :builder)
+    expect bea.post("/rooms", `{"name":"attic"}`).status() == 201
+    replies = simulate(() => tasks.map_index(3, i => bea.put("/rooms/attic/pieces/card{i}", card)))
+
+    shown = bea.get("/rooms/attic")
+    for i, reply in replies {
+      if reply.end is :status(201) { expect shown.contains("card{i}") }
+    }
+  })
+}
+
 // Hires someone for each role, and has them save one of everything. The next two tests find each
 // route by themselves.
 fn set_up_staff(name: Str) -> Customer {
   (lead, builder) = (hire("{name}-lead", :lead), hire("{name}-builder", :builder))
   (host, guest) = (hire("{name}-host", :host), hire("{name}-guest", :guest))
   expect lead.put("/puzzle-types/padlock-{name}", padlock).status() == 201
+  draft = "draft-{name}"
+  expect builder.post("/rooms", study.replace("study", draft)).status() == 201
+  expect builder.put("/rooms/{draft}/pieces/spare", card).status() == 201
+  expect builder.put("/rooms/{draft}/pieces/extra", card).status() == 201
+  expect builder.delete("/rooms/{draft}/pieces/extra").status() == 204
 
   Customer {
     people: [owner(), lead, builder, host, guest],
     refused: [
       (lead, "/members/*"),
       (builder, "PUT DELETE /puzzle-types/*"),
-      (host, "PUT DELETE /puzzle-types/*"),
+      (host, "POST PUT DELETE /* except /join /login /logout"),
       (guest, "/* except /join /login /logout /healthz"),
     ],
   }

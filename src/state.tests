@@ -1,9 +1,11 @@
 // These tests break each rule in `State.rules` on purpose. The routes never do, so nothing else
 // would notice if a rule were weakened or removed.
+import ./design { Clue, Piece, Puzzle }
 
 fn sample_state() -> State {
   var state = State {}
   state.types.put("latch", PuzzleType {})
+  state.rooms.put("draft", Room(Map()))
   state
 }
 
@@ -29,4 +31,37 @@ test "there are at most 1,000 puzzle types" {
     :lead,
     state => for i in 0..1_000 { state.types.put("t{i}", PuzzleType {}) },
   )
+}
+
+test "only a builder changes a room" {
+  role = each(Role.all)
+  may = role is :builder | :lead | :owner
+  expect is_allowed(role, state => state.rooms.put("new", Room(Map()))) == may
+  expect is_allowed(role, state => state.rooms.remove("draft")) == may
+}
+
+test "there are at most 1,000 rooms" {
+  for total in [1_000, 1_001] {
+    is_saved = is_allowed(:builder, state => {
+      for i in state.rooms.size()..total { state.rooms.put("r{i}", Room(Map())) }
+    })
+
+    expect is_saved == (total == 1_000)
+  }
+}
+
+fn room_of(count: Int, piece: Piece) -> Room {
+  var room = Room(Map())
+  for i in 0..count { room.put_piece("p{i}", piece) }
+  room
+}
+
+test "a room isn't too large" {
+  (piece, limit) = each(
+    (Piece.clue(Clue { kind: "key" }), 1_000),
+    (Piece.puzzle(Puzzle { type_name: "latch" }), 200),
+  )
+
+  expect is_allowed(:builder, state => state.rooms.put("big", room_of(limit, piece)))
+  expect not is_allowed(:builder, state => state.rooms.put("big", room_of(limit + 1, piece)))
 }

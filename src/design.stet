@@ -1,0 +1,50 @@
+// What builders assemble: containers, clues and puzzles, which refer to each other by name. A draft
+// may name pieces and types that don't exist yet, so nothing here assumes that they do.
+import json { Json }
+import ./names { Name, Prose }
+
+// A room's pieces, in the order that they were added.
+pub type Design = Map<Name, Piece>
+
+pub type Piece = container(Container) | clue(Clue) | puzzle(Puzzle)
+pub Piece is Json { tag = :member("piece") }
+
+// A box, a drawer or a second chamber. It's locked by each puzzle that has it as a reward.
+pub data Container { kind: Name, inside: Name? = none, description: Prose = "" }
+
+// Anything that players find, such as a card or a key. It's withheld by each puzzle that has it as
+// a reward.
+pub data Clue { kind: Name, inside: Name? = none, description: Prose = "", fragment: Code? = none }
+
+pub data Puzzle {
+  type_name: Name,
+  inside: Name? = none,
+  description: Prose = "",
+  inputs: Filling = Map(),
+  rewards: Filling = Map(),
+  answer: Code? = none,
+  hints: Hints = [],
+}
+
+pub Puzzle is Json { type_name as "type" }
+
+// An answer, or a fragment of one.
+pub type Code = Text where 1 <= it.size <= 400, "must be 1 to 400 bytes"
+
+// From the gentlest to the most direct.
+pub type Hints = List<Prose> where it.size <= 10, "can have at most 10 hints"
+
+// The pieces that fill each of a type's slots.
+pub type Filling = Map<Name, List<Name>>
+  where is_filling(it), "can have at most 16 slots and 64 pieces, and no piece twice"
+
+fn is_filling(slots: Map<Name, List<Name>>) -> Bool {
+  names = pieces_in(slots)
+  slots.size <= 16 and names.size <= 64 and Set.of(names).size == names.size
+}
+
+pub fn pieces_in(slots: Map<Name, List<Name>>) -> List<Name> {
+  slots.values().flat_map(names => names)
+}
+
+pub fn count_puzzles(design: Design) -> Int { design.count((_, piece) => piece is :puzzle(_)) }

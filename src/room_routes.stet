@@ -1,0 +1,81 @@
+// The routes for assembling rooms.
+import error
+import json { Json }
+import server/http { Created, Reply, Request, Response }
+import server/verbs { Verbs }
+import ./access { Builder, Host }
+import ./design { Design, Piece }
+import ./names { Name }
+import ./paging { Listing, Wanted }
+import ./room { Room }
+import ./state { database }
+
+pub fn add_routes(edit router: http.Router<Text>) {
+  // This has room for the largest design in one body.
+  router.with(http.Options { max_body: 8 << 20, cpu: 2s }, group => {
+    group.write("POST /rooms", create)
+  })
+
+  router.read("GET /rooms", list)
+  router.read("GET /rooms/:room", show)
+  router.write("DELETE /rooms/:room", delete)
+
+  // allow(mass-assignment): a builder writes every field of a piece.
+  router.write("PUT /rooms/:room/pieces/:name", put_piece)
+  router.write("DELETE /rooms/:room/pieces/:name", remove_piece)
+}
+
+data NewRoom is Json { name: Name, pieces: Design = Map() }
+data RoomSummary is Json { name: Text, puzzles: Int }
+data RoomView is Json { name: Text, pieces: Design }
+
+fn summary(name: Str, room: Room) -> RoomSummary {
+  RoomSummary { name, puzzles: design.count_puzzles(room.design) }
+}
+
+fn create(builder: Builder, request: Request, new: NewRoom) -> Response {
+  database.write(request, builder.caller, (state, _) => {
+    if state.rooms.has(new.name) { fail error.conflict("a room has that name", code: "taken") }
+    room = Room(new.pieces)
+    state.rooms.insert(new.name, room)
+    Created(summary(new.name, room)).respond()
+  })
+}
+
+fn list(_: Host, request: Request, wanted: Wanted) -> Listing<RoomSummary> {
+  database.read(request, state => {
+    page = state.rooms.all().page(wanted.from, wanted.limit, (name, room) => summary(name, room))
+    Listing { items: page.items, next: page.next }
+  })
+}
+
+fn show(_: Host, request: Request, room: Name) -> RoomView {
+  database.read(request, state => RoomView { name: room, pieces: state.room(room).design })
+}
+
+fn delete(builder: Builder, request: Request, room: Name) -> Response {
+  database.write(request, builder.caller, (state, _) => {
+    _ = state.room(room)
+    state.rooms.remove(room)
+    http.empty(204)
+  })
+}
+
+fn put_piece(builder: Builder, request: Request, room: Name, name: Name, piece: Piece) -> Response {
+  database.write(request, builder.caller, (state, _) => {
+    var draft = state.room(room)
+    status: u16 = if draft.design.has(name) { 200 } else { 201 }
+    draft.put_piece(name, piece)
+    state.rooms.put(room, draft)
+    http.json_of(status, piece)
+  })
+}
+
+fn remove_piece(builder: Builder, request: Request, room: Name, name: Name) -> Response {
+  database.write(request, builder.caller, (state, _) => {
+    var draft = state.room(room)
+    draft.remove_piece(name)
+    state.rooms.put(room, draft)
+    http.empty(204)
+  })
+}
