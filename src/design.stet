@@ -44,7 +44,20 @@ fn is_filling(slots: Map<Name, List<Name>>) -> Bool {
 }
 
 pub fn pieces_in(slots: Map<Name, List<Name>>) -> List<Name> {
+  claim every name: Name {
+    result.has(name) == any _, names in slots { names.has(name) }
+  }
+
   slots.values().flat_map(names => names)
 }
 
 pub fn count_puzzles(design: Design) -> Int { design.count((_, piece) => piece is :puzzle(_)) }
+
+// The container that a piece is in, or none if it's in the open.
+pub fn Piece.place(self) -> Name? {
+  match self {
+    :container(container) => container.inside
+    :clue(clue) => clue.inside
+    :puzzle(puzzle) => puzzle.inside
+  }
+}

@@ -1,0 +1,42 @@
+// Short ways to build rooms, for the other tests.
+import ./design { Clue, Container, Design, Filling, Piece, Puzzle }
+import ./names { Name }
+
+pub fn box(inside: Name? = none) -> Piece { :container(Container { kind: "box", inside }) }
+
+pub fn key(inside: Name? = none) -> Piece { :clue(Clue { kind: "key", inside }) }
+
+pub fn lock(inputs: List<Name> = [], rewards: List<Name> = [], inside: Name? = none) -> Piece {
+  :puzzle(Puzzle {
+    type_name: "lock",
+    inside,
+    inputs: slot("in", inputs),
+    rewards: slot("out", rewards),
+  })
+}
+
+fn slot(name: Name, names: List<Name>) -> Filling {
+  if names.is_empty() { Map() } else { Map.of_pairs([(name, names)]) }
+}
+
+pub fn room(pieces: List<(Name, Piece)>) -> Design { Map.of_pairs(pieces) }
+
+// A generated room has so few names that its pieces often refer to each other.
+pub type Id = a | b | c | d | e | f | g | h
+pub type Sort = box | key | lock
+pub data Sketch { id: Id, sort: Sort, inside: Id?, inputs: List<Id>, rewards: List<Id> }
+
+fn names_of(ids: [Id]) -> List<Name> { Set.of(ids.first_items(2)).map(id => Name(id.name)) }
+
+pub fn sketched(sketches: [Sketch]) -> Design {
+  room(sketches.map(sketch => {
+    inside = sketch.inside.map(id => Name(id.name))
+    piece = match sketch.sort {
+      :box => box(inside)
+      :key => key(inside)
+      :lock => lock(names_of(sketch.inputs), names_of(sketch.rewards), inside)
+    }
+
+    (Name(sketch.id.name), piece)
+  }))
+}
