@@ -153,6 +153,23 @@ test "a piece that makes no sense is refused" {
   })
 }
 
+const card_in_chest = `{"piece":"clue","kind":"card","inside":"chest","fragment":"1"}`
+
+test "a room's check reports a circular lock with its loop" {
+  with_server(() => {
+    bea = hire("bea", :builder)
+    expect bea.post("/rooms", study).status() == 201
+    expect bea.get("/rooms/study/check").json_at("problems") == "[]"
+
+    expect bea.put("/rooms/study/pieces/blue", card_in_chest).status() == 200
+    found = bea.get("/rooms/study/check")
+    expect found.text_at("problems.0.problem") == "circular_lock"
+    expect found.json_at("problems.0.loop") == `["blue","chest","dial","blue"]`
+    expect found.text_at("problems.2.problem") == "unreachable"
+    expect found.text_at("problems.2.piece") == "door"
+  })
+}
+
 test "builders who work on one room at once keep each other's pieces, whatever fails" {
   with_server(() => {
     bea = hire("bea", :builder)

@@ -4,9 +4,11 @@ import json { Json }
 import server/http { Created, Reply, Request, Response }
 import server/verbs { Verbs }
 import ./access { Builder, Host }
+import ./dead_ends
 import ./design { Design, Piece }
 import ./names { Name }
 import ./paging { Listing, Wanted }
+import ./problem { Problem }
 import ./room { Room }
 import ./state { database }
 
@@ -23,6 +25,7 @@ pub fn add_routes(edit router: http.Router<Text>) {
   // allow(mass-assignment): a builder writes every field of a piece.
   router.write("PUT /rooms/:room/pieces/:name", put_piece)
   router.write("DELETE /rooms/:room/pieces/:name", remove_piece)
+  router.read("GET /rooms/:room/check", check_room)
 }
 
 data NewRoom is Json { name: Name, pieces: Design = Map() }
@@ -77,5 +80,13 @@ fn remove_piece(builder: Builder, request: Request, room: Name, name: Name) -> R
     draft.remove_piece(name)
     state.rooms.put(room, draft)
     http.empty(204)
+  })
+}
+
+data Findings is Json { problems: List<Problem> }
+
+fn check_room(_: Host, request: Request, room: Name) -> Findings {
+  database.read(request, state => Findings {
+    problems: dead_ends.problems(state.room(room).design),
   })
 }

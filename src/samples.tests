@@ -40,3 +40,29 @@ pub fn sketched(sketches: [Sketch]) -> Design {
     (Name(sketch.id.name), piece)
   }))
 }
+
+// The rules of play again, in the slowest way, for the tests to compare with.
+pub fn waits_directly(pieces: Design, name: Name, other: Name) -> Bool {
+  piece = pieces.get(name) else return false
+  is_reward =
+    pieces.get(other) is some(:puzzle(source)) and source.rewards.any((_, names) => names.has(name))
+
+  is_reward or match piece {
+    :container(container) => container.inside == other
+    :clue(clue) => clue.inside == other
+    :puzzle(puzzle) => puzzle.inside == other or puzzle.inputs.any((_, names) => names.has(other))
+  }
+}
+
+// All that a piece waits for, however indirectly, including the names of missing pieces.
+pub fn ancestors(pieces: Design, name: Name) -> Set<Name> {
+  var found = Set<Name>()
+  for _ in Id.all {
+    for other in Id.all.map(id => Name(id.name)) {
+      is_next = found.any(known => waits_directly(pieces, known, other))
+      if is_next or waits_directly(pieces, name, other) { found.add(other) }
+    }
+  }
+
+  found
+}
