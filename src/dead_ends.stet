@@ -13,9 +13,25 @@ pub spec fn can_be_finished(pieces: Design) -> Bool {
   }
 }
 
+// Whether the room has every piece that another one names.
+pub spec fn has_all_named(pieces: Design) -> Bool {
+  every _, piece in pieces { has_named(pieces, piece) }
+}
+
+pub spec fn has_named(pieces: Design, piece: Piece) -> Bool {
+  every other: Name {
+    (piece.place() != other or pieces.get(other) is some(:container(_)))
+      and if piece is :puzzle(puzzle) {
+        if play.fills(puzzle.inputs, other) or play.fills(puzzle.rewards, other) {
+          pieces.has(other)
+        }
+      }
+  }
+}
+
 // The causes come first, and then the puzzles that they cut off.
 pub fn problems(pieces: Design) -> List<Problem> {
-  claim if result.is_empty() { can_be_finished(pieces) }
+  claim if result.is_empty() { has_all_named(pieces) and can_be_finished(pieces) }
 
   needs = play.prerequisites(pieces)
   var found = List<Problem>()
@@ -28,26 +44,32 @@ pub fn problems(pieces: Design) -> List<Problem> {
 }
 
 fn broken_links(pieces: Design, name: Name, piece: Piece) -> List<Problem> {
-  var found = List<Problem>(), links = List<Name>()
+  claim if result.is_empty() { has_named(pieces, piece) }
+
+  var found = List<Problem>()
   if piece.place() is some(place) {
-    links.push(place)
+    found.append(missing(pieces, name, [place]))
     if pieces.get(place) is some(:clue(_) | :puzzle(_)) {
-      message = "{name} is inside {place}, which isn't a container"
-      found.push(Problem { fault: :not_a_container, piece: name, message })
+      found.push(
+        problem.about(name, :not_a_container, "is inside {place}, which isn't a container")
+      )
     }
   }
 
   if piece is :puzzle(puzzle) {
-    links.append(design.pieces_in(puzzle.inputs) + design.pieces_in(puzzle.rewards))
-  }
-
-  for other in Set.of(links) {
-    if pieces.has(other) { continue }
-    message = "{name} names {other}, which isn't in the room"
-    found.push(Problem { fault: :missing_piece, piece: name, message })
+    found.append(missing(pieces, name, design.pieces_in(puzzle.inputs)))
+    found.append(missing(pieces, name, design.pieces_in(puzzle.rewards)))
   }
 
   found
+}
+
+fn missing(pieces: Design, name: Name, links: [Name]) -> List<Problem> {
+  claim result.is_empty() == every other in links { pieces.has(other) }
+
+  links.filter(other => not pieces.has(other)).map(other => {
+    problem.about(name, :missing_piece, "names {other}, which isn't in the room")
+  })
 }
 
 // One loop for each group of pieces that all wait for each other, since a group can have
@@ -79,7 +101,10 @@ fn unreachable_puzzles(pieces: Design, needs: Prerequisites) -> List<Problem> {
   pieces.filter_map((name, piece) => {
     if piece is not :puzzle(_) or steps.has(name) { return none }
     lacking = Set.of(needs[name].filter(other => not steps.has(other))).keys()
-    message = "{name} can't be reached, since players never get to {lacking.join(" or ")}"
-    Problem { fault: :unreachable, piece: name, message }
+    problem.about(
+      name,
+      :unreachable,
+      "can't be reached, since players never get to {lacking.join(" or ")}",
+    )
   })
 }

@@ -51,6 +51,8 @@ pub fn pieces_in(slots: Map<Name, List<Name>>) -> List<Name> {
   slots.values().flat_map(names => names)
 }
 
+pub fn in_slot(slots: Filling, label: Name) -> List<Name> { slots.get(label) else [] }
+
 pub fn count_puzzles(design: Design) -> Int { design.count((_, piece) => piece is :puzzle(_)) }
 
 // The container that a piece is in, or none if it's in the open.
@@ -60,4 +62,21 @@ pub fn Piece.place(self) -> Name? {
     :clue(clue) => clue.inside
     :puzzle(puzzle) => puzzle.inside
   }
+}
+
+// A puzzle has no kind, so it fits no slot.
+pub fn Piece.kind(self) -> Name? {
+  match self {
+    :container(container) => container.kind
+    :clue(clue) => clue.kind
+    :puzzle(_) => none
+  }
+}
+
+pub fn types_used(design: Design) -> Set<Name> {
+  Set.of(design.filter_map((_, piece) => if piece is :puzzle(puzzle) {
+    puzzle.type_name
+  } else {
+    none
+  }))
 }

@@ -33,6 +33,8 @@ const padlock = `
   "answer":{"symbols":"0123456789","min_length":3,"max_length":4,"spelled_by":"digits"}}
   `
 
+const keyhole = `{"needs":{"key":{"kind":"key"}}}`
+
 // Two cards open a chest, which has the key to the door.
 const study = `
   {"name":"study","pieces":{
@@ -45,6 +47,15 @@ const study = `
     "brass":{"piece":"clue","kind":"key","inside":"chest"},
     "door":{"piece":"puzzle","type":"keyhole","inputs":{"key":["brass"]},"hints":["Try the key."]}}}
   `
+
+// Saves the study and its types, and returns its builder.
+fn build_study() -> TestClient {
+  (lea, bea) = (hire("lea", :lead), hire("bea", :builder))
+  expect lea.put("/puzzle-types/padlock", padlock).status() == 201
+  expect lea.put("/puzzle-types/keyhole", keyhole).status() == 201
+  expect bea.post("/rooms", study).status() == 201
+  bea
+}
 
 const card = `{"piece":"clue","kind":"card"}`
 
@@ -157,8 +168,7 @@ const card_in_chest = `{"piece":"clue","kind":"card","inside":"chest","fragment"
 
 test "a room's check reports a circular lock with its loop" {
   with_server(() => {
-    bea = hire("bea", :builder)
-    expect bea.post("/rooms", study).status() == 201
+    bea = build_study()
     expect bea.get("/rooms/study/check").json_at("problems") == "[]"
 
     expect bea.put("/rooms/study/pieces/blue", card_in_chest).status() == 200
@@ -167,6 +177,15 @@ test "a room's check reports a circular lock with its loop" {
     expect found.json_at("problems.0.loop") == `["blue","chest","dial","blue"]`
     expect found.text_at("problems.2.problem") == "unreachable"
     expect found.text_at("problems.2.piece") == "door"
+  })
+}
+
+test "a room's check compares its puzzles with their types" {
+  with_server(() => {
+    bea = build_study()
+    expect bea.put("/rooms/study/pieces/brass", card).status() == 200
+    expect bea.get("/rooms/study/check").text_at("problems.0.message")
+      == "door has brass for the input key, which takes the kind key"
   })
 }
 

@@ -2,7 +2,17 @@
 import json { Json }
 import ./names { Name }
 
-pub type Fault = no_puzzles | missing_piece | not_a_container | circular_lock | unreachable
+pub type Fault =
+  | no_puzzles
+  | missing_piece
+  | not_a_container
+  | circular_lock
+  | unreachable
+  | unknown_type
+  | unknown_slot
+  | empty_slot
+  | overfull_slot
+  | wrong_kind
 
 pub data Problem {
   fault: Fault,
@@ -14,4 +24,9 @@ pub data Problem {
 pub Problem is Json {
   fault as "problem"
   circle as "loop"
+}
+
+// `predicate` finishes a sentence that begins with the piece's name.
+pub fn about(piece: Name, fault: Fault, predicate: Str) -> Problem {
+  Problem { fault, piece, message: "{piece} {predicate}" }
 }

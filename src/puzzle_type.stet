@@ -28,3 +28,5 @@ pub data PuzzleType {
     "answer.spelled_by must name one of the slots in needs"
 
 pub PuzzleType is Json
+
+pub type Catalog = Map<Name, PuzzleType>

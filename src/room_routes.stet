@@ -4,8 +4,8 @@ import json { Json }
 import server/http { Created, Reply, Request, Response }
 import server/verbs { Verbs }
 import ./access { Builder, Host }
-import ./dead_ends
 import ./design { Design, Piece }
+import ./inspection
 import ./names { Name }
 import ./paging { Listing, Wanted }
 import ./problem { Problem }
@@ -86,7 +86,8 @@ fn remove_piece(builder: Builder, request: Request, room: Name, name: Name) -> R
 data Findings is Json { problems: List<Problem> }
 
 fn check_room(_: Host, request: Request, room: Name) -> Findings {
-  database.read(request, state => Findings {
-    problems: dead_ends.problems(state.room(room).design),
+  database.read(request, state => {
+    pieces = state.room(room).design
+    Findings { problems: inspection.problems(pieces, state.types_for(pieces)) }
   })
 }

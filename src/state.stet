@@ -3,8 +3,8 @@ import error
 import server/saved_state { Tx }
 import server/store
 import ./access { Role }
-import ./design
-import ./puzzle_type { PuzzleType }
+import ./design { Design }
+import ./puzzle_type { Catalog, PuzzleType }
 import ./room { Room }
 
 pub type State {
@@ -18,6 +18,11 @@ pub const database = saved_state.Database<State>.new()
 
 // Fails with 404 if there's no such room.
 pub fn State.room(self, name: Str) -> Room { error.found(@rooms.get(name)) }
+
+// The types that these puzzles use, as far as they're defined.
+pub fn State.types_for(self, pieces: Design) -> Catalog {
+  Map.of_pairs(design.types_used(pieces).filter_map(name => (name, try @types.get(name))))
+}
 
 pub State is saved_state.Stored {
   keeps_members = true

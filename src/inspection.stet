@@ -1,0 +1,18 @@
+// All that a room has to pass before it's ready.
+import ./dead_ends
+import ./design { Design }
+import ./fit
+import ./problem { Problem }
+import ./puzzle_type { Catalog }
+
+pub spec fn is_sound(pieces: Design, types: Catalog) -> Bool {
+  dead_ends.has_all_named(pieces)
+    and dead_ends.can_be_finished(pieces)
+    and fit.follows_types(pieces, types)
+}
+
+pub fn problems(pieces: Design, types: Catalog) -> List<Problem> {
+  claim if result.is_empty() { is_sound(pieces, types) }
+
+  dead_ends.problems(pieces) + fit.problems(pieces, types)
+}
