@@ -1,4 +1,5 @@
 // All that a room has to pass before it's ready.
+import ./codes
 import ./dead_ends
 import ./design { Design }
 import ./fit
@@ -9,10 +10,11 @@ pub spec fn is_sound(pieces: Design, types: Catalog) -> Bool {
   dead_ends.has_all_named(pieces)
     and dead_ends.can_be_finished(pieces)
     and fit.follows_types(pieces, types)
+    and codes.all_match(pieces, types)
 }
 
 pub fn problems(pieces: Design, types: Catalog) -> List<Problem> {
   claim if result.is_empty() { is_sound(pieces, types) }
 
-  dead_ends.problems(pieces) + fit.problems(pieces, types)
+  dead_ends.problems(pieces) + fit.problems(pieces, types) + codes.problems(pieces, types)
 }

@@ -57,6 +57,7 @@ fn build_study() -> TestClient {
   bea
 }
 
+const wrong_card = `{"piece":"clue","kind":"card","fragment":"2"}`
 const card = `{"piece":"clue","kind":"card"}`
 
 test "a puzzle type is defined, and survives a crash" {
@@ -186,6 +187,9 @@ test "a room's check compares its puzzles with their types" {
     expect bea.put("/rooms/study/pieces/brass", card).status() == 200
     expect bea.get("/rooms/study/check").text_at("problems.0.message")
       == "door has brass for the input key, which takes the kind key"
+
+    expect bea.put("/rooms/study/pieces/blue", wrong_card).status() == 200
+    expect bea.get("/rooms/study/check").text_at("problems.1.problem") == "mismatched_code"
   })
 }
 

@@ -13,6 +13,9 @@ pub type Fault =
   | empty_slot
   | overfull_slot
   | wrong_kind
+  | wrong_shape
+  | no_fragment
+  | mismatched_code
 
 pub data Problem {
   fault: Fault,

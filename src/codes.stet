@@ -1,0 +1,100 @@
+// Checks that each lock's answer has the right shape, and that its clues spell it.
+import ./design { Design, Puzzle }
+import ./names { Name }
+import ./problem { Problem }
+import ./puzzle_type { AnswerShape, Catalog }
+
+// A puzzle whose type isn't defined is left to fit.stet.
+pub spec fn all_match(pieces: Design, types: Catalog) -> Bool {
+  every _, piece in pieces {
+    if piece is :puzzle(puzzle) and types.get(puzzle.type_name) is some(definition) {
+      matches(pieces, definition.answer, puzzle)
+    }
+  }
+}
+
+pub spec fn matches(pieces: Design, wanted: AnswerShape?, puzzle: Puzzle) -> Bool {
+  shape = wanted else return puzzle.answer is none
+  answer = puzzle.answer else return false
+  clues = puzzle.inputs.get(shape.spelled_by) else return false
+  has_shape(answer, shape) and spell(pieces, clues, answer)
+}
+
+pub spec fn has_shape(answer: Str, shape: AnswerShape) -> Bool {
+  shape.min_length <= answer.char_list().size <= shape.max_length
+    and every symbol in answer.char_list() { shape.symbols.char_list().has(symbol) }
+}
+
+// Each clue has a fragment, and in this order they make up the whole answer and nothing more.
+pub spec fn spell(pieces: Design, clues: [Name], answer: Str) -> Bool {
+  (every clue in clues { fragment_of(pieces, clue) is not none })
+    and clues.filter_map(clue => fragment_of(pieces, clue)).join("") == answer
+}
+
+pub fn fragment_of(pieces: Design, name: Name) -> Text? {
+  :clue(clue) = try pieces.get(name) else return none
+  try clue.fragment
+}
+
+pub fn problems(pieces: Design, types: Catalog) -> List<Problem> {
+  claim result.is_empty() == all_match(pieces, types)
+
+  var found = List<Problem>()
+  for name, piece in pieces {
+    if piece is :puzzle(puzzle) and types.get(puzzle.type_name) is some(definition) {
+      found.append(puzzle_problems(pieces, name, definition.answer, puzzle))
+    }
+  }
+
+  found
+}
+
+fn puzzle_problems(
+  pieces: Design,
+  name: Name,
+  wanted: AnswerShape?,
+  puzzle: Puzzle,
+) -> List<Problem> {
+  claim result.is_empty() == matches(pieces, wanted, puzzle)
+
+  match (wanted, puzzle.answer) {
+    (none, none) => []
+    (none, some(_)) => [problem.about(name, :wrong_shape, "has an answer, but its type takes none")]
+    (some(_), none) => [problem.about(name, :wrong_shape, "needs an answer")]
+    (some(shape), some(answer)) => {
+      clues = design.in_slot(puzzle.inputs, shape.spelled_by)
+      shape_problems(name, answer, shape) + spelling_problems(pieces, name, clues, answer)
+    }
+  }
+}
+
+fn shape_problems(name: Name, answer: Str, shape: AnswerShape) -> List<Problem> {
+  claim result.is_empty() == has_shape(answer, shape)
+
+  (symbols, allowed) = (answer.char_list(), shape.symbols.char_list())
+  if not shape.min_length <= symbols.size <= shape.max_length {
+    lengths = "{shape.min_length} to {shape.max_length}"
+    return [problem.about(name, :wrong_shape, "needs an answer of {lengths} symbols")]
+  }
+
+  stray = symbols.first_where(symbol => not allowed.has(symbol)) else return []
+  [problem.about(name, :wrong_shape, "has '{stray}' in its answer, which isn't one of its symbols")]
+}
+
+fn spelling_problems(pieces: Design, name: Name, clues: [Name], answer: Str) -> List<Problem> {
+  claim result.is_empty() == spell(pieces, clues, answer)
+
+  if clues.first_where(clue => fragment_of(pieces, clue) is none) is some(blank) {
+    return [problem.about(name, :no_fragment, "is spelled by {blank}, which has no fragment")]
+  }
+
+  spelled = clues.filter_map(clue => fragment_of(pieces, clue)).join("")
+  if spelled == answer { return [] }
+  [
+    problem.about(
+      name,
+      :mismatched_code,
+      "has the answer '{answer}', but its clues spell '{spelled}'",
+    ),
+  ]
+}

@@ -1,0 +1,49 @@
+import ./design { Clue, Code, Piece }
+import ./problem { Fault }
+import ./puzzle_type { PuzzleType, Slot }
+
+const digits = AnswerShape { symbols: "0123456789", min_length: 3, max_length: 4, spelled_by: "in" }
+
+// Checks a room with one lock, whose clues have these fragments.
+fn inspect(shape: AnswerShape?, fragments: List<Code?>, answer: Code?) -> List<Problem> {
+  var pieces = Design()
+  for i, fragment in fragments { pieces["c{i}"] = Piece.clue(Clue { kind: "card", fragment }) }
+
+  inputs = Map.of_pairs([(Name("in"), pieces.keys())])
+  pieces["dial"] = :puzzle(Puzzle { type_name: "lock", inputs, answer })
+  needs = Map.of_pairs([(Name("in"), Slot { kind: "card", many: true })])
+  problems(pieces, Map.of_pairs([(Name("lock"), PuzzleType { needs, answer: shape })]))
+}
+
+fn faults(shape: AnswerShape?, fragments: List<Code?>, answer: Code?) -> List<Fault> {
+  inspect(shape, fragments, answer).map(found => found.fault)
+}
+
+test "fragments have to spell the answer in order, with nothing left over" {
+  expect faults(digits, ["04", "7"], "047") == []
+  expect faults(digits, ["7", "04"], "047") == [:mismatched_code]
+  expect faults(digits, ["4", "7"], "047") == [:mismatched_code]
+  expect faults(digits, ["04", "7", "7"], "047") == [:mismatched_code]
+  expect faults(digits, ["04 ", "7"], "047") == [:mismatched_code]
+  expect faults(digits, [], "047") == [:mismatched_code]
+  expect faults(digits, ["047", none], "047") == [:no_fragment]
+  expect inspect(digits, ["7", "04"], "047")[0].message
+    == "dial has the answer '047', but its clues spell '704'"
+}
+
+test "an answer has to have its type's shape" {
+  expect faults(digits, ["1234"], "1234") == []
+  wrong = Code(each("12", "12345", "12a"))
+  expect faults(digits, [wrong], wrong) == [:wrong_shape]
+  expect faults(digits, ["123"], none) == [:wrong_shape]
+  expect faults(none, ["123"], "123") == [:wrong_shape]
+  expect faults(none, ["123"], none) == []
+}
+
+test "symbols are characters and not bytes, and their case matters" {
+  arrows = AnswerShape { ..digits, symbols: "↑↓←→Aa" }
+  expect faults(arrows, ["↑↑", "→"], "↑↑→") == []
+  expect faults(arrows, ["↑"], "↑") == [:wrong_shape]
+  expect faults(arrows, ["↑↑↔"], "↑↑↔") == [:wrong_shape]
+  expect faults(arrows, ["aaa"], "AAA") == [:mismatched_code]
+}
