@@ -1,4 +1,5 @@
 // Checks that each lock's answer has the right shape, and that its clues spell it.
+import ./cipher { Cipher }
 import ./design { Design, Puzzle }
 import ./names { Name }
 import ./problem { Problem }
@@ -17,7 +18,7 @@ pub spec fn matches(pieces: Design, wanted: AnswerShape?, puzzle: Puzzle) -> Boo
   shape = wanted else return puzzle.answer is none
   answer = puzzle.answer else return false
   clues = puzzle.inputs.get(shape.spelled_by) else return false
-  has_shape(answer, shape) and spell(pieces, clues, answer)
+  has_shape(answer, shape) and spell(pieces, shape.cipher, clues, answer)
 }
 
 pub spec fn has_shape(answer: Str, shape: AnswerShape) -> Bool {
@@ -25,15 +26,17 @@ pub spec fn has_shape(answer: Str, shape: AnswerShape) -> Bool {
     and every symbol in answer.char_list() { shape.symbols.char_list().has(symbol) }
 }
 
-// Each clue has a fragment, and in this order they make up the whole answer and nothing more.
-pub spec fn spell(pieces: Design, clues: [Name], answer: Str) -> Bool {
-  (every clue in clues { fragment_of(pieces, clue) is not none })
-    and clues.filter_map(clue => fragment_of(pieces, clue)).join("") == answer
+// Each clue can be read, and in this order they make up the whole answer and nothing more.
+pub spec fn spell(pieces: Design, key: Cipher?, clues: [Name], answer: Str) -> Bool {
+  (every clue in clues { reading(pieces, key, clue) is not none })
+    and clues.filter_map(clue => reading(pieces, key, clue)).join("") == answer
 }
 
-pub fn fragment_of(pieces: Design, name: Name) -> Text? {
+// What a clue adds to an answer, which is its fragment once any cipher is decoded.
+pub fn reading(pieces: Design, key: Cipher?, name: Name) -> Text? {
   :clue(clue) = try pieces.get(name) else return none
-  try clue.fragment
+  fragment = try clue.fragment
+  if key is some(marks) { cipher.decode(marks, fragment) } else { fragment }
 }
 
 pub fn problems(pieces: Design, types: Catalog) -> List<Problem> {
@@ -63,7 +66,8 @@ fn puzzle_problems(
     (some(_), none) => [problem.about(name, :wrong_shape, "needs an answer")]
     (some(shape), some(answer)) => {
       clues = design.in_slot(puzzle.inputs, shape.spelled_by)
-      shape_problems(name, answer, shape) + spelling_problems(pieces, name, clues, answer)
+      shape_problems(name, answer, shape)
+        + spelling_problems(pieces, name, shape.cipher, clues, answer)
     }
   }
 }
@@ -81,14 +85,21 @@ fn shape_problems(name: Name, answer: Str, shape: AnswerShape) -> List<Problem> 
   [problem.about(name, :wrong_shape, "has '{stray}' in its answer, which isn't one of its symbols")]
 }
 
-fn spelling_problems(pieces: Design, name: Name, clues: [Name], answer: Str) -> List<Problem> {
-  claim result.is_empty() == spell(pieces, clues, answer)
+fn spelling_problems(
+  pieces: Design,
+  name: Name,
+  key: Cipher?,
+  clues: [Name],
+  answer: Str,
+) -> List<Problem> {
+  claim result.is_empty() == spell(pieces, key, clues, answer)
 
-  if clues.first_where(clue => fragment_of(pieces, clue) is none) is some(blank) {
-    return [problem.about(name, :no_fragment, "is spelled by {blank}, which has no fragment")]
+  if clues.first_where(clue => reading(pieces, key, clue) is none) is some(blank) {
+    wanted = if key is none { "fragment" } else { "fragment in its cipher" }
+    return [problem.about(name, :unreadable_clue, "is spelled by {blank}, which has no {wanted}")]
   }
 
-  spelled = clues.filter_map(clue => fragment_of(pieces, clue)).join("")
+  spelled = clues.filter_map(clue => reading(pieces, key, clue)).join("")
   if spelled == answer { return [] }
   [
     problem.about(

@@ -1,3 +1,4 @@
+import json
 import ./design { Clue, Code, Piece }
 import ./problem { Fault }
 import ./puzzle_type { PuzzleType, Slot }
@@ -26,7 +27,7 @@ test "fragments have to spell the answer in order, with nothing left over" {
   expect faults(digits, ["04", "7", "7"], "047") == [:mismatched_code]
   expect faults(digits, ["04 ", "7"], "047") == [:mismatched_code]
   expect faults(digits, [], "047") == [:mismatched_code]
-  expect faults(digits, ["047", none], "047") == [:no_fragment]
+  expect faults(digits, ["047", none], "047") == [:unreadable_clue]
   expect inspect(digits, ["7", "04"], "047")[0].message
     == "dial has the answer '047', but its clues spell '704'"
 }
@@ -46,4 +47,12 @@ test "symbols are characters and not bytes, and their case matters" {
   expect faults(arrows, ["↑"], "↑") == [:wrong_shape]
   expect faults(arrows, ["↑↑↔"], "↑↑↔") == [:wrong_shape]
   expect faults(arrows, ["aaa"], "AAA") == [:mismatched_code]
+}
+
+test "with a cipher, it's the decoded fragments that have to spell the answer" {
+  runes = AnswerShape { ..digits, cipher: json.decode<Cipher>(`{"△":"1","○":"2","2":"3"}`) }
+  expect faults(runes, ["△ ○", "2"], "123") == []
+  expect faults(runes, ["△ ○", "2"], "122") == [:mismatched_code]
+  expect faults(runes, ["△ ○", "3"], "123") == [:unreadable_clue]
+  expect faults(runes, ["△ ○ 2", " "], "123") == [:unreadable_clue]
 }

@@ -81,6 +81,7 @@ test "a puzzle type that makes no sense is refused" {
       (`"min_length":3`, `"min_length":0`),
       (`"spelled_by":"digits"`, `"spelled_by":"opens"`),
       (`"0123456789"`, `""`),
+      (`"min_length"`, `"cipher":{"△":"A"},"min_length"`),
       (`"card"`, `"A Card"`),
       (`"many"`, `"several"`),
     ] {
@@ -212,6 +213,8 @@ fn set_up_staff(name: Str) -> Customer {
   (lead, builder) = (hire("{name}-lead", :lead), hire("{name}-builder", :builder))
   (host, guest) = (hire("{name}-host", :host), hire("{name}-guest", :guest))
   expect lead.put("/puzzle-types/padlock-{name}", padlock).status() == 201
+  runes = padlock.replace(`"min_length"`, `"cipher":{"△":"1"},"min_length"`)
+  expect lead.put("/puzzle-types/runes-{name}", runes).status() == 201
   draft = "draft-{name}"
   expect builder.post("/rooms", study.replace("study", draft)).status() == 201
   expect builder.put("/rooms/{draft}/pieces/spare", card).status() == 201

@@ -14,7 +14,7 @@ pub type Fault =
   | overfull_slot
   | wrong_kind
   | wrong_shape
-  | no_fragment
+  | unreadable_clue
   | mismatched_code
 
 pub data Problem {

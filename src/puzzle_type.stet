@@ -1,5 +1,6 @@
 // A reusable kind of puzzle: what it needs, what it reveals and the shape of its answer.
 import json { Json }
+import ./cipher { Cipher }
 import ./names { Name, Prose }
 
 // A place for one thing of a given kind, or for one or more if it's `many`. Designers make up the
@@ -15,8 +16,12 @@ pub data AnswerShape {
   symbols: Symbols,
   min_length: Length,
   max_length: Length,
-  spelled_by: Name,  // The input slot whose clues carry the answer's fragments.
-} where min_length <= max_length, "min_length can't be over max_length"
+  spelled_by: Name,        // The input slot whose clues carry the answer's fragments.
+  cipher: Cipher? = none,  // What the fragments are written in, if it isn't the symbols themselves.
+}
+  where min_length <= max_length, "min_length can't be over max_length",
+    cipher is none or cipher is some(marks) and marks.all((_, symbol) => symbols.contains(symbol)),
+    "each of the cipher's marks must stand for one of the symbols"
 
 pub data PuzzleType {
   description: Prose = "",
