@@ -194,6 +194,52 @@ test "a room's check compares its puzzles with their types" {
   })
 }
 
+test "a room with a problem isn't marked ready" {
+  with_server(() => {
+    bea = build_study()
+    for (blue, fault) in [(card_in_chest, "circular_lock"), (wrong_card, "mismatched_code")] {
+      expect bea.put("/rooms/study/pieces/blue", blue).status() == 200
+      refusal = bea.put("/rooms/study/ready", "")
+      expect refusal.status() == 409 and refusal.text_at("problems.0.problem") == fault
+      expect bea.get("/rooms/study").json_at("ready") == "false"
+    }
+  })
+}
+
+test "a ready room and its types can't change until it's a draft again" {
+  with_server(() => {
+    (bea, lea) = (build_study(), enter("/login", "lea"))
+    expect bea.put("/rooms/study/ready", "").json_at("ready") == "true"
+    kill()
+    start([])
+
+    expect bea.put("/rooms/study/pieces/blue", wrong_card).text_at("error") == "room_is_ready"
+    expect bea.delete("/rooms/study/pieces/blue").text_at("error") == "room_is_ready"
+    expect bea.delete("/rooms/study").text_at("error") == "room_is_ready"
+    expect lea.put("/puzzle-types/padlock", keyhole).text_at("error") == "type_in_use"
+    expect lea.delete("/puzzle-types/padlock").text_at("error") == "type_in_use"
+    described = padlock.replace(`"needs"`, `"description":"A dial","needs"`)
+    expect lea.put("/puzzle-types/padlock", described).status() == 200
+
+    expect bea.delete("/rooms/study/ready").json_at("ready") == "false"
+    expect lea.put("/puzzle-types/padlock", keyhole).status() == 200
+    expect bea.put("/rooms/study/ready", "").status() == 409
+  })
+}
+
+test "a room isn't left ready by an edit that's made at the same time" {
+  with_server(() => {
+    (bea, lea) = (build_study(), enter("/login", "lea"))
+    statuses = simulate(only: [], () => tasks.map_index(3, i => match i {
+      0 => bea.put("/rooms/study/ready", "").status()
+      1 => bea.put("/rooms/study/pieces/blue", wrong_card).status()
+      else => lea.put("/puzzle-types/keyhole", padlock).status()
+    }))
+
+    expect statuses == [200, 409, 409] or statuses == [409, 200, 200]
+  })
+}
+
 test "builders who work on one room at once keep each other's pieces, whatever fails" {
   with_server(() => {
     bea = hire("bea", :builder)
@@ -220,6 +266,12 @@ fn set_up_staff(name: Str) -> Customer {
   expect builder.put("/rooms/{draft}/pieces/spare", card).status() == 201
   expect builder.put("/rooms/{draft}/pieces/extra", card).status() == 201
   expect builder.delete("/rooms/{draft}/pieces/extra").status() == 204
+
+  live = "live-{name}"
+  expect lead.put("/puzzle-types/padlock", padlock).status() is 200 | 201
+  expect lead.put("/puzzle-types/keyhole", keyhole).status() is 200 | 201
+  expect builder.post("/rooms", study.replace("study", live)).status() == 201
+  expect builder.put("/rooms/{live}/ready", "").status() == 200
 
   Customer {
     people: [owner(), lead, builder, host, guest],

@@ -35,3 +35,8 @@ pub data PuzzleType {
 pub PuzzleType is Json
 
 pub type Catalog = Map<Name, PuzzleType>
+
+// Whether a room's check can't tell the two apart.
+pub fn PuzzleType.works_like(self, other: PuzzleType) -> Bool {
+  PuzzleType { ..self, description: other.description } == other
+}

@@ -26,14 +26,16 @@ pub fn add_routes(edit router: http.Router<Text>) {
   router.write("PUT /rooms/:room/pieces/:name", put_piece)
   router.write("DELETE /rooms/:room/pieces/:name", remove_piece)
   router.read("GET /rooms/:room/check", check_room)
+  router.write("PUT /rooms/:room/ready", mark_ready)
+  router.write("DELETE /rooms/:room/ready", reopen)
 }
 
 data NewRoom is Json { name: Name, pieces: Design = Map() }
-data RoomSummary is Json { name: Text, puzzles: Int }
-data RoomView is Json { name: Text, pieces: Design }
+data RoomSummary is Json { name: Text, ready: Bool, puzzles: Int }
+data RoomView is Json { name: Text, ready: Bool, pieces: Design }
 
 fn summary(name: Str, room: Room) -> RoomSummary {
-  RoomSummary { name, puzzles: design.count_puzzles(room.design) }
+  RoomSummary { name, ready: room.is_ready, puzzles: design.count_puzzles(room.design) }
 }
 
 fn create(builder: Builder, request: Request, new: NewRoom) -> Response {
@@ -53,12 +55,15 @@ fn list(_: Host, request: Request, wanted: Wanted) -> Listing<RoomSummary> {
 }
 
 fn show(_: Host, request: Request, room: Name) -> RoomView {
-  database.read(request, state => RoomView { name: room, pieces: state.room(room).design })
+  database.read(request, state => {
+    found = state.room(room)
+    RoomView { name: room, ready: found.is_ready, pieces: found.design }
+  })
 }
 
 fn delete(builder: Builder, request: Request, room: Name) -> Response {
   database.write(request, builder.caller, (state, _) => {
-    _ = state.room(room)
+    state.room(room).check_is_draft()
     state.rooms.remove(room)
     http.empty(204)
   })
@@ -89,5 +94,31 @@ fn check_room(_: Host, request: Request, room: Name) -> Findings {
   database.read(request, state => {
     pieces = state.room(room).design
     Findings { problems: inspection.problems(pieces, state.types_for(pieces)) }
+  })
+}
+
+// An error like any other, with the room's problems added.
+data NotReady is Json { error: Text, message: Text, problems: List<Problem> }
+
+fn mark_ready(builder: Builder, request: Request, room: Name) -> Response {
+  database.write(request, builder.caller, (state, _) => {
+    var checked = state.room(room)
+    problems = checked.mark_ready(state.types_for(checked.design))
+    if not problems.is_empty() {
+      refusal = NotReady { error: "has_problems", message: "the room has problems", problems }
+      return http.json(409, json.encode(refusal))
+    }
+
+    state.rooms.put(room, checked)
+    http.json_of(200, summary(room, checked))
+  })
+}
+
+fn reopen(builder: Builder, request: Request, room: Name) -> Response {
+  database.write(request, builder.caller, (state, _) => {
+    var reopened = state.room(room)
+    reopened.reopen()
+    state.rooms.put(room, reopened)
+    http.json_of(200, summary(room, reopened))
   })
 }

@@ -4,12 +4,22 @@ import server/saved_state { Tx }
 import server/store
 import ./access { Role }
 import ./design { Design }
+import ./inspection
 import ./puzzle_type { Catalog, PuzzleType }
 import ./room { Room }
 
+pub data RoomIndexes { ready_with_type: store.Index<Text> }
+
+pub RoomIndexes is store.Indexes<Text, Room> {
+  fn add_keys(edit self, _name: Text, room: Room) {
+    if not room.is_ready { return }
+    for type_name in design.types_used(room.design) { @ready_with_type.add(type_name) }
+  }
+}
+
 pub type State {
   pub types: store.Table<Text, PuzzleType> = store.Table(),
-  pub rooms: store.Table<Text, Room> = store.Table(),
+  pub rooms: store.Table<Text, Room, store.InMemory, RoomIndexes> = store.Table(),
 }
 
 pub State is store.Tables
@@ -24,41 +34,75 @@ pub fn State.types_for(self, pieces: Design) -> Catalog {
   Map.of_pairs(design.types_used(pieces).filter_map(name => (name, try @types.get(name))))
 }
 
+pub fn State.has_ready_room_with(self, type_name: Str) -> Bool {
+  @rooms.count_by(it => it.ready_with_type, type_name) > 0
+}
+
 pub State is saved_state.Stored {
   keeps_members = true
 
   // This runs after every change. If a rule is broken, nothing is saved.
   fn rules(before: State, after: State, edit tx: Tx) {
-    // A new table won't compile until it's listed here.
-    State { types, rooms } = after
-
-    by_lead = types.all_changes(before.types, (_, _, _) => tx.role >= Role.lead.rank)
-    tx.guard_rule("only a lead designer changes a puzzle type", by_lead)
-
-    tx.guard_rule(
-      "there are at most 1,000 puzzle types",
-      types.size() <= 1_000,
-      message: "There are too many puzzle types.",
-    )
-
-    by_builder = rooms.all_changes(before.rooms, (_, _, _) => tx.role >= Role.builder.rank)
-    tx.guard_rule("only a builder changes a room", by_builder)
-
-    tx.guard_rule(
-      "there are at most 1,000 rooms",
-      rooms.size() <= 1_000,
-      message: "There are too many rooms.",
-    )
-
-    within_limits = rooms.all_changes(before.rooms, (_, _, saved) => {
-      room = saved else return true
-      room.design.size <= 1_000 and design.count_puzzles(room.design) <= 200
-    })
-
-    tx.guard_rule(
-      "a room isn't too large",
-      within_limits,
-      message: "A room can have at most 1,000 pieces, of which 200 can be puzzles.",
-    )
+    State { types: _, rooms: _ } = after  // A new table won't compile until it's listed here.
+    guard_roles(before, after, edit tx)
+    guard_quotas(before, after, edit tx)
+    guard_ready_rooms(before, after, edit tx)
   }
+}
+
+fn guard_roles(before: State, after: State, edit tx: Tx) {
+  by_lead = after.types.all_changes(before.types, (_, _, _) => tx.role >= Role.lead.rank)
+  tx.guard_rule("only a lead designer changes a puzzle type", by_lead)
+
+  by_builder = after.rooms.all_changes(before.rooms, (_, _, _) => tx.role >= Role.builder.rank)
+  tx.guard_rule("only a builder changes a room", by_builder)
+}
+
+// These have messages, so a request that breaks one gets 409, and routes needn't test them.
+fn guard_quotas(before: State, after: State, edit tx: Tx) {
+  tx.guard_rule(
+    "there are at most 1,000 puzzle types",
+    after.types.size() <= 1_000,
+    message: "There are too many puzzle types.",
+  )
+
+  tx.guard_rule(
+    "there are at most 1,000 rooms",
+    after.rooms.size() <= 1_000,
+    message: "There are too many rooms.",
+  )
+
+  within_limits = after.rooms.all_changes(before.rooms, (_, _, saved) => {
+    room = saved else return true
+    room.design.size <= 1_000 and design.count_puzzles(room.design) <= 200
+  })
+
+  tx.guard_rule(
+    "a room isn't too large",
+    within_limits,
+    message: "A room can have at most 1,000 pieces, of which 200 can be puzzles.",
+  )
+}
+
+fn guard_ready_rooms(before: State, after: State, edit tx: Tx) {
+  is_sound = after.rooms.all_changes(before.rooms, (_, _, saved) => {
+    room = saved else return true
+    not room.is_ready or inspection.problems(room.design, after.types_for(room.design)).is_empty()
+  })
+
+  tx.guard_rule("a ready room has no problems", is_sound)
+
+  keeps_pieces = after.rooms.all_changes(before.rooms, (_, earlier, saved) => {
+    room = earlier else return true
+    not room.is_ready or saved is some(now) and now.design == room.design
+  })
+
+  tx.guard_rule("a ready room keeps its pieces", keeps_pieces)
+
+  keeps_types = after.types.all_changes(before.types, (name, earlier, saved) => {
+    definition = earlier else return true
+    not after.has_ready_room_with(name) or saved is some(now) and now.works_like(definition)
+  })
+
+  tx.guard_rule("a ready room keeps its puzzle types", keeps_types)
 }

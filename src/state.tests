@@ -1,11 +1,22 @@
 // These tests break each rule in `State.rules` on purpose. The routes never do, so nothing else
 // would notice if a rule were weakened or removed.
 import ./design { Clue, Piece, Puzzle }
+import ./names { Name }
+import ./puzzle_type { Slot }
+
+// A room with one puzzle, which was ready when its type asked for nothing.
+fn ready_room(type_name: Name) -> Room {
+  var room = room_of(1, :puzzle(Puzzle { type_name }))
+  expect room.mark_ready(Map.of_pairs([(type_name, PuzzleType {})])).is_empty()
+  room
+}
 
 fn sample_state() -> State {
   var state = State {}
   state.types.put("latch", PuzzleType {})
   state.rooms.put("draft", Room(Map()))
+  state.types.put("lock", PuzzleType {})
+  state.rooms.put("ready", ready_room("lock"))
   state
 }
 
@@ -26,10 +37,10 @@ test "only a lead designer changes a puzzle type" {
 }
 
 test "there are at most 1,000 puzzle types" {
-  expect is_allowed(:lead, state => for i in 1..1_000 { state.types.put("t{i}", PuzzleType {}) })
+  expect is_allowed(:lead, state => for i in 2..1_000 { state.types.put("t{i}", PuzzleType {}) })
   expect not is_allowed(
     :lead,
-    state => for i in 0..1_000 { state.types.put("t{i}", PuzzleType {}) },
+    state => for i in 1..1_000 { state.types.put("t{i}", PuzzleType {}) },
   )
 }
 
@@ -64,4 +75,23 @@ test "a room isn't too large" {
 
   expect is_allowed(:builder, state => state.rooms.put("big", room_of(limit, piece)))
   expect not is_allowed(:builder, state => state.rooms.put("big", room_of(limit + 1, piece)))
+}
+
+test "a ready room has no problems" {
+  expect is_allowed(:builder, state => state.rooms.put("new", ready_room("latch")))
+  expect not is_allowed(:builder, state => state.rooms.put("new", ready_room("undefined")))
+}
+
+test "a ready room keeps its pieces" {
+  expect is_allowed(:builder, state => { _ = state.rooms.update("ready", room => room.reopen()) })
+  expect not is_allowed(:builder, state => state.rooms.put("ready", ready_room("latch")))
+  expect not is_allowed(:builder, state => state.rooms.remove("ready"))
+}
+
+test "a ready room keeps its puzzle types" {
+  stricter = PuzzleType { needs: Map.of_pairs([(Name("key"), Slot { kind: "key" })]) }
+  expect is_allowed(:lead, state => state.types.put("latch", stricter))
+  expect is_allowed(:lead, state => state.types.put("lock", PuzzleType { description: "A lock" }))
+  expect not is_allowed(:lead, state => state.types.put("lock", stricter))
+  expect not is_allowed(:lead, state => state.types.remove("lock"))
 }

@@ -7,7 +7,7 @@ import ./access { Host, Lead }
 import ./names { Name }
 import ./paging { Listing, Wanted }
 import ./puzzle_type { PuzzleType }
-import ./state { database }
+import ./state { database, State }
 
 pub fn add_routes(edit router: http.Router<Text>) {
   // allow(mass-assignment): a lead designer writes every field of a type.
@@ -19,9 +19,13 @@ pub fn add_routes(edit router: http.Router<Text>) {
 
 fn define(lead: Lead, request: Request, name: Name, definition: PuzzleType) -> Response {
   database.write(request, lead.caller, (state, _) => {
-    status: u16 = if state.types.has(name) { 200 } else { 201 }
+    earlier = state.types.get(name)
+    if earlier is some(current) and not current.works_like(definition) {
+      check_is_free(state, name)
+    }
+
     state.types.put(name, definition)
-    http.json_of(status, definition)
+    http.json_of(if earlier is none { 201 } else { 200 }, definition)
   })
 }
 
@@ -42,7 +46,14 @@ fn show(_: Host, name: Name) -> PuzzleType { error.found(database.state().types.
 fn delete(lead: Lead, request: Request, name: Name) -> Response {
   database.write(request, lead.caller, (state, _) => {
     if not state.types.has(name) { fail error.not_found() }
+    check_is_free(state, name)
     state.types.remove(name)
     http.empty(204)
   })
+}
+
+fn check_is_free(state: State, name: Name) {
+  if state.has_ready_room_with(name) {
+    fail error.conflict("a ready room uses this puzzle type", code: "type_in_use")
+  }
 }
