@@ -194,6 +194,15 @@ test "a room's check compares its puzzles with their types" {
   })
 }
 
+test "a room's flow says what opens when" {
+  with_server(() => {
+    found = build_study().get("/rooms/study/flow")
+    expect found.json_at("stages.1")
+      == `{"puzzles":["dial"],"containers":["chest"],"clues":["brass"]}`
+    expect found.int_at("most_at_once") == 1 and found.json_at("longest_chain") == `["dial","door"]`
+  })
+}
+
 test "a room with a problem isn't marked ready" {
   with_server(() => {
     bea = build_study()

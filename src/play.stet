@@ -1,5 +1,6 @@
 // What players can get to in a room. To get to a piece is to hold a clue, to open a container or to
 // solve a puzzle. Nothing is used up, so the order of play doesn't change what can be reached.
+import graph
 import ./design { Design, Filling }
 import ./names { Name }
 
@@ -39,6 +40,11 @@ pub fn prerequisites(pieces: Design) -> Prerequisites {
   }
 
   needs
+}
+
+// Each piece's node is its position in `needs`, and leads to the pieces that it waits for.
+pub fn as_graph(needs: Prerequisites) -> graph.Graph {
+  graph.Graph.of_lists(needs.map((_, needed) => needed.filter_map(name => needs.position(name))))
 }
 
 // The puzzles that reveal each reward.

@@ -5,6 +5,7 @@ import server/http { Created, Reply, Request, Response }
 import server/verbs { Verbs }
 import ./access { Builder, Host }
 import ./design { Design, Piece }
+import ./flow { Flow }
 import ./inspection
 import ./names { Name }
 import ./paging { Listing, Wanted }
@@ -26,6 +27,7 @@ pub fn add_routes(edit router: http.Router<Text>) {
   router.write("PUT /rooms/:room/pieces/:name", put_piece)
   router.write("DELETE /rooms/:room/pieces/:name", remove_piece)
   router.read("GET /rooms/:room/check", check_room)
+  router.read("GET /rooms/:room/flow", show_flow)
   router.write("PUT /rooms/:room/ready", mark_ready)
   router.write("DELETE /rooms/:room/ready", reopen)
 }
@@ -95,6 +97,10 @@ fn check_room(_: Host, request: Request, room: Name) -> Findings {
     pieces = state.room(room).design
     Findings { problems: inspection.problems(pieces, state.types_for(pieces)) }
   })
+}
+
+fn show_flow(_: Host, request: Request, room: Name) -> Flow {
+  database.read(request, state => flow.of(state.room(room).design))
 }
 
 // An error like any other, with the room's problems added.

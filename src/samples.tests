@@ -41,6 +41,25 @@ pub fn sketched(sketches: [Sketch]) -> Design {
   }))
 }
 
+// A room that can be finished. It has every name, and a piece only waits for earlier ones.
+pub fn without_loops(sketches: [Sketch]) -> Design {
+  sketched(
+    Id.all
+      .map(id => {
+        sketch = sketches.get(Int(id))
+          else Sketch { id, sort: :key, inside: none, inputs: [], rewards: [] }
+        Sketch {
+          id,
+          sort: sketch.sort,
+          inside: if sketch.inside is some(other) and Int(other) < Int(id) { other } else { none },
+          inputs: sketch.inputs.filter(other => Int(other) < Int(id)),
+          rewards: sketch.rewards.filter(other => Int(other) > Int(id)),
+        }
+      })
+      .reversed()
+  )
+}
+
 // The rules of play again, in the slowest way, for the tests to compare with.
 pub fn waits_directly(pieces: Design, name: Name, other: Name) -> Bool {
   piece = pieces.get(name) else return false
