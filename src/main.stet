@@ -11,6 +11,7 @@ import server/members
 import server/saved_state
 import ./access { Role }
 import ./accounts
+import ./game_routes
 import ./room_routes
 import ./state { database }
 import ./type_routes
@@ -19,6 +20,7 @@ fn add_routes(edit router: http.Router<Text>) {
   accounts.add_routes(edit router)
   type_routes.add_routes(edit router)
   room_routes.add_routes(edit router)
+  game_routes.add_routes(edit router)
   router.health("/healthz", () => true)
 }
 

@@ -262,6 +262,54 @@ test "builders who work on one room at once keep each other's pieces, whatever f
   })
 }
 
+const owls = `{"team":"Owls"}`
+
+// Starts a game in the study, and returns its host and its path.
+fn start_game() -> (TestClient, Text) {
+  expect build_study().put("/rooms/study/ready", "").status() == 200
+  hal = hire("hal", :host)
+  (hal, "/rooms/study/games/{hal.post("/rooms/study/games", owls).text_at("id")}")
+}
+
+test "a host follows a game from its start to its finish, through a crash" {
+  with_server(() => {
+    (hal, game) = start_game()
+    expect hal.get("/rooms/study/games").text_at("items.0.team") == "Owls"
+    expect hal.get(game).json_at("available") == `["dial"]`
+    expect hal.get(game).json_at("within_reach") == `["desk","red","blue"]`
+    expect hal.put("{game}/solved/door", "").text_at("error") == "not_available"
+    expect hal.put("{game}/solved/chest", "").status() == 404
+    expect hal.put("{game}/solved/dial", "").json_at("available") == `["door"]`
+
+    kill()
+    start([])
+    expect hal.get(game).json_at("finished") == "false"
+    expect hal.put("{game}/solved/door", "").json_at("finished") == "true"
+    expect hal.delete("{game}/solved/dial").text_at("error") == "led_to_others"
+    expect hal.delete("{game}/solved/door").json_at("solved") == `["dial"]`
+  })
+}
+
+test "a room is only played while it's ready, and stays ready until its games end" {
+  with_server(() => {
+    (hal, game) = start_game()
+    bea = enter("/login", "bea")
+    expect bea.delete("/rooms/study/ready").text_at("error") == "room_in_play"
+    expect hal.delete(game).status() == 204
+    expect hal.get(game).status() == 404
+
+    statuses = simulate(only: [], () => tasks.map_index(2, i => {
+      if i == 0 {
+        bea.delete("/rooms/study/ready").status()
+      } else {
+        hal.post("/rooms/study/games", owls).status()
+      }
+    }))
+
+    expect statuses == [200, 409] or statuses == [409, 201]
+  })
+}
+
 // Hires someone for each role, and has them save one of everything. The next two tests find each
 // route by themselves.
 fn set_up_staff(name: Str) -> Customer {
@@ -281,13 +329,17 @@ fn set_up_staff(name: Str) -> Customer {
   expect lead.put("/puzzle-types/keyhole", keyhole).status() is 200 | 201
   expect builder.post("/rooms", study.replace("study", live)).status() == 201
   expect builder.put("/rooms/{live}/ready", "").status() == 200
+  game = "/rooms/{live}/games/{host.post("/rooms/{live}/games", owls).text_at("id")}"
+  expect host.put("{game}/solved/dial", "").status() == 200
+  expect host.put("{game}/solved/door", "").status() == 200
+  expect host.delete("{game}/solved/door").status() == 200
 
   Customer {
     people: [owner(), lead, builder, host, guest],
     refused: [
       (lead, "/members/*"),
       (builder, "PUT DELETE /puzzle-types/*"),
-      (host, "POST PUT DELETE /* except /join /login /logout"),
+      (host, "POST PUT DELETE /* except /join /login /logout /rooms/:room/games/*"),
       (guest, "/* except /join /login /logout /healthz"),
     ],
   }

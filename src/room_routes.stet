@@ -123,6 +123,10 @@ fn mark_ready(builder: Builder, request: Request, room: Name) -> Response {
 fn reopen(builder: Builder, request: Request, room: Name) -> Response {
   database.write(request, builder.caller, (state, _) => {
     var reopened = state.room(room)
+    if state.has_games(room) {
+      fail error.conflict("end the room's games first", code: "room_in_play")
+    }
+
     reopened.reopen()
     state.rooms.put(room, reopened)
     http.json_of(200, summary(room, reopened))

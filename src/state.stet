@@ -4,6 +4,7 @@ import server/saved_state { Tx }
 import server/store
 import ./access { Role }
 import ./design { Design }
+import ./game { Game }
 import ./inspection
 import ./puzzle_type { Catalog, PuzzleType }
 import ./room { Room }
@@ -20,6 +21,7 @@ pub RoomIndexes is store.Indexes<Text, Room> {
 pub type State {
   pub types: store.Table<Text, PuzzleType> = store.Table(),
   pub rooms: store.Table<Text, Room, store.InMemory, RoomIndexes> = store.Table(),
+  pub games: store.Table<(Text, Text), Game> = store.Table(),  // By room and id.
 }
 
 pub State is store.Tables
@@ -28,6 +30,9 @@ pub const database = saved_state.Database<State>.new()
 
 // Fails with 404 if there's no such room.
 pub fn State.room(self, name: Str) -> Room { error.found(@rooms.get(name)) }
+
+// Fails with 404 if the room has no such game.
+pub fn State.game(self, room: Str, id: Str) -> Game { error.found(@games.get((room, id))) }
 
 // The types that these puzzles use, as far as they're defined.
 pub fn State.types_for(self, pieces: Design) -> Catalog {
@@ -38,12 +43,15 @@ pub fn State.has_ready_room_with(self, type_name: Str) -> Bool {
   @rooms.count_by(it => it.ready_with_type, type_name) > 0
 }
 
+pub fn State.has_games(self, room: Str) -> Bool { @games.count_under(room) > 0 }
+
 pub State is saved_state.Stored {
   keeps_members = true
 
   // This runs after every change. If a rule is broken, nothing is saved.
   fn rules(before: State, after: State, edit tx: Tx) {
-    State { types: _, rooms: _ } = after  // A new table won't compile until it's listed here.
+    // A new table won't compile until it's listed here.
+    State { types: _, rooms: _, games: _ } = after
     guard_roles(before, after, edit tx)
     guard_quotas(before, after, edit tx)
     guard_ready_rooms(before, after, edit tx)
@@ -56,6 +64,9 @@ fn guard_roles(before: State, after: State, edit tx: Tx) {
 
   by_builder = after.rooms.all_changes(before.rooms, (_, _, _) => tx.role >= Role.builder.rank)
   tx.guard_rule("only a builder changes a room", by_builder)
+
+  by_host = after.games.all_changes(before.games, (_, _, _) => tx.role >= Role.host.rank)
+  tx.guard_rule("only a host changes a game", by_host)
 }
 
 // These have messages, so a request that breaks one gets 409, and routes needn't test them.
@@ -82,6 +93,15 @@ fn guard_quotas(before: State, after: State, edit tx: Tx) {
     within_limits,
     message: "A room can have at most 1,000 pieces, of which 200 can be puzzles.",
   )
+
+  tx.guard_rule(
+    "a room has at most 1,000 games",
+    after.games.all_changes(
+      before.games,
+      ((room, _), _, _) => after.games.count_under(room) <= 1_000,
+    ),
+    message: "The room has too many games. End some of them.",
+  )
 }
 
 fn guard_ready_rooms(before: State, after: State, edit tx: Tx) {
@@ -105,4 +125,15 @@ fn guard_ready_rooms(before: State, after: State, edit tx: Tx) {
   })
 
   tx.guard_rule("a ready room keeps its puzzle types", keeps_types)
+
+  played_only_if_ready = after.games.all_changes(
+    before.games,
+    ((room, _), _, _) => after.is_ready_if_played(room),
+  ) and after.rooms.all_changes(before.rooms, (room, _, _) => after.is_ready_if_played(room))
+
+  tx.guard_rule("only a ready room has games", played_only_if_ready)
+}
+
+fn State.is_ready_if_played(self, name: Str) -> Bool {
+  not @has_games(name) or @rooms.read(name, room => room.is_ready) == true
 }

@@ -11,12 +11,18 @@ fn ready_room(type_name: Name) -> Room {
   room
 }
 
+fn add_game(edit state: State, room: Str, number: Int) {
+  state.games.put((room, "{number}"), Game("Owls", Moment.epoch()))
+}
+
 fn sample_state() -> State {
   var state = State {}
   state.types.put("latch", PuzzleType {})
   state.rooms.put("draft", Room(Map()))
   state.types.put("lock", PuzzleType {})
   state.rooms.put("ready", ready_room("lock"))
+  state.rooms.put("busy", ready_room("lock"))
+  add_game(edit state, "busy", 0)
   state
 }
 
@@ -94,4 +100,23 @@ test "a ready room keeps its puzzle types" {
   expect is_allowed(:lead, state => state.types.put("lock", PuzzleType { description: "A lock" }))
   expect not is_allowed(:lead, state => state.types.put("lock", stricter))
   expect not is_allowed(:lead, state => state.types.remove("lock"))
+}
+
+test "only a host changes a game" {
+  role = each(Role.all)
+  may = role is not :guest
+  expect is_allowed(role, state => add_game(edit state, "busy", 1)) == may
+  expect is_allowed(role, state => state.games.remove(("busy", "0"))) == may
+}
+
+test "a room has at most 1,000 games" {
+  expect is_allowed(:host, state => for i in 0..1_000 { add_game(edit state, "ready", i) })
+  expect not is_allowed(:host, state => for i in 0..1_001 { add_game(edit state, "ready", i) })
+}
+
+test "only a ready room has games" {
+  expect not is_allowed(:host, state => add_game(edit state, each("draft", "missing"), 0))
+  expect not is_allowed(:builder, state => {
+    _ = state.rooms.update("busy", room => room.reopen())
+  })
 }

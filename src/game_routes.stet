@@ -1,0 +1,103 @@
+// The routes with which hosts follow a team's game.
+import error
+import json { Json }
+import server/http { Created, Reply, Request, Response }
+import server/verbs { Verbs }
+import ./access { Host }
+import ./design { Design }
+import ./game { Game, Team }
+import ./names { Name }
+import ./paging { Listing, Wanted }
+import ./progress
+import ./state { database }
+
+pub fn add_routes(edit router: http.Router<Text>) {
+  router.write("POST /rooms/:room/games", start)
+  router.read("GET /rooms/:room/games", list)
+  router.read("GET /rooms/:room/games/:id", show)
+  router.write("DELETE /rooms/:room/games/:id", end)
+  router.write("PUT /rooms/:room/games/:id/solved/:puzzle", solve)
+  router.write("DELETE /rooms/:room/games/:id/solved/:puzzle", unsolve)
+}
+
+data NewGame is Json { team: Team }
+data GameSummary is Json { id: Text, team: Text, started: Moment }
+
+data GameView is Json {
+  id: Text,
+  team: Text,
+  started: Moment,
+  finished: Bool,
+  solved: List<Name>,
+  available: List<Name>,
+  within_reach: List<Name>,  // The containers and clues that the team can get to.
+}
+
+fn view(id: Str, game: Game, pieces: Design) -> GameView {
+  reached = progress.reached(pieces, game.solved).keys()
+  GameView {
+    id,
+    team: game.team,
+    started: game.started,
+    finished: game.solved.size == design.count_puzzles(pieces),
+    solved: game.solved,
+    available: progress.available(pieces, game.solved),
+    within_reach: reached.filter(name => pieces[name] is not :puzzle(_)),
+  }
+}
+
+fn start(host: Host, request: Request, room: Name, new: NewGame) -> Response {
+  database.write(request, host.caller, (state, tx) => {
+    played = state.room(room)
+    if not played.is_ready {
+      fail error.conflict("the room is a draft", code: "room_not_ready")
+    }
+
+    (id, game) = (tx.new_id(), Game(new.team, tx.now))
+    state.games.insert((room, id), game)
+    Created(view(id, game, played.design)).respond()
+  })
+}
+
+fn list(_: Host, request: Request, room: Name, wanted: Wanted) -> Listing<GameSummary> {
+  database.read(request, state => {
+    if not state.rooms.has(room) { fail error.not_found() }
+    page = state.games.all().under(room).page(wanted.from, wanted.limit, ((_, id), game) => {
+      GameSummary { id, team: game.team, started: game.started }
+    })
+
+    Listing { items: page.items, next: page.next }
+  })
+}
+
+fn show(_: Host, request: Request, room: Name, id: Str) -> GameView {
+  database.read(request, state => view(id, state.game(room, id), state.room(room).design))
+}
+
+fn end(host: Host, request: Request, room: Name, id: Str) -> Response {
+  database.write(request, host.caller, (state, _) => {
+    _ = state.game(room, id)
+    state.games.remove((room, id))
+    http.empty(204)
+  })
+}
+
+fn solve(host: Host, request: Request, room: Name, id: Str, puzzle: Name) -> Response {
+  database.write(request, host.caller, (state, _) => {
+    var game = state.game(room, id)
+    pieces = state.room(room).design
+    game.solve(pieces, puzzle)
+    state.games.put((room, id), game)
+    http.json_of(200, view(id, game, pieces))
+  })
+}
+
+fn unsolve(host: Host, request: Request, room: Name, id: Str, puzzle: Name) -> Response {
+  database.write(request, host.caller, (state, _) => {
+    var game = state.game(room, id)
+    pieces = state.room(room).design
+    game.unsolve(pieces, puzzle)
+    state.games.put((room, id), game)
+    http.json_of(200, view(id, game, pieces))
+  })
+}
