@@ -10,6 +10,7 @@ test "a game agrees with a plain model" (sketches: List<Sketch>, steps: List<Ste
   for step in steps {
     available = puzzles.filter(name => not solved.has(name) and solved.has_all(before[name]))
     expect Set.of(progress.available(pieces, game.solved)) == available
+    expect Set.of(game.offers(pieces).map(offer => offer.puzzle)) == available
 
     match step {
       :solve(id) => {

@@ -5,7 +5,7 @@ import server/http { Created, Reply, Request, Response }
 import server/verbs { Verbs }
 import ./access { Host }
 import ./design { Design }
-import ./game { Game, Team }
+import ./game { Game, Offer, Team }
 import ./names { Name }
 import ./paging { Listing, Wanted }
 import ./progress
@@ -18,6 +18,8 @@ pub fn add_routes(edit router: http.Router<Text>) {
   router.write("DELETE /rooms/:room/games/:id", end)
   router.write("PUT /rooms/:room/games/:id/solved/:puzzle", solve)
   router.write("DELETE /rooms/:room/games/:id/solved/:puzzle", unsolve)
+  router.read("GET /rooms/:room/games/:id/hints", offer_hints)
+  router.write("POST /rooms/:room/games/:id/hints/:puzzle", give_hint)
 }
 
 data NewGame is Json { team: Team }
@@ -99,5 +101,24 @@ fn unsolve(host: Host, request: Request, room: Name, id: Str, puzzle: Name) -> R
     game.unsolve(pieces, puzzle)
     state.games.put((room, id), game)
     http.json_of(200, view(id, game, pieces))
+  })
+}
+
+data Offers is Json { hints: List<Offer> }
+
+fn offer_hints(_: Host, request: Request, room: Name, id: Str) -> Offers {
+  database.read(request, state => Offers {
+    hints: state.game(room, id).offers(state.room(room).design),
+  })
+}
+
+data GivenHint is Json { puzzle: Name, hint: Text }
+
+fn give_hint(host: Host, request: Request, room: Name, id: Str, puzzle: Name) -> Response {
+  database.write(request, host.caller, (state, _) => {
+    var game = state.game(room, id)
+    hint = game.give_hint(state.room(room).design, puzzle)
+    state.games.put((room, id), game)
+    http.json_of(200, GivenHint { puzzle, hint })
   })
 }

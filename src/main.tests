@@ -310,6 +310,44 @@ test "a room is only played while it's ready, and stays ready until its games en
   })
 }
 
+test "hints fit a team's progress, and come in order" {
+  with_server(() => {
+    (hal, game) = start_game()
+    expect hal.get("{game}/hints").json_at("hints")
+      == `[{"puzzle":"dial","given":[],"next":"Look in the desk."}]`
+    expect hal.post("{game}/hints/door", "").text_at("error") == "not_available"
+
+    expect hal.post("{game}/hints/dial", "").text_at("hint") == "Look in the desk."
+    expect hal.post("{game}/hints/dial", "").text_at("hint") == "Red first."
+    expect hal.post("{game}/hints/dial", "").text_at("error") == "no_more_hints"
+    expect hal.get("{game}/hints").json_at("hints.0.next") == "null"
+
+    expect hal.put("{game}/solved/dial", "").status() == 200
+    expect hal.get("{game}/hints").json_at("hints")
+      == `[{"puzzle":"door","given":[],"next":"Try the key."}]`
+    expect hal.post("{game}/hints/dial", "").text_at("error") == "not_available"
+
+    // Another team's progress is its own, and a puzzle that's taken back takes its hints with it.
+    other = hal.post("/rooms/study/games", owls).text_at("id")
+    expect hal.get("/rooms/study/games/{other}/hints").text_at("hints.0.next")
+      == "Look in the desk."
+    expect hal.delete("{game}/solved/dial").status() == 200
+    expect not hal.get("{game}/hints").contains("Try the key.")
+  })
+}
+
+test "whatever fails, hosts who give hints at once and retry don't skip or repeat one" {
+  with_server(() => {
+    (hal, game) = start_game()
+    hosts = [hal, hire("hana", :host)].map(host => host.with_header("idempotency-key", "k"))
+    _ = simulate(() => tasks.map_index(2, i => hosts[i].post("{game}/hints/dial", "")))
+
+    hints = hosts.map(host => host.post("{game}/hints/dial", "").text_at("hint"))
+    expect hints.sorted() == ["Look in the desk.", "Red first."]
+    expect hal.get("{game}/hints").int_at("hints.0.given.size") == 2
+  })
+}
+
 // Hires someone for each role, and has them save one of everything. The next two tests find each
 // route by themselves.
 fn set_up_staff(name: Str) -> Customer {
@@ -330,6 +368,7 @@ fn set_up_staff(name: Str) -> Customer {
   expect builder.post("/rooms", study.replace("study", live)).status() == 201
   expect builder.put("/rooms/{live}/ready", "").status() == 200
   game = "/rooms/{live}/games/{host.post("/rooms/{live}/games", owls).text_at("id")}"
+  expect host.post("{game}/hints/dial", "").status() == 200
   expect host.put("{game}/solved/dial", "").status() == 200
   expect host.put("{game}/solved/door", "").status() == 200
   expect host.delete("{game}/solved/door").status() == 200
