@@ -36,7 +36,7 @@ data GameView is Json {
 }
 
 fn view(id: Str, game: Game, pieces: Design) -> GameView {
-  reached = progress.reached(pieces, game.solved).keys()
+  reached = progress.reached(pieces, game.solved)
   GameView {
     id,
     team: game.team,
@@ -44,7 +44,8 @@ fn view(id: Str, game: Game, pieces: Design) -> GameView {
     finished: game.solved.size == design.count_puzzles(pieces),
     solved: game.solved,
     available: progress.available(pieces, game.solved),
-    within_reach: reached.filter(name => pieces[name] is not :puzzle(_)),
+    within_reach: pieces.keys()
+      .filter(name => reached.has(name) and pieces[name] is not :puzzle(_)),
   }
 }
 

@@ -120,23 +120,24 @@ pub fn play(pieces: Design, unsolved: Set<Name> = Set()) -> Playthrough {
   }
 
   needs = prerequisites(pieces)
+  order = earliest_first(needs)
   var steps = Playthrough()
   loop {
     invariant is_playable(pieces, steps), every _, step in steps { step < steps.size }
     invariant every name in unsolved { not steps.has(name) }
 
     var is_stuck = true
-    for name, needed in needs {
+    for at, name in order {
       invariant is_playable(pieces, steps), every _, step in steps { step < steps.size }
       invariant every other in unsolved { not steps.has(other) }
       invariant every tried, wanted in needs {
-        if is_stuck and not _rest.has(tried) {
+        if is_stuck and order[..at].has(tried) {
           steps.has(tried) or unsolved.has(tried) or any other in wanted { not steps.has(other) }
         }
       }
 
       if steps.has(name) or unsolved.has(name) { continue }
-      if needed.all(other => steps.has(other)) {
+      if needs[name].all(other => steps.has(other)) {
         steps[name] = steps.size
         is_stuck = false
       }
@@ -144,4 +145,13 @@ pub fn play(pieces: Design, unsolved: Set<Name> = Set()) -> Playthrough {
 
     if is_stuck { return steps }
   }
+}
+
+// Puts each piece after what it waits for, unless they're on a loop. `play` is right in any order,
+// but this one takes it two passes, where another could take a pass for each piece.
+fn earliest_first(needs: Prerequisites) -> List<Name> {
+  claim every name: Name { result.has(name) == needs.has(name) }
+
+  groups = as_graph(needs).strongly_connected_components().labels
+  needs.keys().sorted_by(name => groups[needs.position(name) else panic("it's one of the keys")])
 }
