@@ -55,6 +55,10 @@ pub fn in_slot(slots: Filling, label: Name) -> List<Name> { slots.get(label) els
 
 pub fn count_puzzles(design: Design) -> Int { design.count((_, piece) => piece is :puzzle(_)) }
 
+pub fn is_within_limits(design: Design) -> Bool {
+  design.size <= 1_000 and count_puzzles(design) <= 200
+}
+
 // The container that a piece is in, or none if it's in the open.
 pub fn Piece.place(self) -> Name? {
   match self {

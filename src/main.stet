@@ -19,8 +19,13 @@ import ./type_routes
 fn add_routes(edit router: http.Router<Text>) {
   accounts.add_routes(edit router)
   type_routes.add_routes(edit router)
-  room_routes.add_routes(edit router)
-  game_routes.add_routes(edit router)
+
+  // The largest room takes most of the usual 250 ms, so allow for a slower machine.
+  router.with(http.Options { cpu: 2s }, group => {
+    room_routes.add_routes(edit group)
+    game_routes.add_routes(edit group)
+  })
+
   router.health("/healthz", () => true)
 }
 

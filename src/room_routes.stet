@@ -14,10 +14,8 @@ import ./room { Room }
 import ./state { database }
 
 pub fn add_routes(edit router: http.Router<Text>) {
-  // This has room for the largest design in one body.
-  router.with(http.Options { max_body: 8 << 20, cpu: 2s }, group => {
-    group.write("POST /rooms", create)
-  })
+  // The largest room fits in one body.
+  router.with(http.Options { max_body: 8 << 20 }, group => { group.write("POST /rooms", create) })
 
   router.read("GET /rooms", list)
   router.read("GET /rooms/:room", show)
@@ -32,7 +30,11 @@ pub fn add_routes(edit router: http.Router<Text>) {
   router.write("DELETE /rooms/:room/ready", reopen)
 }
 
-data NewRoom is Json { name: Name, pieces: Design = Map() }
+// The store would refuse too large a room too, but would hold up other writers to do it.
+type FirstPieces = Design
+  where design.is_within_limits(it), "can have at most 1,000 pieces, of which 200 can be puzzles"
+
+data NewRoom is Json { name: Name, pieces: FirstPieces = Map() }
 data RoomSummary is Json { name: Text, ready: Bool, puzzles: Int }
 data RoomView is Json { name: Text, ready: Bool, pieces: Design }
 

@@ -85,7 +85,7 @@ fn guard_quotas(before: State, after: State, edit tx: Tx) {
 
   within_limits = after.rooms.all_changes(before.rooms, (_, _, saved) => {
     room = saved else return true
-    room.design.size <= 1_000 and design.count_puzzles(room.design) <= 200
+    design.is_within_limits(room.design)
   })
 
   tx.guard_rule(

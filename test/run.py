@@ -1,5 +1,5 @@
 #!/usr/bin/env python3
-"""Drives the built server, with real sockets and files.
+"""Drives the built server, with real sockets and files, on the largest rooms that it allows.
 
 It's run in an empty folder, with the program's path in PROGRAM and a free port in PORT.
 """
@@ -7,6 +7,7 @@ import http.client
 import json
 import os
 import subprocess
+import time
 
 OWNER = {"name": "olga", "password": "a long password"}
 headers = {"content-type": "application/json"}
@@ -21,24 +22,118 @@ def start():
 
 def call(method, path, body=None, status=200):
     connection = http.client.HTTPConnection("127.0.0.1", int(os.environ["PORT"]), timeout=60)
+    began = time.monotonic()
     connection.request(method, path, None if body is None else json.dumps(body), headers)
     response = connection.getresponse()
     text = response.read()
     connection.close()
+    print(f"{time.monotonic() - began:6.3f} s  {method} {path[:90]}")
     assert response.status == status, (method, path, response.status, text[:500])
     return json.loads(text) if text else None
+
+
+def names(prefix, count):
+    return [f"{prefix}{i}".rjust(64, "x") for i in range(count)]
+
+
+PUZZLES, BOXES, CARDS, PRIZES = names("p", 200), names("b", 673), names("c", 63), names("r", 64)
+PROSE = "w" * 1000
+VAULT = {
+    "needs": {"cards": {"kind": "card", "many": True}, "place": {"kind": "box"}},
+    "reveals": {"prizes": {"kind": "card", "many": True}},
+    "answer": {"symbols": "0123456789", "min_length": 1, "max_length": 100, "spelled_by": "cards"},
+}
+
+
+def puzzle(inside=None):
+    return {
+        "piece": "puzzle", "type": "vault", "inside": inside, "description": PROSE,
+        "inputs": {"cards": CARDS, "place": BOXES[:1]}, "rewards": {"prizes": PRIZES},
+        "answer": "7" * len(CARDS), "hints": [PROSE] * 10,
+    }
+
+
+def largest_room():
+    """1,000 pieces. Each box is inside the next, which is the slowest order to explore them in."""
+    pieces = {name: puzzle() for name in PUZZLES}
+    for name, outer in zip(BOXES, BOXES[1:] + [None]):
+        pieces[name] = {"piece": "container", "kind": "box", "inside": outer, "description": PROSE}
+    for name in CARDS + PRIZES:
+        pieces[name] = {"piece": "clue", "kind": "card", "fragment": "7", "description": PROSE}
+    return pieces
+
+
+def play_the_widest_room():
+    """Returns the path of a game in it."""
+    call("POST", "/rooms", {"name": "wide", "pieces": largest_room()}, 201)
+    call("PUT", "/rooms/wide/pieces/one-more", {"piece": "clue", "kind": "card"}, 409)
+    call("PUT", f"/rooms/wide/pieces/{PUZZLES[0]}", puzzle())
+    assert len(call("GET", "/rooms/wide")["pieces"]) == 1000
+    assert call("GET", "/rooms/wide/check")["problems"] == []
+    assert call("GET", "/rooms/wide/flow")["most_at_once"] == 200
+    call("PUT", "/rooms/wide/ready")
+
+    game = "/rooms/wide/games/" + call("POST", "/rooms/wide/games", {"team": "Owls"}, 201)["id"]
+    assert len(call("GET", f"{game}/hints")["hints"]) == 200
+    call("POST", f"{game}/hints/{PUZZLES[2]}")
+    call("PUT", f"{game}/solved/{PUZZLES[0]}")
+    call("PUT", f"{game}/solved/{PUZZLES[1]}")
+    call("DELETE", f"{game}/solved/{PUZZLES[0]}")
+    return game
+
+
+def check_the_longest_room():
+    pieces = largest_room()
+    for name, inside, opens in zip(PUZZLES, BOXES[201:], BOXES[200:]):
+        pieces[name] = puzzle(inside) | {"inputs": {"cards": CARDS}, "rewards": {"prizes": [opens]}}
+    call("POST", "/rooms", {"name": "long", "pieces": pieces}, 201)
+    flow = call("GET", "/rooms/long/flow")
+    assert flow["longest_chain"] == PUZZLES[::-1] and flow["most_at_once"] == 1
+
+    call("PUT", f"/rooms/long/pieces/{BOXES[-1]}", pieces[BOXES[-1]] | {"inside": BOXES[0]})
+    problems = call("PUT", "/rooms/long/ready", status=409)["problems"]
+    assert problems[0]["loop"] == PUZZLES[:1] + BOXES[201:] + BOXES[:201] + PUZZLES[:1]
+
+
+def check_the_most_broken_room():
+    call("POST", "/rooms", {"name": "broken", "pieces": {name: puzzle() for name in PUZZLES}}, 201)
+    assert len(call("GET", "/rooms/broken/check")["problems"]) == 200 * (128 + 2)
+    call("PUT", "/rooms/broken/ready", status=409)
+
+
+def check_the_longest_fragments():
+    call("PUT", "/puzzle-types/runes", VAULT | {"answer": VAULT["answer"] | {"cipher": {"x": "7"}}}, 201)
+    pieces = largest_room()
+    for name in PUZZLES:
+        pieces[name]["type"] = "runes"
+    for name in CARDS:
+        pieces[name]["fragment"] = "x " * 200
+    call("POST", "/rooms", {"name": "runes", "pieces": pieces}, 201)
+    problems = call("PUT", "/rooms/runes/ready", status=409)["problems"]
+    assert [problem["problem"] for problem in problems] == ["mismatched_code"] * 200
+
+
+def refuse_a_body_full_of_pieces():
+    pieces = {f"{i}": {"piece": "clue", "kind": "k"} for i in range(190_000)}
+    call("POST", "/rooms", {"name": "crammed", "pieces": pieces}, 400)
 
 
 server = start()
 try:
     headers["authorization"] = "Bearer " + call("POST", "/login", OWNER)["token"]
-    call("PUT", "/puzzle-types/latch", {}, 201)
+    call("PUT", "/puzzle-types/vault", VAULT, 201)
+    game = play_the_widest_room()
+    check_the_longest_room()
+    check_the_most_broken_room()
+    check_the_longest_fragments()
+    refuse_a_body_full_of_pieces()
 
-    # The type is really on the disk.
+    # The data is really on the disk.
     server.kill()
     server.wait()
     server = start()
-    call("PUT", "/puzzle-types/latch", {}, 200)
+    assert call("GET", game)["solved"] == [PUZZLES[1]]
+    assert [room["ready"] for room in call("GET", "/rooms")["items"]] == [False, False, False, True]
 
     server.terminate()
     assert server.wait(10) == 0, "the server didn't stop cleanly"
