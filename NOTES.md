@@ -15,3 +15,22 @@
 5. A team is never offered a hint for a puzzle whose inputs it can't have yet.
 6. A ready room doesn't change, nor do its puzzle types, and it stays ready while a team is playing it.
 7. Only staff see a room's secrets. Only lead designers change puzzle types, and hosts can't change rooms.
+
+## Other rules
+- A draft may name pieces and types that don't exist yet. Its check reports them, and its flow covers only what can be reached.
+- Any loop keeps a room from being ready, even one that no puzzle needs. Where loops share pieces, one is reported, and mending it may show the next.
+- A puzzle can't list one piece twice among its inputs, or twice among its rewards.
+- Answers are compared character by character, with no change of case, spacing or Unicode form. A symbol is one code point.
+- A riddle's clue carries its solution as its fragment, since every answer has to be spelled.
+- In each stage of a flow, players solve every puzzle that's available. The first stage is what they find as they come in.
+- `most_at_once` is over every order of play, so it can be more than any one stage has.
+- While a ready room uses a type, only the type's description can change. A type that only drafts use can be changed or deleted.
+- A ready room has to be made a draft before it's deleted.
+- If two people replace the same piece or type, the later one wins.
+- A game lasts until a host ends it, even once it's finished, and ending it deletes it. Any host may act on any game.
+- A solved puzzle can't be taken back while another solved puzzle waits for it. Hints that were given stay given.
+- Hosts can read a whole room, with its answers and all of its hints. Rule 5 is about what's offered for a game.
+- Only OWNER_NAME and OWNER_PASSWORD make an owner, and each name works once. Accounts can't be deleted, so the owner makes a leaver a guest.
+- A name is 1 to 64 lower-case letters, digits, `-` or `_`. A description, a hint or a set of symbols has up to 1,000 bytes, an answer or a fragment 400, a team's name 200 and a cipher's mark 32.
+- There can be 1,000 types and 1,000 rooms. A room can have 1,000 games and 1,000 pieces, of which 200 can be puzzles.
+- A type has up to 16 slots on each side, 256 marks in its cipher and 100 symbols in an answer. A puzzle has up to 64 inputs, 64 rewards and 10 hints.
