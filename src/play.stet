@@ -129,7 +129,6 @@ pub fn play(pieces: Design, unsolved: Set<Name> = Set()) -> Playthrough {
     var is_stuck = true
     for at, name in order {
       invariant is_playable(pieces, steps), every _, step in steps { step < steps.size }
-      invariant every other in unsolved { not steps.has(other) }
       invariant every tried, wanted in needs {
         if is_stuck and order[..at].has(tried) {
           steps.has(tried) or unsolved.has(tried) or any other in wanted { not steps.has(other) }

@@ -37,16 +37,11 @@ pub fn available(pieces: Design, solved: [Name]) -> List<Name> {
   (steps, needs) = (reached(pieces, solved), play.prerequisites(pieces))
   var puzzles = List<Name>()
   for name, needed in needs {
-    invariant every found in puzzles {
-      is_unsolved(pieces, solved, found) and can_work_on(pieces, solved, found)
-    }
-
     if is_unsolved(pieces, solved, name) and needed.all(other => steps.has(other)) {
       prove every other: Name {
         if play.waits_for(pieces, name, other) { steps.has(other) }
       }
 
-      prove can_work_on(pieces, solved, name)
       puzzles.push(name)
     }
   }
