@@ -10,8 +10,26 @@ pub type Symbol = Text where it.char_count() == 1, "must be one character"
 // Several marks may stand for the same symbol.
 pub type Cipher = Map<Mark, Symbol> where 1 <= it.size <= 256, "must have 1 to 256 marks"
 
-// Returns none if the fragment has no marks, or one that the cipher doesn't have.
+// Whether the fragment has some marks, and the cipher has all of them.
+pub spec fn is_written_in(cipher: Cipher, fragment: Str) -> Bool {
+  marks = fragment.word_list()
+  marks.size > 0 and every mark in marks { symbol_for(cipher, mark) is not none }
+}
+
+// The symbol for each of the fragment's marks, in order.
+pub spec fn meaning(cipher: Cipher, fragment: Str) -> [u8] {
+  fragment.word_list().flat_map(mark => symbol_for(cipher, mark) else [])
+}
+
+// A proof's words are bytes of any length, and only text can be looked up.
+spec fn symbol_for(cipher: Cipher, mark: [u8]) -> [u8]? {
+  if is_utf8(mark) and mark.size <= Size.max_items() { cipher.get(mark) } else { none }
+}
+
 pub fn decode(cipher: Cipher, fragment: Str) -> Text? {
+  claim (result is not none) == is_written_in(cipher, fragment)
+  claim if result is some(text) { text == meaning(cipher, fragment) }
+
   var decoded = ""
   for mark in fragment.words() { decoded.add(try cipher.get(mark)) }
 

@@ -28,12 +28,27 @@ pub spec fn has_shape(answer: Str, shape: AnswerShape) -> Bool {
 
 // Each clue can be read, and in this order they make up the whole answer and nothing more.
 pub spec fn spell(pieces: Design, key: Cipher?, clues: [Name], answer: Str) -> Bool {
-  (every clue in clues { reading(pieces, key, clue) is not none })
-    and clues.filter_map(clue => reading(pieces, key, clue)).join("") == answer
+  (every clue in clues { can_be_read(pieces, key, clue) })
+    and clues.flat_map(clue => share_of(pieces, key, clue)) == answer
+}
+
+pub spec fn can_be_read(pieces: Design, key: Cipher?, name: Name) -> Bool {
+  pieces.get(name) is some(:clue(clue))
+    and clue.fragment is some(fragment)
+    and if key is some(marks) { cipher.is_written_in(marks, fragment) }
 }
 
 // What a clue adds to an answer, which is its fragment once any cipher is decoded.
-pub fn reading(pieces: Design, key: Cipher?, name: Name) -> Text? {
+pub spec fn share_of(pieces: Design, key: Cipher?, name: Name) -> [u8] {
+  some(:clue(clue)) = pieces.get(name) else return []
+  fragment = clue.fragment else return []
+  if key is some(marks) { cipher.meaning(marks, fragment) } else { fragment.bytes }
+}
+
+fn reading(pieces: Design, key: Cipher?, name: Name) -> Text? {
+  claim (result is not none) == can_be_read(pieces, key, name)
+  claim if result is some(text) { text == share_of(pieces, key, name) }
+
   :clue(clue) = try pieces.get(name) else return none
   fragment = try clue.fragment
   if key is some(marks) { cipher.decode(marks, fragment) } else { fragment }
@@ -94,12 +109,18 @@ fn spelling_problems(
 ) -> List<Problem> {
   claim result.is_empty() == spell(pieces, key, clues, answer)
 
-  if clues.first_where(clue => reading(pieces, key, clue) is none) is some(blank) {
-    wanted = if key is none { "fragment" } else { "fragment in its cipher" }
-    return [problem.about(name, :unreadable_clue, "is spelled by {blank}, which has no {wanted}")]
+  var spelled = ""
+  for at, clue in clues {
+    invariant spelled == clues[..at].flat_map(done => share_of(pieces, key, done))
+
+    share = reading(pieces, key, clue) else {
+      wanted = if key is none { "fragment" } else { "fragment in its cipher" }
+      return [problem.about(name, :unreadable_clue, "is spelled by {clue}, which has no {wanted}")]
+    }
+
+    spelled.add(share)
   }
 
-  spelled = clues.filter_map(clue => reading(pieces, key, clue)).join("")
   if spelled == answer { return [] }
   [
     problem.about(

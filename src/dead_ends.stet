@@ -20,7 +20,7 @@ pub spec fn has_all_named(pieces: Design) -> Bool {
 
 pub spec fn has_named(pieces: Design, piece: Piece) -> Bool {
   every other: Name {
-    (piece.place() != other or pieces.get(other) is some(:container(_)))
+    (not piece.is_inside(other) or pieces.get(other) is some(:container(_)))
       and if piece is :puzzle(puzzle) {
         if play.fills(puzzle.inputs, other) or play.fills(puzzle.rewards, other) {
           pieces.has(other)

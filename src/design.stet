@@ -59,8 +59,22 @@ pub fn is_within_limits(design: Design) -> Bool {
   design.size <= 1_000 and count_puzzles(design) <= 200
 }
 
+// The rules use these two, and the code uses `place` and `kind`, so one slip can't change both.
+pub spec fn Piece.is_inside(self, name: Name) -> Bool {
+  (self is :container(container) and container.inside == name)
+    or (self is :clue(clue) and clue.inside == name)
+    or (self is :puzzle(puzzle) and puzzle.inside == name)
+}
+
+pub spec fn Piece.is_of_kind(self, kind: Name) -> Bool {
+  (self is :container(container) and container.kind == kind)
+    or (self is :clue(clue) and clue.kind == kind)
+}
+
 // The container that a piece is in, or none if it's in the open.
 pub fn Piece.place(self) -> Name? {
+  claim every name: Name { (result == name) == @is_inside(name) }
+
   match self {
     :container(container) => container.inside
     :clue(clue) => clue.inside
@@ -70,6 +84,8 @@ pub fn Piece.place(self) -> Name? {
 
 // A puzzle has no kind, so it fits no slot.
 pub fn Piece.kind(self) -> Name? {
+  claim every kind: Name { (result == kind) == @is_of_kind(kind) }
+
   match self {
     :container(container) => container.kind
     :clue(clue) => clue.kind

@@ -25,7 +25,7 @@ pub spec fn fills_all(pieces: Design, slots: Slots, filling: Filling) -> Bool {
 // A name that no piece has is left to dead_ends.stet.
 pub spec fn fills(pieces: Design, slot: Slot, names: [Name]) -> Bool {
   (names.size == 1 or (slot.many and names.size > 1)) and every name in names {
-    if pieces.get(name) is some(piece) { piece.kind() == slot.kind }
+    if pieces.get(name) is some(piece) { piece.is_of_kind(slot.kind) }
   }
 }
 

@@ -15,7 +15,7 @@ pub spec fn reveals(pieces: Design, source: Name, reward: Name) -> Bool {
 // The rules of play. A piece waits for the container that it's in, a puzzle waits for its inputs,
 // and a reward waits for each puzzle that reveals it.
 pub spec fn waits_for(pieces: Design, name: Name, other: Name) -> Bool {
-  (pieces.get(name) is some(piece) and piece.place() == other)
+  (pieces.get(name) is some(piece) and piece.is_inside(other))
     or (pieces.get(name) is some(:puzzle(puzzle)) and fills(puzzle.inputs, other))
     or reveals(pieces, other, name)
 }
