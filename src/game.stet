@@ -53,6 +53,11 @@ pub Offer is Json { writes_null = true }
 // One for each puzzle that the team can work on now.
 pub fn Game.offers(self, pieces: Design) -> List<Offer> {
   claim every offer in result { @may_see(pieces, offer) }
+  claim every puzzle: Name {
+    if @is_at(pieces, puzzle) {
+      any offer in result { offer.puzzle == puzzle }
+    }
+  }
 
   progress.available(pieces, @solved).map(puzzle => @offer(pieces, puzzle))
 }
@@ -79,7 +84,7 @@ spec fn Game.may_see(self, pieces: Design, offer: Offer) -> Bool {
 }
 
 spec fn Game.is_at(self, pieces: Design, puzzle: Name) -> Bool {
-  not @solved.has(puzzle) and progress.can_work_on(pieces, @solved, puzzle)
+  progress.is_at(pieces, @solved, puzzle)
 }
 
 spec fn is_hint_for(pieces: Design, name: Name, hint: Text) -> Bool {

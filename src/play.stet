@@ -20,6 +20,11 @@ pub spec fn waits_for(pieces: Design, name: Name, other: Name) -> Bool {
     or reveals(pieces, other, name)
 }
 
+// Whether each of these names waits for the next.
+pub spec fn is_chain(pieces: Design, chain: [Name]) -> Bool {
+  every i in 1..chain.size { waits_for(pieces, chain[i - 1], chain[i]) }
+}
+
 // What each piece waits for. That may include names which no piece has.
 pub type Prerequisites = Map<Name, List<Name>>
 
@@ -107,16 +112,32 @@ pub spec fn is_playable(pieces: Design, steps: Playthrough) -> Bool {
   }
 }
 
+// Players who get to the start of a chain have been through all of it.
+pub proof fn follows_chain(pieces: Design, steps: Playthrough, chain: [Name], at: Int) {
+  require is_playable(pieces, steps), is_chain(pieces, chain)
+  require 0 <= at < chain.size, steps.has(chain[0])
+  decreases at
+  claim steps.has(chain[at])
+
+  if at > 0 { follows_chain(pieces, steps, chain, at - 1) }
+}
+
+pub spec fn leaves_alone(steps: Playthrough, unsolved: Set<Name>) -> Bool {
+  every name in unsolved { not steps.has(name) }
+}
+
+pub spec fn includes(steps: Playthrough, others: Playthrough) -> Bool {
+  every name, _ in others { steps.has(name) }
+}
+
 // Plays the room for as long as there's anything to get to, leaving the `unsolved` puzzles alone.
 pub fn play(pieces: Design, unsolved: Set<Name> = Set()) -> Playthrough {
-  claim is_playable(pieces, result)
-  claim every name in unsolved { not result.has(name) }
+  claim is_playable(pieces, result) and leaves_alone(result, unsolved)
 
-  // It only stops when the players are stuck.
-  claim every name, _ in pieces {
-    result.has(name)
-      or unsolved.has(name)
-      or any other: Name { waits_for(pieces, name, other) and not result.has(other) }
+  // It only stops when the players are stuck, and no other way of playing gets to anything more.
+  claim is_stuck_at(pieces, unsolved, result)
+  claim every rival: Playthrough {
+    if is_playable(pieces, rival) and leaves_alone(rival, unsolved) { includes(result, rival) }
   }
 
   needs = prerequisites(pieces)
@@ -142,7 +163,50 @@ pub fn play(pieces: Design, unsolved: Set<Name> = Set()) -> Playthrough {
       }
     }
 
-    if is_stuck { return steps }
+    if is_stuck {
+      prove is_stuck_at(pieces, unsolved, steps)
+      proof stuck_is_furthest(pieces, unsolved, steps)
+      return steps
+    }
+  }
+}
+
+pub spec fn is_stuck_at(pieces: Design, unsolved: Set<Name>, steps: Playthrough) -> Bool {
+  every name, _ in pieces {
+    steps.has(name)
+      or unsolved.has(name)
+      or any other: Name { waits_for(pieces, name, other) and not steps.has(other) }
+  }
+}
+
+pub proof fn stuck_is_furthest(pieces: Design, unsolved: Set<Name>, steps: Playthrough) {
+  require is_stuck_at(pieces, unsolved, steps)
+  claim every rival: Playthrough {
+    if is_playable(pieces, rival) and leaves_alone(rival, unsolved) { includes(steps, rival) }
+  } by {
+    prove every name, step in rival { steps.has(name) } by {
+      has_rival_step(pieces, unsolved, steps, rival, name)
+    }
+  }
+}
+
+// By induction on the rival's steps: all that this one waits for came earlier.
+proof fn has_rival_step(
+  pieces: Design,
+  unsolved: Set<Name>,
+  steps: Playthrough,
+  rival: Playthrough,
+  name: Name,
+) {
+  require is_stuck_at(pieces, unsolved, steps)
+  require is_playable(pieces, rival), leaves_alone(rival, unsolved), rival.has(name)
+  decreases rival[name] - Int.min_value()
+  claim steps.has(name)
+
+  prove every other: Name {
+    if waits_for(pieces, name, other) { steps.has(other) }
+  } by {
+    has_rival_step(pieces, unsolved, steps, rival, other)
   }
 }
 

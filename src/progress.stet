@@ -1,4 +1,5 @@
 // What a team can have, given the puzzles that it has solved.
+import ./dead_ends
 import ./design { Design }
 import ./names { Name }
 import ./play { Playthrough }
@@ -18,9 +19,26 @@ pub spec fn can_work_on(pieces: Design, solved: [Name], puzzle: Name) -> Bool {
   }
 }
 
+// Whether it's a puzzle that the team hasn't solved, and can work on.
+pub spec fn is_at(pieces: Design, solved: [Name], name: Name) -> Bool {
+  pieces.get(name) is some(:puzzle(_))
+    and not solved.has(name)
+    and can_work_on(pieces, solved, name)
+}
+
 // All that the team can get to without solving anything more.
 pub fn reached(pieces: Design, solved: [Name]) -> Playthrough {
   claim is_within_reach(pieces, solved, result)
+  claim every steps: Playthrough {
+    if is_within_reach(pieces, solved, steps) { play.includes(result, steps) }
+  }
+
+  // All that they're left without is unsolved, or waits for something else that they lack.
+  claim every name, piece in pieces {
+    result.has(name) or (piece is :puzzle(_) and not solved.has(name)) or any other: Name {
+      play.waits_for(pieces, name, other) and not result.has(other)
+    }
+  }
 
   unsolved = pieces.keys().filter(name => is_unsolved(pieces, solved, name))
   play.play(pieces, Set.of(unsolved))
@@ -28,10 +46,11 @@ pub fn reached(pieces: Design, solved: [Name]) -> Playthrough {
 
 // The unsolved puzzles that the team can work on now.
 pub fn available(pieces: Design, solved: [Name]) -> List<Name> {
-  claim every name in result {
-    pieces.get(name) is some(:puzzle(_))
-      and not solved.has(name)
-      and can_work_on(pieces, solved, name)
+  claim every name: Name { result.has(name) == is_at(pieces, solved, name) }
+
+  // In a room that can be finished, no team is left with nothing to work on before the end.
+  claim if result.is_empty() and dead_ends.can_be_finished(pieces) {
+    every name, piece in pieces { piece is not :puzzle(_) or solved.has(name) }
   }
 
   (steps, needs) = (reached(pieces, solved), play.prerequisites(pieces))
@@ -46,7 +65,28 @@ pub fn available(pieces: Design, solved: [Name]) -> List<Name> {
     }
   }
 
+  prove if puzzles.is_empty() { play.is_stuck_at(pieces, Set(), steps) }
+  proof if puzzles.is_empty() { play.stuck_is_furthest(pieces, Set(), steps) }
   puzzles
+}
+
+// A team is never at a puzzle that an unsolved one stands in the way of, however many containers,
+// clues and solved puzzles lie between the two.
+pub proof fn nothing_unsolved_is_skipped(pieces: Design, solved: [Name], chain: [Name]) {
+  require chain.size >= 2, play.is_chain(pieces, chain), can_work_on(pieces, solved, chain[0])
+  claim every i in 1..chain.size {
+    pieces.has(chain[i]) and (pieces.get(chain[i]) is not some(:puzzle(_)) or solved.has(chain[i]))
+  }
+
+  prove every steps: Playthrough {
+    if play.is_playable(pieces, steps) and steps.has(chain[1]) {
+      every i in 1..chain.size { steps.has(chain[i]) }
+    }
+  } by {
+    prove every i in 1..chain.size { steps.has(chain[i]) } by {
+      play.follows_chain(pieces, steps, chain[1..], i - 1)
+    }
+  }
 }
 
 fn is_unsolved(pieces: Design, solved: [Name], name: Name) -> Bool {
