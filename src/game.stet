@@ -3,7 +3,8 @@ import error
 import json { Json }
 import server/store
 import ./design { Design }
-import ./names { Name }
+import ./names { Name, Prose }
+import ./play { Playthrough }
 import ./progress
 
 pub type Team = Text where 1 <= it.size <= 200, "must be 1 to 200 bytes"
@@ -20,11 +21,21 @@ pub Game is Equal
 
 pub fn Game.new(team: Team, started: Moment) -> Game { Game { team, started } }
 
+pub spec fn Game.hints_had(self, puzzle: Name) -> Int { @hints_given.get(puzzle) else 0 }
+
+// Whether a team could have solved just these puzzles, without skipping one on the way.
+pub spec fn could_have_solved(pieces: Design, solved: [Name]) -> Bool {
+  any steps: Playthrough {
+    progress.is_within_reach(pieces, solved, steps) and every name in solved { steps.has(name) }
+  }
+}
+
 // Recording a puzzle again changes nothing, since two hosts may both see it solved.
 pub fn Game.solve(edit self, pieces: Design, puzzle: Name) {
-  claim if succeeds { @solved.has(puzzle) }
-  claim @solved == old @solved
-    or (@solved == old @solved + [puzzle] and progress.can_work_on(pieces, old @solved, puzzle))
+  claim succeeds == ((old @solved).has(puzzle) or (old self).is_at(pieces, puzzle))
+  claim @solved
+    == if (old self).is_at(pieces, puzzle) { old @solved + [puzzle] } else { old @solved }
+  claim identical(self, Game { ..old self, solved: @solved })
 
   if @solved.has(puzzle) { return }
   @check_is_available(pieces, puzzle)
@@ -33,6 +44,11 @@ pub fn Game.solve(edit self, pieces: Design, puzzle: Name) {
 
 // Takes back a puzzle that was recorded by mistake.
 pub fn Game.unsolve(edit self, pieces: Design, puzzle: Name) {
+  spec others = (old @solved).filter(other => other != puzzle)
+  claim succeeds == ((old @solved).has(puzzle) and could_have_solved(pieces, others))
+  claim @solved == if succeeds { others } else { old @solved }
+  claim identical(self, Game { ..old self, solved: @solved })
+
   if not @solved.has(puzzle) { fail error.not_found() }
   rest = @solved.filter(other => other != puzzle)
   steps = progress.reached(pieces, rest)
@@ -64,10 +80,17 @@ pub fn Game.offers(self, pieces: Design) -> List<Offer> {
 
 // Records that the puzzle's next hint was given, and returns it.
 pub fn Game.give_hint(edit self, pieces: Design, puzzle: Name) -> Text {
-  claim @solved == old @solved
-  claim if succeeds {
-    @is_at(pieces, puzzle) and is_hint_for(pieces, puzzle, result)
+  spec hints = hints_for(pieces, puzzle)
+  spec had = (old self).hints_had(puzzle)
+  claim succeeds == ((old self).is_at(pieces, puzzle) and had < hints.size)
+
+  // It's the gentlest hint that the team hasn't had, so none is skipped or repeated.
+  claim if succeeds { result == hints[had] and @hints_had(puzzle) == had + 1 }
+  claim every other: Name {
+    if fails or other != puzzle { @hints_had(other) == (old self).hints_had(other) }
   }
+
+  claim identical(self, Game { ..old self, hints_given: @hints_given })
 
   @check_is_available(pieces, puzzle)
   offer = @offer(pieces, puzzle)
@@ -76,19 +99,27 @@ pub fn Game.give_hint(edit self, pieces: Design, puzzle: Name) -> Text {
   hint
 }
 
-// An offer spoils nothing if it's for a puzzle that the team is at, and has only that one's hints.
+// An offer spoils nothing if it's for a puzzle that the team is at, and has only the hints that the
+// team has had for it and the one after those.
 spec fn Game.may_see(self, pieces: Design, offer: Offer) -> Bool {
+  (hints, had) = (hints_for(pieces, offer.puzzle), @hints_had(offer.puzzle))
   @is_at(pieces, offer.puzzle)
-    and (every hint in offer.given { is_hint_for(pieces, offer.puzzle, hint) })
-    and if offer.next is some(hint) { is_hint_for(pieces, offer.puzzle, hint) }
+    and offer.given.size == had
+    and had <= hints.size
+    and (every i, hint in offer.given { hint == hints[i] })
+    and if offer.next is some(hint) {
+      had < hints.size and hint == hints[had]
+    } else {
+      had == hints.size
+    }
 }
 
 spec fn Game.is_at(self, pieces: Design, puzzle: Name) -> Bool {
   progress.is_at(pieces, @solved, puzzle)
 }
 
-spec fn is_hint_for(pieces: Design, name: Name, hint: Text) -> Bool {
-  pieces.get(name) is some(:puzzle(puzzle)) and any written in puzzle.hints { written == hint }
+spec fn hints_for(pieces: Design, name: Name) -> [Prose] {
+  if pieces.get(name) is some(:puzzle(puzzle)) { puzzle.hints } else { [] }
 }
 
 fn Game.offer(self, pieces: Design, name: Name) -> Offer {
@@ -98,7 +129,7 @@ fn Game.offer(self, pieces: Design, name: Name) -> Offer {
 }
 
 fn Game.check_is_available(self, pieces: Design, puzzle: Name) {
-  claim if succeeds { @is_at(pieces, puzzle) }
+  claim succeeds == @is_at(pieces, puzzle)
 
   if pieces.get(puzzle) is not some(:puzzle(_)) { fail error.not_found() }
   if not progress.available(pieces, @solved).has(puzzle) {
