@@ -1,6 +1,6 @@
 // Finds the puzzles that players can never reach, and why.
-import graph
 import ./design { Design, Piece }
+import ./loops
 import ./names { Name }
 import ./play { Playthrough, Prerequisites }
 import ./problem { Problem }
@@ -40,7 +40,9 @@ pub fn problems(pieces: Design) -> List<Problem> {
   }
 
   for name, piece in pieces { found.append(broken_links(pieces, name, piece)) }
-  found + loops(needs).map(circle => circular_lock(circle)) + unreachable_puzzles(pieces, needs)
+  found
+    + loops.find(pieces, needs).map(circle => circular_lock(circle))
+    + unreachable_puzzles(pieces, needs)
 }
 
 fn broken_links(pieces: Design, name: Name, piece: Piece) -> List<Problem> {
@@ -70,23 +72,6 @@ fn missing(pieces: Design, name: Name, links: [Name]) -> List<Problem> {
   links.filter(other => not pieces.has(other)).map(other => {
     problem.about(name, :missing_piece, "names {other}, which isn't in the room")
   })
-}
-
-// One loop for each group of pieces that all wait for each other, since a group can have
-// exponentially many. It's the shortest loop through the group's first piece.
-fn loops(needs: Prerequisites) -> List<List<Name>> {
-  names = needs.keys()
-  waiting =
-    graph.Graph.of_lists(needs.map((_, needed) => needed.filter_map(n => needs.position(n))))
-  var found = List<List<Name>>(), reported = Set<Int>()
-  for start, on_loop in waiting.cycles() {
-    group = on_loop else continue
-    if not reported.add(group) { continue }
-    path = waiting.shortest_path(start, node => node == start) else panic("it's on a loop")
-    found.push(path.map(node => names[node]))
-  }
-
-  found
 }
 
 fn circular_lock(circle: List<Name>) -> Problem {

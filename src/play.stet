@@ -28,15 +28,26 @@ pub spec fn is_chain(pieces: Design, chain: [Name]) -> Bool {
 // What each piece waits for. That may include names which no piece has.
 pub type Prerequisites = Map<Name, List<Name>>
 
-pub fn prerequisites(pieces: Design) -> Prerequisites {
-  claim every name: Name { result.has(name) == pieces.has(name) }
-  claim every name, needed in result {
+pub spec fn are_prerequisites(pieces: Design, needs: Prerequisites) -> Bool {
+  (every name: Name { needs.has(name) == pieces.has(name) }) and every name, needed in needs {
     every other: Name { needed.has(other) == waits_for(pieces, name, other) }
   }
+}
+
+pub fn prerequisites(pieces: Design) -> Prerequisites {
+  claim are_prerequisites(pieces, result)
 
   sources = sources_of_rewards(pieces)
   var needs = Prerequisites()
   for name, piece in pieces {
+    invariant every done: Name {
+      needs.has(done) == (pieces.has(done) and not _rest.has(done))
+    }
+
+    invariant every done, listed in needs {
+      every other: Name { listed.has(other) == waits_for(pieces, done, other) }
+    }
+
     var needed = List<Name>()
     if piece.place() is some(container) { needed.push(container) }
     if piece is :puzzle(puzzle) { needed.append(design.pieces_in(puzzle.inputs)) }
@@ -50,6 +61,17 @@ pub fn prerequisites(pieces: Design) -> Prerequisites {
 // Each piece's node is its position in `needs`, and leads to the pieces that it waits for.
 pub fn as_graph(needs: Prerequisites) -> graph.Graph {
   graph.Graph.of_lists(needs.map((_, needed) => needed.filter_map(name => needs.position(name))))
+}
+
+// Pieces have the same number if they wait for each other. Otherwise a piece's number is higher
+// than that of anything it waits for.
+pub fn groups(needs: Prerequisites) -> Map<Name, Int> {
+  claim every name: Name { result.has(name) == needs.has(name) }
+
+  labels = as_graph(needs).strongly_connected_components().labels
+  var numbers = Map<Name, Int>()
+  for name, _ in needs { numbers[name] = labels[numbers.size] }
+  numbers
 }
 
 // The puzzles that reveal each reward.
@@ -215,6 +237,6 @@ proof fn has_rival_step(
 fn earliest_first(needs: Prerequisites) -> List<Name> {
   claim every name: Name { result.has(name) == needs.has(name) }
 
-  groups = as_graph(needs).strongly_connected_components().labels
-  needs.keys().sorted_by(name => groups[needs.position(name) else panic("it's one of the keys")])
+  numbers = groups(needs)
+  needs.keys().sorted_by(name => numbers[name])
 }

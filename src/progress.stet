@@ -56,12 +56,23 @@ pub fn available(pieces: Design, solved: [Name]) -> List<Name> {
   (steps, needs) = (reached(pieces, solved), play.prerequisites(pieces))
   var puzzles = List<Name>()
   for name, needed in needs {
+    invariant every done: Name {
+      puzzles.has(done) == (is_at(pieces, solved, done) and not _rest.has(done))
+    }
+
     if is_unsolved(pieces, solved, name) and needed.all(other => steps.has(other)) {
       prove every other: Name {
         if play.waits_for(pieces, name, other) { steps.has(other) }
       }
 
       puzzles.push(name)
+    }
+  }
+
+  prove every name: Name { puzzles.has(name) == is_at(pieces, solved, name) }
+  prove every name, _ in pieces {
+    if is_unsolved(pieces, solved, name) and not can_work_on(pieces, solved, name) {
+      any other: Name { play.waits_for(pieces, name, other) and not steps.has(other) }
     }
   }
 
