@@ -56,6 +56,7 @@ fn reading(pieces: Design, key: Cipher?, name: Name) -> Text? {
 
 pub fn problems(pieces: Design, types: Catalog) -> List<Problem> {
   claim result.is_empty() == all_match(pieces, types)
+  claim problem.are_mismatches(result)
 
   var found = List<Problem>()
   for name, piece in pieces {
@@ -74,6 +75,7 @@ fn puzzle_problems(
   puzzle: Puzzle,
 ) -> List<Problem> {
   claim result.is_empty() == matches(pieces, wanted, puzzle)
+  claim problem.are_mismatches(result)
 
   match (wanted, puzzle.answer) {
     (none, none) => []
@@ -89,6 +91,7 @@ fn puzzle_problems(
 
 fn shape_problems(name: Name, answer: Str, shape: AnswerShape) -> List<Problem> {
   claim result.is_empty() == has_shape(answer, shape)
+  claim problem.are_mismatches(result)
 
   (symbols, allowed) = (answer.char_list(), shape.symbols.char_list())
   if not shape.min_length <= symbols.size <= shape.max_length {
@@ -108,6 +111,7 @@ fn spelling_problems(
   answer: Str,
 ) -> List<Problem> {
   claim result.is_empty() == spell(pieces, key, clues, answer)
+  claim problem.are_mismatches(result)
 
   var spelled = ""
   for at, clue in clues {

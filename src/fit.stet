@@ -31,6 +31,7 @@ pub spec fn fills(pieces: Design, slot: Slot, names: [Name]) -> Bool {
 
 pub fn problems(pieces: Design, types: Catalog) -> List<Problem> {
   claim result.is_empty() == follows_types(pieces, types)
+  claim problem.are_mismatches(result)
 
   var found = List<Problem>()
   for name, piece in pieces {
@@ -42,6 +43,7 @@ pub fn problems(pieces: Design, types: Catalog) -> List<Problem> {
 
 fn puzzle_problems(pieces: Design, types: Catalog, name: Name, puzzle: Puzzle) -> List<Problem> {
   claim result.is_empty() == follows_type(pieces, types, puzzle)
+  claim problem.are_mismatches(result)
 
   definition = types.get(puzzle.type_name) else return [
     problem.about(name, :unknown_type, "has the type {puzzle.type_name}, which isn't defined"),
@@ -60,6 +62,7 @@ fn filling_problems(
   filling: Filling,
 ) -> List<Problem> {
   claim result.is_empty() == fills_all(pieces, slots, filling)
+  claim problem.are_mismatches(result)
 
   var found = List<Problem>()
   for label, _ in filling {
@@ -86,6 +89,7 @@ fn slot_problems(
   names: [Name],
 ) -> List<Problem> {
   claim result.is_empty() == fills(pieces, slot, names)
+  claim problem.are_mismatches(result)
 
   if names.is_empty() {
     return [problem.about(name, :empty_slot, "has nothing for {label}")]

@@ -7,14 +7,12 @@ import ./problem { Problem }
 import ./puzzle_type { Catalog }
 
 pub spec fn is_sound(pieces: Design, types: Catalog) -> Bool {
-  dead_ends.has_all_named(pieces)
-    and dead_ends.can_be_finished(pieces)
-    and fit.follows_types(pieces, types)
-    and codes.all_match(pieces, types)
+  dead_ends.is_clear(pieces) and fit.follows_types(pieces, types) and codes.all_match(pieces, types)
 }
 
 pub fn problems(pieces: Design, types: Catalog) -> List<Problem> {
-  claim if result.is_empty() { is_sound(pieces, types) }
+  claim result.is_empty() == is_sound(pieces, types)
+  claim dead_ends.reports_loops(pieces, result) and dead_ends.reports_unreachable(pieces, result)
 
   dead_ends.problems(pieces) + fit.problems(pieces, types) + codes.problems(pieces, types)
 }

@@ -29,6 +29,14 @@ pub Problem is Json {
   circle as "loop"
 }
 
+// Whether these are about types and codes. Only dead_ends.stet reports the other faults.
+pub spec fn are_mismatches(found: [Problem]) -> Bool {
+  every one in found {
+    one.fault is not (:no_puzzles | :missing_piece | :not_a_container | :circular_lock
+      | :unreachable)
+  }
+}
+
 // `predicate` finishes a sentence that begins with the piece's name.
 pub fn about(piece: Name, fault: Fault, predicate: Str) -> Problem {
   Problem { fault, piece, message: "{piece} {predicate}" }

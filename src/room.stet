@@ -1,6 +1,7 @@
 // A stored room, which is a draft until it's marked ready. Only this module can edit one.
 import error
 import server/store
+import ./dead_ends
 import ./design { Design, Piece }
 import ./inspection
 import ./names { Name }
@@ -44,7 +45,8 @@ pub fn Room.check_is_draft(self) {
 // Returns the problems that keep it a draft, if there are any.
 pub fn Room.mark_ready(edit self, types: Catalog) -> List<Problem> {
   claim @is_ready == result.is_empty()
-  claim if @is_ready { inspection.is_sound(@design, types) }
+  claim @is_ready == inspection.is_sound(@design, types) and identical(@design, old @design)
+  claim dead_ends.reports_loops(@design, result) and dead_ends.reports_unreachable(@design, result)
 
   problems = inspection.problems(@design, types)
   @is_ready = problems.is_empty()
