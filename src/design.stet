@@ -93,7 +93,13 @@ pub fn Piece.kind(self) -> Name? {
   }
 }
 
+pub spec fn uses_type(design: Design, type_name: Name) -> Bool {
+  any _, piece in design { piece is :puzzle(puzzle) and puzzle.type_name == type_name }
+}
+
 pub fn types_used(design: Design) -> Set<Name> {
+  claim every name: Name { result.has(name) == uses_type(design, name) }
+
   Set.of(design.filter_map((_, piece) => if piece is :puzzle(puzzle) {
     puzzle.type_name
   } else {

@@ -1,4 +1,6 @@
 // The stored data, and the rules that it follows. All staff may read every row, so none is private.
+part state_invariants
+
 import error
 import server/saved_state { Tx }
 import server/store
@@ -6,6 +8,7 @@ import ./access { Role }
 import ./design { Design }
 import ./game { Game }
 import ./inspection
+import ./names { Name }
 import ./puzzle_type { Catalog, PuzzleType }
 import ./room { Room }
 
@@ -13,8 +16,22 @@ pub data RoomIndexes { ready_with_type: store.Index<Text> }
 
 pub RoomIndexes is store.Indexes<Text, Room> {
   fn add_keys(edit self, _name: Text, room: Room) {
+    claim every name: Name {
+      @ready_with_type.has(name)
+        == ((old @ready_with_type).has(name)
+          or (room.is_ready and design.uses_type(room.design, name)))
+    }
+
     if not room.is_ready { return }
-    for type_name in design.types_used(room.design) { @ready_with_type.add(type_name) }
+
+    used = design.types_used(room.design).keys()
+    for at, type_name in used {
+      invariant every name: Name {
+        @ready_with_type.has(name) == ((old @ready_with_type).has(name) or used[..at].has(name))
+      }
+
+      @ready_with_type.add(type_name)
+    }
   }
 }
 
@@ -36,6 +53,10 @@ pub fn State.game(self, room: Str, id: Str) -> Game { error.found(@games.get((ro
 
 // The types that these puzzles use, as far as they're defined.
 pub fn State.types_for(self, pieces: Design) -> Catalog {
+  claim every name: Name {
+    if design.uses_type(pieces, name) { identical(result.get(name), @types.row(name)) }
+  }
+
   Map.of_pairs(design.types_used(pieces).filter_map(name => (name, try @types.get(name))))
 }
 
@@ -54,7 +75,26 @@ pub State is saved_state.Stored {
     State { types: _, rooms: _, games: _ } = after
     guard_roles(before, after, edit tx)
     guard_quotas(before, after, edit tx)
-    guard_ready_rooms(before, after, edit tx)
+
+    // These are also proved for every route, including any that's added later.
+    are_sound = tx.keeps_rule("a ready room has no problems", ready_rooms_are_sound(before, after))
+    proved require are_sound
+
+    kept_pieces = tx.keeps_rule("a ready room keeps its pieces", keeps_pieces(before, after))
+    proved require kept_pieces
+
+    kept_types = tx.keeps_rule("a ready room keeps its puzzle types", keeps_types(before, after))
+    proved require kept_types
+
+    stay_ready = played_rooms_are_ready(before, after)
+    tx.guard_rule("only a ready room has games", stay_ready)
+
+    // These never run. Only tests skip them, and package.stet keeps routes from doing so.
+    if not tx.skips_proof {
+      proved require if before.plays_only_ready_rooms() {
+        stay_ready and after.plays_only_ready_rooms()
+      }
+    }
   }
 }
 
@@ -104,34 +144,30 @@ fn guard_quotas(before: State, after: State, edit tx: Tx) {
   )
 }
 
-fn guard_ready_rooms(before: State, after: State, edit tx: Tx) {
-  is_sound = after.rooms.all_changes(before.rooms, (_, _, saved) => {
+fn ready_rooms_are_sound(before: State, after: State) -> Bool {
+  after.rooms.all_changes(before.rooms, (_, _, saved) => {
     room = saved else return true
     not room.is_ready or inspection.problems(room.design, after.types_for(room.design)).is_empty()
   })
+}
 
-  tx.guard_rule("a ready room has no problems", is_sound)
-
-  keeps_pieces = after.rooms.all_changes(before.rooms, (_, earlier, saved) => {
+fn keeps_pieces(before: State, after: State) -> Bool {
+  after.rooms.all_changes(before.rooms, (_, earlier, saved) => {
     room = earlier else return true
     not room.is_ready or saved is some(now) and now.design == room.design
   })
+}
 
-  tx.guard_rule("a ready room keeps its pieces", keeps_pieces)
-
-  keeps_types = after.types.all_changes(before.types, (name, earlier, saved) => {
+fn keeps_types(before: State, after: State) -> Bool {
+  after.types.all_changes(before.types, (name, earlier, saved) => {
     definition = earlier else return true
     not after.has_ready_room_with(name) or saved is some(now) and now.works_like(definition)
   })
+}
 
-  tx.guard_rule("a ready room keeps its puzzle types", keeps_types)
-
-  played_only_if_ready = after.games.all_changes(
-    before.games,
-    ((room, _), _, _) => after.is_ready_if_played(room),
-  ) and after.rooms.all_changes(before.rooms, (room, _, _) => after.is_ready_if_played(room))
-
-  tx.guard_rule("only a ready room has games", played_only_if_ready)
+fn played_rooms_are_ready(before: State, after: State) -> Bool {
+  after.games.all_changes(before.games, ((room, _), _, _) => after.is_ready_if_played(room))
+    and after.rooms.all_changes(before.rooms, (room, _, _) => after.is_ready_if_played(room))
 }
 
 fn State.is_ready_if_played(self, name: Str) -> Bool {
