@@ -35,3 +35,11 @@ pub fn decode(cipher: Cipher, fragment: Str) -> Text? {
 
   if decoded.is_empty() { none } else { decoded }
 }
+
+pub proof fn equal_ciphers_read_alike(cipher: Cipher, other: Cipher, fragment: Str) {
+  require cipher == other
+  claim is_written_in(cipher, fragment) == is_written_in(other, fragment)
+  claim meaning(cipher, fragment) == meaning(other, fragment)
+
+  prove every mark in fragment.word_list() { symbol_for(cipher, mark) == symbol_for(other, mark) }
+}

@@ -134,3 +134,43 @@ fn spelling_problems(
     ),
   ]
 }
+
+pub proof fn equal_shapes_match_alike(
+  pieces: Design,
+  wanted: AnswerShape?,
+  other: AnswerShape?,
+  puzzle: Puzzle,
+) {
+  require wanted == other
+  claim if matches(pieces, wanted, puzzle) { matches(pieces, other, puzzle) }
+
+  if wanted is some(shape)
+      and other is some(same)
+      and puzzle.answer is some(answer)
+      and puzzle.inputs.get(shape.spelled_by) is some(clues) {
+    equal_keys_spell_alike(pieces, shape.cipher, same.cipher, clues, answer)
+  }
+}
+
+proof fn equal_keys_spell_alike(
+  pieces: Design,
+  key: Cipher?,
+  other: Cipher?,
+  clues: [Name],
+  answer: Str,
+) {
+  require key == other
+  claim spell(pieces, key, clues, answer) == spell(pieces, other, clues, answer)
+
+  prove every name in clues {
+    can_be_read(pieces, key, name) == can_be_read(pieces, other, name)
+      and share_of(pieces, key, name) == share_of(pieces, other, name)
+  } by {
+    if key is some(marks)
+        and other is some(same)
+        and pieces.get(name) is some(:clue(clue))
+        and clue.fragment is some(fragment) {
+      cipher.equal_ciphers_read_alike(marks, same, fragment)
+    }
+  }
+}

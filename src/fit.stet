@@ -106,3 +106,8 @@ fn slot_problems(
     problem.about(name, :wrong_kind, "has {other} for {label}, which takes the kind {slot.kind}")
   })
 }
+
+pub proof fn equal_slots_fill_alike(pieces: Design, slots: Slots, others: Slots, filling: Filling) {
+  require slots == others
+  claim if fills_all(pieces, slots, filling) { fills_all(pieces, others, filling) }
+}

@@ -7,6 +7,7 @@ import server/store
 import ./access { Role }
 import ./design { Design }
 import ./game { Game }
+import ./dead_ends
 import ./inspection
 import ./names { Name }
 import ./puzzle_type { Catalog, PuzzleType }
@@ -94,6 +95,8 @@ pub State is saved_state.Stored {
       proved require if before.plays_only_ready_rooms() {
         stay_ready and after.plays_only_ready_rooms()
       }
+
+      proved require if before.has_only_sound_rooms() { after.has_only_sound_rooms() }
     }
   }
 }

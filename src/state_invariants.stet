@@ -8,4 +8,23 @@ spec fn State.plays_only_ready_rooms(self) -> Bool {
   }
 }
 
-pub proof fn new_state_is_valid() { claim State {}.plays_only_ready_rooms() }
+// Each ready room is sound by the types that are stored now. This reads the table itself, and not
+// `types_for` or the index.
+spec fn State.has_only_sound_rooms(self) -> Bool {
+  every name: Text {
+    if @rooms.row(name) is some(room) and room.is_ready { @is_sound(room.design) }
+  }
+}
+
+spec fn State.is_sound(self, pieces: Design) -> Bool {
+  dead_ends.is_clear(pieces) and every _, piece in pieces {
+    if piece is :puzzle(puzzle) {
+      @types.row(puzzle.type_name) is some(definition)
+        and inspection.suits(pieces, definition, puzzle)
+    }
+  }
+}
+
+pub proof fn new_state_is_valid() {
+  claim State {}.plays_only_ready_rooms() and State {}.has_only_sound_rooms()
+}
