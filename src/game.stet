@@ -19,7 +19,23 @@ pub type Game {
 pub Game is store.Row
 pub Game is Equal
 
-pub fn Game.new(team: Team, started: Moment) -> Game { Game { team, started } }
+pub fn Game.new(team: Team, started: Moment) -> Game {
+  claim result.is_new()
+
+  Game { team, started }
+}
+
+pub spec fn Game.is_new(self) -> Bool { @solved.is_empty() and @hints_given.is_empty() }
+
+// Since `earlier`, only puzzles that the team was at have been solved or had a hint, and none has
+// had more than one.
+pub spec fn Game.follows(self, earlier: Game, pieces: Design) -> Bool {
+  (every puzzle in @solved { earlier.solved.has(puzzle) or earlier.is_at(pieces, puzzle) })
+    and every puzzle: Name {
+      @hints_had(puzzle) == earlier.hints_had(puzzle)
+        or (@hints_had(puzzle) == earlier.hints_had(puzzle) + 1 and earlier.is_at(pieces, puzzle))
+    }
+}
 
 pub spec fn Game.hints_had(self, puzzle: Name) -> Int { @hints_given.get(puzzle) else 0 }
 
@@ -68,12 +84,7 @@ pub Offer is Json { writes_null = true }
 
 // One for each puzzle that the team can work on now.
 pub fn Game.offers(self, pieces: Design) -> List<Offer> {
-  claim every offer in result { @may_see(pieces, offer) }
-  claim every puzzle: Name {
-    if @is_at(pieces, puzzle) {
-      any offer in result { offer.puzzle == puzzle }
-    }
-  }
+  claim @is_offered(pieces, result)
 
   progress.available(pieces, @solved).map(puzzle => @offer(pieces, puzzle))
 }
@@ -97,6 +108,15 @@ pub fn Game.give_hint(edit self, pieces: Design, puzzle: Name) -> Text {
   hint = offer.next else fail error.conflict("that puzzle has no hints left", code: "no_more_hints")
   @hints_given[puzzle] = offer.given.size + 1
   hint
+}
+
+// No offer spoils anything, and no puzzle that the team is at is left out.
+pub spec fn Game.is_offered(self, pieces: Design, offers: [Offer]) -> Bool {
+  (every offer in offers { @may_see(pieces, offer) }) and every puzzle: Name {
+    if @is_at(pieces, puzzle) {
+      any offer in offers { offer.puzzle == puzzle }
+    }
+  }
 }
 
 // An offer spoils nothing if it's for a puzzle that the team is at, and has only the hints that the

@@ -9,7 +9,7 @@ import ./game { Game, Offer, Team }
 import ./names { Name }
 import ./paging { Listing, Wanted }
 import ./progress
-import ./state { database }
+import ./state { database, State }
 
 pub fn add_routes(edit router: http.Router<Text>) {
   router.write("POST /rooms/:room/games", start)
@@ -108,9 +108,18 @@ fn unsolve(host: Host, request: Request, room: Name, id: Str, puzzle: Name) -> R
 data Offers is Json { hints: List<Offer> }
 
 fn offer_hints(_: Host, request: Request, room: Name, id: Str) -> Offers {
-  database.read(request, state => Offers {
-    hints: state.game(room, id).offers(state.room(room).design),
-  })
+  database.read(request, state => offers_in(state, room, id))
+}
+
+fn offers_in(state: State, room: Name, id: Str) -> Offers {
+  claim succeeds == (state.games.has((room, id)) and state.rooms.has(room))
+  claim if succeeds {
+    state.games.row((room, id)) is some(game)
+      and state.rooms.row(room) is some(played)
+      and game.is_offered(played.design, result.hints)
+  }
+
+  Offers { hints: state.game(room, id).offers(state.room(room).design) }
 }
 
 data GivenHint is Json { puzzle: Name, hint: Text }

@@ -97,6 +97,7 @@ pub State is saved_state.Stored {
       }
 
       proved require if before.has_only_sound_rooms() { after.has_only_sound_rooms() }
+      proved require games_follow_play(before, after)
     }
   }
 }

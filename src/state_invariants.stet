@@ -25,6 +25,20 @@ spec fn State.is_sound(self, pieces: Design) -> Bool {
   }
 }
 
+// A game starts with nothing solved and no hints, and each change to it follows its own room.
+spec fn games_follow_play(before: State, after: State) -> Bool {
+  every key: (Text, Text) {
+    if after.games.row(key) is some(game) {
+      if before.games.row(key) is some(earlier) {
+        identical(game, earlier)
+          or before.rooms.row(key.0) is some(room) and game.follows(earlier, room.design)
+      } else {
+        game.is_new()
+      }
+    }
+  }
+}
+
 pub proof fn new_state_is_valid() {
   claim State {}.plays_only_ready_rooms() and State {}.has_only_sound_rooms()
 }
