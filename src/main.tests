@@ -4,6 +4,7 @@ import tasks
 import server/access_test { Customer }
 import server/request_search
 import server/scenarios { TestClient, anonymous, as_user, kill, start }
+import server/two_worlds
 
 with scenarios
 
@@ -345,6 +346,51 @@ test "whatever fails, hosts who give hints at once and retry don't skip or repea
     hints = hosts.map(host => host.post("{game}/hints/dial", "").text_at("hint"))
     expect hints.sorted() == ["Look in the desk.", "Red first."]
     expect hal.get("{game}/hints").int_at("hints.0.given.size") == 2
+  })
+}
+
+// The test below tries each word of its scene in each route, so this has as few as it can.
+const cell = `
+  {"name":"cell","pieces":{"red":{"piece":"clue","kind":"card","fragment":"471"},
+  "dial":{"piece":"puzzle","type":"dial","answer":"471","inputs":{"card":["red"]},"hints":["red"]}}}
+  `
+
+const dial = `
+  {"needs":{"card":{"kind":"card"}},
+  "answer":{"symbols":"471","min_length":3,"max_length":3,"spelled_by":"card"}}
+  `
+
+test "a guest or a stranger can't tell that a room, its types or its games exist" {
+  set_time_limit(5m)
+  is_guest = each(true, false)
+  two_worlds.run(with_server, worlds => {
+    (olga, outsider) = (owner(), if is_guest { enter("/join", "gus") } else { anonymous() })
+    _ = worlds.secretly(owner: olga, outsiders: [outsider], () => {
+      expect olga.put("/puzzle-types/dial", dial).status() == 201
+      expect olga.post("/rooms", cell).status() == 201
+      expect olga.put("/rooms/cell/ready", "").status() == 200
+      olga.post("/rooms/cell/games", owls)
+    })
+
+    // two_worlds can't make up these three by itself.
+    _ = outsider.put("/rooms/cell/pieces/red", card)
+    _ = outsider.delete("/rooms/cell/pieces/red")
+    _ = outsider.delete("/puzzle-types/dial")
+  })
+}
+
+test "a host who has left can't get a hint again by repeating its request" {
+  with_server(() => {
+    (hal, game) = start_game()
+    repeater = hal.with_header("idempotency-key", "k")
+    for _ in 0..2 {
+      expect repeater.post("{game}/hints/dial", "").text_at("hint") == "Look in the desk."
+    }
+
+    id = anonymous().post("/login", "name=hal&password=hal+password", :form).text_at("id")
+    expect set_role(owner(), id, :guest) == 204
+    refusal = repeater.post("{game}/hints/dial", "")
+    expect refusal.status() == 403 and not refusal.contains("Look in the desk.")
   })
 }
 
