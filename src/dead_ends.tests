@@ -62,10 +62,7 @@ test "a puzzle is unreachable exactly when it depends on a loop or a missing pie
   pieces = samples.sketched(sketches)
   found = problems(pieces)
   for name, piece in pieces {
-    is_cut_off = ancestors(pieces, name)
-      .any(other => not pieces.has(other) or ancestors(pieces, other).has(other))
-
     is_reported = found.any(problem => problem.fault is :unreachable and problem.piece == name)
-    expect is_reported == (is_cut_off and piece is :puzzle(_))
+    expect is_reported == (samples.is_cut_off(pieces, name) and piece is :puzzle(_))
   }
 }

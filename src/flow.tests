@@ -50,21 +50,43 @@ fn most_available(before: Map<Name, Set<Name>>) -> Int {
   most
 }
 
+// A draft may have loops and missing pieces, and its flow leaves out whatever those cut off.
 test "the flow agrees with playing the room in every order" (sketches: List<Sketch>) {
-  pieces = samples.without_loops(sketches)
-  puzzles = Set.of(pieces.keys().filter(name => pieces[name] is :puzzle(_)))
+  pieces = each(samples.without_loops(sketches), samples.sketched(sketches))
+  reachable = Set.of(pieces.keys().filter(name => not samples.is_cut_off(pieces, name)))
+  puzzles = reachable.filter(name => pieces[name] is :puzzle(_))
   before = Map.of(puzzles.keys(), name => (name, ancestors(pieces, name).intersection(puzzles)))
   found = of(pieces)
   expect found.most_at_once == most_available(before)
 
-  var solved = Set<Name>()
-  for stage in found.stages[1..] {
+  var solved = Set<Name>(), opened = Set<Name>()
+  for number, stage in found.stages {
     available = puzzles.filter(name => not solved.has(name) and solved.has_all(before[name]))
-    expect not available.is_empty() and Set.of(stage.puzzles) == available
-    solved.add_all(available)
+    if number == 0 {
+      expect stage.puzzles.is_empty()
+    } else {
+      expect not available.is_empty() and Set.of(stage.puzzles) == available
+      solved.add_all(available)
+    }
+
+    opens = reachable.difference(puzzles).difference(opened).filter(name => {
+      solved.has_all(ancestors(pieces, name).intersection(puzzles))
+    })
+
+    expect Set.of(stage.containers) == opens.filter(name => pieces[name] is :container(_))
+    expect Set.of(stage.clues) == opens.filter(name => pieces[name] is :clue(_))
+    opened.add_all(opens)
   }
 
-  expect solved == puzzles
+  expect solved == puzzles and solved.union(opened) == reachable
+  expect Set.of(found.final_puzzles)
+    == puzzles.filter(name => not before.any((_, needed) => needed.has(name)))
+
+  expect Set.of(found.unused_clues) == reachable.filter(name => {
+    pieces[name] is :clue(_)
+      and not pieces.any((other, _) => samples.waits_directly(pieces, other, name))
+  })
+
   chain = found.longest_chain
   expect chain.size == found.stages.size - 1
   for i in 1..chain.size { expect before[chain[i]].has(chain[i - 1]) }

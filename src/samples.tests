@@ -85,3 +85,8 @@ pub fn ancestors(pieces: Design, name: Name) -> Set<Name> {
 
   found
 }
+
+// Whether a piece depends on a loop, or on a piece that's missing.
+pub fn is_cut_off(pieces: Design, name: Name) -> Bool {
+  ancestors(pieces, name).any(other => not pieces.has(other) or ancestors(pieces, other).has(other))
+}
