@@ -25,6 +25,24 @@ test "separate loops are each reported, even if no puzzle needs them" {
     == ["a waits for a", "b waits for c, which waits for b"]
 }
 
+test "of two loops through a piece, the shorter is reported" {
+  pieces = room([
+    ("hasp", lock(["far", "near"], ["chest"])),
+    ("far", key("pouch")),
+    ("pouch", box("chest")),
+    ("near", key("chest")),
+    ("chest", box()),
+  ])
+
+  expect problems(pieces).filter_map(problem => problem.circle)
+    == [["hasp", "near", "chest", "hasp"]]
+}
+
+test "a piece that's missing isn't on a loop" {
+  expect problems(room([("door", lock(["lost"], ["lost"]))])).map(problem => problem.fault)
+    == [:missing_piece, :missing_piece, :unreachable]
+}
+
 test "a link to a missing piece, or into something that isn't a container, is reported" {
   expect messages([("door", lock(["lost"], ["gone"])), ("brass", key()), ("tin", box("brass"))])
     == [
