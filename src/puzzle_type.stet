@@ -38,5 +38,7 @@ pub type Catalog = Map<Name, PuzzleType>
 
 // Whether a room's check can't tell the two apart.
 pub fn PuzzleType.works_like(self, other: PuzzleType) -> Bool {
+  claim result == (@needs == other.needs and @reveals == other.reveals and @answer == other.answer)
+
   PuzzleType { ..self, description: other.description } == other
 }

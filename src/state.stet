@@ -165,7 +165,7 @@ fn keeps_pieces(before: State, after: State) -> Bool {
 fn keeps_types(before: State, after: State) -> Bool {
   after.types.all_changes(before.types, (name, earlier, saved) => {
     definition = earlier else return true
-    not after.has_ready_room_with(name) or saved is some(now) and now.works_like(definition)
+    not after.has_ready_room_with(name) or saved is some(now) and definition.works_like(now)
   })
 }
 
