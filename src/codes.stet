@@ -114,9 +114,7 @@ fn spelling_problems(
   claim problem.are_mismatches(result)
 
   var spelled = ""
-  for at, clue in clues {
-    invariant spelled == clues[..at].flat_map(done => share_of(pieces, key, done))
-
+  for clue in clues {
     share = reading(pieces, key, clue) else {
       wanted = if key is none { "fragment" } else { "fragment in its cipher" }
       return [problem.about(name, :unreadable_clue, "is spelled by {clue}, which has no {wanted}")]

@@ -30,6 +30,7 @@ pub proof fn alike_types_suit_alike(
   }
 
   if earlier.works_like(later) {
+    // There's one step for each part of `suits`.
     fit.equal_slots_fill_alike(pieces, earlier.needs, later.needs, puzzle.inputs)
     fit.equal_slots_fill_alike(pieces, earlier.reveals, later.reveals, puzzle.rewards)
     codes.equal_shapes_match_alike(pieces, earlier.answer, later.answer, puzzle)

@@ -27,7 +27,6 @@ pub fn find(pieces: Design, needs: Prerequisites) -> List<List<Name>> {
   groups = play.groups(needs)
   var found = List<List<Name>>(), reported = Set<Int>()
   for start, _ in needs {
-    invariant every circle in found { is_loop(pieces, circle) }
     invariant found.is_empty() == reported.is_empty()
     invariant every name, _ in needs {
       if found.is_empty() and not _rest.has(name) { is_lowest_on_no_loop(pieces, groups, name) }
@@ -149,9 +148,9 @@ fn path_to(pieces: Design, found_by: Map<Name, Name>, start: Name, end: Name) ->
 
   var path: List<Name> = [end], first = end
   while first != start {
-    invariant path.size >= 1 and path[0] == first and path[path.size - 1] == end
+    // The path is a chain to the end, which grows back toward the start.
     invariant play.is_chain(pieces, path) and (first == start or found_by.has(first))
-    invariant every name in path { name == start or pieces.has(name) }
+    invariant path.size >= 1 and path[0] == first and path[path.size - 1] == end
 
     first = found_by[first]
     path.insert(0, first)

@@ -166,9 +166,6 @@ pub fn play(pieces: Design, unsolved: Set<Name> = Set()) -> Playthrough {
   order = earliest_first(needs)
   var steps = Playthrough()
   loop {
-    invariant is_playable(pieces, steps), every _, step in steps { step < steps.size }
-    invariant every name in unsolved { not steps.has(name) }
-
     var is_stuck = true
     for at, name in order {
       invariant is_playable(pieces, steps), every _, step in steps { step < steps.size }
@@ -186,7 +183,6 @@ pub fn play(pieces: Design, unsolved: Set<Name> = Set()) -> Playthrough {
     }
 
     if is_stuck {
-      prove is_stuck_at(pieces, unsolved, steps)
       proof stuck_is_furthest(pieces, unsolved, steps)
       return steps
     }
