@@ -62,6 +62,15 @@ pub fn State.types_for(self, pieces: Design) -> Catalog {
 }
 
 pub fn State.has_ready_room_with(self, type_name: Str) -> Bool {
+  // The routes and the rules both ask this, so it mustn't miss a room.
+  claim result or every name: Text {
+    if @rooms.row(name) is some(room) and room.is_ready {
+      every _, piece in room.design {
+        if piece is :puzzle(puzzle) { puzzle.type_name != type_name }
+      }
+    }
+  }
+
   @rooms.count_by(it => it.ready_with_type, type_name) > 0
 }
 
