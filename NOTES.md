@@ -15,10 +15,12 @@
 5. A team is never offered a hint for a puzzle whose inputs it can't have yet.
 6. A ready room doesn't change, nor do its puzzle types, and it stays ready while a team is playing it.
 7. Only staff see a room's secrets. Only lead designers change puzzle types, and hosts can't change rooms.
+8. A room with no problems can be marked ready, and a team is offered every puzzle that it can work on.
+9. A puzzle's hints are given in order, and none is skipped or repeated.
 
 ## Other rules
 - A draft may name pieces and types that don't exist yet. Its check reports them, and its flow covers only what can be reached.
-- Any loop keeps a room from being ready, even one that no puzzle needs. Where loops share pieces, one is reported, and mending it may show the next.
+- Any loop keeps a room from being ready, even one that no puzzle needs. Where loops share pieces, one is reported, and mending it may show the next. A piece that's missing is reported as that, and is on no loop.
 - A puzzle can't list one piece twice among its inputs, or twice among its rewards.
 - Answers are compared character by character, with no change of case, spacing or Unicode form. A symbol is one code point.
 - A riddle's clue carries its solution as its fragment, since every answer has to be spelled.

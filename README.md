@@ -76,19 +76,38 @@ Each problem has a `message`, usually a `piece`, and a `problem`, which is one o
 
 ## What's proved, and what's tested
 
+A room is **sound** if it has a puzzle, every piece that it names exists, it has no loop, and some order of play solves every puzzle. Each puzzle's slots also have to be filled as its type asks, each answer has to have its type's length and symbols, and each lock's fragments, decoded by any cipher, have to spell its answer exactly.
+
 **Proved,** for every room and every team's progress:
 
-- A room is marked ready only if there's an order of play that solves every puzzle, and every piece that it names exists.
-- It's marked ready only if each puzzle's slots are filled as its type asks, each answer has its type's length and symbols, and each lock's fragments spell its answer exactly. Reading a piece's place, kind and fragment, decoding by a cipher and fetching the room's types are only tested.
-- No edit leaves a room ready with different pieces.
-- A hint is offered or given only for an unsolved puzzle whose place and inputs the team can get to with what it has solved, and it's one of that puzzle's own hints. A puzzle is only recorded as solved on the same terms. That the routes pass on the right room and game is only tested.
+- A room's check finds no problems, and the room is marked ready, if and only if it's sound.
+- A circular lock is reported if the room has a loop, and each one comes with a real loop. That separate loops are each reported is only tested.
+- The puzzles that are called unreachable are just those that no order of play gets to.
+- A team is offered just the unsolved puzzles whose place and inputs it can get to with what it has solved. So no unsolved puzzle stands in the way of one, and in a ready room there's always one until all are solved.
+- An offer has the hints that the team has had for that puzzle, and the next one. Giving a hint gives that next one, and works whenever the puzzle is on offer and has one left.
+- A puzzle is newly recorded as solved if and only if it's on offer. It can be taken back if and only if the team could have solved the others without it, and nothing else changes.
 
-**Checked on every write,** which is refused otherwise: a ready room passes its check, keeps its pieces and its types, and stays ready while it has games; each kind of data is changed only by its role; and the quotas hold.
+**Proved for every route,** including any that's added later:
+
+- Every ready room in the store is sound by the types that are stored with it.
+- A ready room keeps its pieces, its types keep all but their descriptions, and a room that has games is ready.
+- A game starts with nothing solved and no hints. After that, a hint or a solved puzzle is only recorded for a puzzle that's on offer in that game's own room, and a puzzle's hints are recorded one at a time.
+
+**Where the proofs stop:**
+
+- They cover calls that return, so they don't rule out a panic or a slow request. They take the word of Stet's libraries, such as the store.
+- That all ready rooms are sound, and that only ready rooms have games, is proved of data that this server built up from an empty store.
+- They end at the values that a handler is given and gets back. Reading a request, putting those values in the reply, and the wording of problems are only tested. So is which fault a problem has, apart from loops and unreachable puzzles.
+
+**Checked on every write,** which is refused otherwise: each kind of data is changed only by its role, and the quotas hold. Those aren't proved. The rules about ready rooms are checked as well as proved.
+
+**Checked by the compiler:** only the routes for accounts can take an anonymous or merely signed-in caller, and they can't use the store's calls for reading rooms, types and games.
 
 **Only tested:**
 
-- Against slow models, on generated rooms: each circular lock is reported with a real loop; no reachable puzzle is called unreachable; the stages, the most puzzles at once and the longest chain are right; and every available puzzle is offered.
-- On a simulated server: that a sound room is accepted, who may use each route, the order of hints, requests that race, and crashes and disk faults.
+- Against slow models, on generated rooms and drafts: all of a room's flow, and that each group of pieces which wait for each other has one loop reported.
+- On a simulated server: that valid requests are accepted, who may use each route, a game's `finished` and `within_reach`, requests that race, and crashes and disk faults.
+- On two simulated servers, one with a room and one without: that a guest or a stranger gets the same replies from both.
 - On the built server, by test/run.py: the largest rooms, and that saved data outlasts a kill.
 
 NOTES.md has the open questions, and the smaller rules and limits.
