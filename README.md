@@ -101,7 +101,7 @@ A room is **sound** if it has a puzzle, every piece that it names exists, it has
 
 **Checked on every write,** which is refused otherwise: each kind of data is changed only by its role, and the quotas hold. Those aren't proved. The rules about ready rooms are checked as well as proved.
 
-**Checked by the compiler:** only the routes for accounts can take an anonymous or merely signed-in caller, and they can't use the store's calls for reading rooms, types and games.
+**Checked by the compiler:** apart from `/healthz`, only the routes for accounts can take a caller who's anonymous or merely signed in, and they can't read the tables outside a write. Which role each route asks for, and that no reply to an outsider shows a room, are only tested.
 
 **Only tested:**
 

@@ -8,7 +8,8 @@ limits src/main.stet
   may edit ($DATA or data) including $MORE_DATA
   // So the rules that are proved in src/state.stet cover every change.
   nobody may use saved_state.Tx.skip_proof
-  // Only the routes for accounts are open to strangers and guests, and they can't read a room.
+  // Only the routes for accounts take a caller with no role. They can't read the tables outside
+  // a write.
   only src/accounts may use http.Anyone.admit, http.SignedIn.admit
   nobody may use http.IfSignedIn.admit, http.Visitor.admit, http.MaybeStaff.admit
   only src/type_routes, src/room_routes, src/game_routes may use saved_state.Database.read
