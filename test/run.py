@@ -13,14 +13,14 @@ OWNER = {"name": "olga", "password": "a long password"}
 headers = {"content-type": "application/json"}
 
 
-def start():
-    settings = {"OWNER_NAME": OWNER["name"], "OWNER_PASSWORD": OWNER["password"]}
+def start(**settings):
+    settings |= {"OWNER_NAME": OWNER["name"], "OWNER_PASSWORD": OWNER["password"]}
     server = subprocess.Popen([os.environ["PROGRAM"]], env=os.environ | settings, stdout=subprocess.PIPE)
     assert server.stdout.readline(), "the server didn't start"
     return server
 
 
-def call(method, path, body=None, status=200):
+def send(method, path, body=None):
     connection = http.client.HTTPConnection("127.0.0.1", int(os.environ["PORT"]), timeout=60)
     began = time.monotonic()
     connection.request(method, path, None if body is None else json.dumps(body), headers)
@@ -28,8 +28,18 @@ def call(method, path, body=None, status=200):
     text = response.read()
     connection.close()
     print(f"{time.monotonic() - began:6.3f} s  {method} {path[:90]}")
-    assert response.status == status, (method, path, response.status, text[:500])
+    return response.status, text
+
+
+def call(method, path, body=None, status=200):
+    answered, text = send(method, path, body)
+    assert answered == status, (method, path, answered, text[:500])
     return json.loads(text) if text else None
+
+
+def log_in():
+    headers.pop("authorization", None)
+    headers["authorization"] = "Bearer " + call("POST", "/login", OWNER)["token"]
 
 
 def names(prefix, count):
@@ -118,9 +128,29 @@ def refuse_a_body_full_of_pieces():
     call("POST", "/rooms", {"name": "crammed", "pieces": pieces}, 400)
 
 
+def add_rooms_until_refused():
+    """Smaller ones fill the space that's too small for the larger."""
+    card = {"piece": "clue", "kind": "card", "description": PROSE}
+    for size in [1000, 100, 20]:
+        pieces = {name: card for name in names("c", size)}
+        for room in names(f"filler-{size}-", 1000):
+            if send("POST", "/rooms", {"name": room, "pieces": pieces})[0] != 201:
+                break
+
+
+def use_a_server_that_is_full_of_rooms():
+    call("PUT", "/puzzle-types/vault", VAULT, 201)
+    call("POST", "/rooms", {"name": "wide", "pieces": largest_room()}, 201)
+    call("PUT", "/rooms/wide/ready")
+    add_rooms_until_refused()
+
+    call("DELETE", "/rooms/wide/ready")
+    call("DELETE", "/rooms/wide", status=204)
+
+
 server = start()
 try:
-    headers["authorization"] = "Bearer " + call("POST", "/login", OWNER)["token"]
+    log_in()
     call("PUT", "/puzzle-types/vault", VAULT, 201)
     game = play_the_widest_room()
     check_the_longest_room()
@@ -137,5 +167,9 @@ try:
 
     server.terminate()
     assert server.wait(10) == 0, "the server didn't stop cleanly"
+
+    server = start(DATA="small", STET_MEMORY="256M")
+    log_in()
+    use_a_server_that_is_full_of_rooms()
 finally:
     server.kill()
