@@ -73,11 +73,15 @@ def largest_room():
     return pieces
 
 
-def play_the_widest_room():
-    """Returns the path of a game in it."""
+def build_the_widest_room():
+    call("PUT", "/puzzle-types/vault", VAULT, 201)
     call("POST", "/rooms", {"name": "wide", "pieces": largest_room()}, 201)
     call("PUT", "/rooms/wide/pieces/one-more", {"piece": "clue", "kind": "card"}, 409)
     call("PUT", f"/rooms/wide/pieces/{PUZZLES[0]}", puzzle())
+
+
+def play_the_widest_room():
+    """Returns the path of a game in it."""
     assert len(call("GET", "/rooms/wide")["pieces"]) == 1000
     assert call("GET", "/rooms/wide/check")["problems"] == []
     assert call("GET", "/rooms/wide/flow")["most_at_once"] == 200
@@ -138,12 +142,25 @@ def add_rooms_until_refused():
                 break
 
 
-def use_a_server_that_is_full_of_rooms():
-    call("PUT", "/puzzle-types/vault", VAULT, 201)
-    call("POST", "/rooms", {"name": "wide", "pieces": largest_room()}, 201)
-    call("PUT", "/rooms/wide/ready")
-    add_rooms_until_refused()
+def add_pieces_until_refused(rooms):
+    for name in PUZZLES:
+        for room in rooms:
+            if send("PUT", f"/rooms/{room}/pieces/{name}", puzzle())[0] != 201:
+                return
 
+
+def use_a_server_that_is_full_of_rooms():
+    """However much builders have saved, a room can still be checked, played and deleted."""
+    build_the_widest_room()
+    drafts = names("draft", 500)
+    for room in drafts:
+        call("POST", "/rooms", {"name": room}, 201)
+    add_rooms_until_refused()
+    add_pieces_until_refused(drafts)
+
+    log_in()
+    game = play_the_widest_room()
+    call("DELETE", game, status=204)
     call("DELETE", "/rooms/wide/ready")
     call("DELETE", "/rooms/wide", status=204)
 
@@ -151,7 +168,7 @@ def use_a_server_that_is_full_of_rooms():
 server = start()
 try:
     log_in()
-    call("PUT", "/puzzle-types/vault", VAULT, 201)
+    build_the_widest_room()
     game = play_the_widest_room()
     check_the_longest_room()
     check_the_most_broken_room()
