@@ -35,4 +35,5 @@
 - Only OWNER_NAME and OWNER_PASSWORD make an owner, and each name works once. Accounts can't be deleted, so the owner makes a leaver a guest.
 - A name is 1 to 64 lower-case letters, digits, `-` or `_`. A description, a hint or a set of symbols has up to 1,000 bytes, an answer or a fragment 400, a team's name 200 and a cipher's mark 32.
 - There can be 1,000 types and 1,000 rooms. A room can have 1,000 games and 1,000 pieces, of which 200 can be puzzles.
+- Once stored data takes half of the memory limit, saving a room or a piece gets 507 `no_space`. The rest is kept so that staff can still log in, play rooms and delete them.
 - A type has up to 16 slots on each side, 256 marks in its cipher and 100 symbols in an answer. A puzzle has up to 64 inputs, 64 rewards and 10 hints.

@@ -7,7 +7,7 @@ An HTTP service for an escape room team. Lead designers define reusable puzzle t
     stet build
     OWNER_NAME=olga OWNER_PASSWORD='a long password' tmp/main
 
-It listens on 127.0.0.1:8080 and saves its data in data/. HOST, PORT and DATA change those.
+It listens on 127.0.0.1:8080 and saves its data in data/. HOST, PORT and DATA change those. It also holds that data in memory, whose limit is the machine's unless you set one, as in `STET_MEMORY=1G`. The largest rooms need at least 256M.
 
 In another shell, log in, define a padlock, and build a room where two cards open a chest:
 

@@ -1,5 +1,6 @@
 // These tests run the real server on a simulated network, disk and clock.
 import json
+import runtime
 import tasks
 import server/access_test { Customer }
 import server/request_search
@@ -148,6 +149,28 @@ test "a room is assembled a piece at a time" {
 
     expect bea.delete("/rooms/study").status() == 204
     expect bea.get("/rooms/study").status() == 404
+  })
+}
+
+test "rooms don't grow while memory is short, but a repeat still gets its first reply" {
+  with_server(() => {
+    bea = hire("bea", :builder)
+    repeater = bea.with_header("idempotency-key", "k")
+    expect repeater.post("/rooms", study).status() == 201
+
+    runtime.simulate_memory_shortage(true)
+    expect repeater.post("/rooms", study).status() == 201
+    for refusal in [
+      bea.post("/rooms", `{"name":"attic"}`),
+      bea.put("/rooms/study/pieces/green", card),
+    ] {
+      expect refusal.status() == 507 and refusal.text_at("error") == "no_space"
+      expect refusal.contains("delete a room")
+    }
+
+    runtime.simulate_memory_shortage(false)
+    expect bea.post("/rooms", `{"name":"attic"}`).status() == 201
+    expect bea.put("/rooms/study/pieces/green", card).status() == 201
   })
 }
 

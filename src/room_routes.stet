@@ -1,6 +1,7 @@
 // The routes for assembling rooms.
 import error
 import json { Json }
+import runtime
 import server/http { Created, Reply, Request, Response }
 import server/verbs { Verbs }
 import ./access { Builder, Host }
@@ -42,9 +43,27 @@ fn summary(name: Str, room: Room) -> RoomSummary {
   RoomSummary { name, ready: room.is_ready, puzzles: design.count_puzzles(room.design) }
 }
 
+// Rooms stop growing once stored data takes half of memory. The store would go on to three
+// quarters, which leaves too little to play or delete a large room, since those copy it.
+//
+// A change can't ask this, so a route asks first. It refuses inside the change, so that the repeat
+// of a request that was saved still gets its first reply.
+fn has_spare_memory() -> Bool {
+  limit = runtime.read(:memory_limit) else return true
+  stored = runtime.read(:memory_long_lived) else panic("a runtime with a limit counts its memory")
+  stored < limit / 2
+}
+
+fn no_space() -> error.Error {
+  refusal = error.new(507, "stored data takes half of the memory limit", code: "no_space")
+  error.with_client_message(refusal, "there's no space for more pieces, so delete a room first")
+}
+
 fn create(builder: Builder, request: Request, new: NewRoom) -> Response {
+  has_space = has_spare_memory()
   database.write(request, builder.caller, (state, _) => {
     if state.rooms.has(new.name) { fail error.conflict("a room has that name", code: "taken") }
+    if not has_space { fail no_space() }
     room = Room(new.pieces)
     state.rooms.insert(new.name, room)
     Created(summary(new.name, room)).respond()
@@ -74,10 +93,12 @@ fn delete(builder: Builder, request: Request, room: Name) -> Response {
 }
 
 fn put_piece(builder: Builder, request: Request, room: Name, name: Name, piece: Piece) -> Response {
+  has_space = has_spare_memory()
   database.write(request, builder.caller, (state, _) => {
     var draft = state.room(room)
     status: u16 = if draft.design.has(name) { 200 } else { 201 }
     draft.put_piece(name, piece)
+    if not has_space { fail no_space() }
     state.rooms.put(room, draft)
     http.json_of(status, piece)
   })

@@ -158,6 +158,9 @@ def use_a_server_that_is_full_of_rooms():
     add_rooms_until_refused()
     add_pieces_until_refused(drafts)
 
+    # They weren't refused too soon, since each of these takes over 1 MB.
+    call("GET", "/rooms/" + names("filler-1000-", 70)[-1])
+
     log_in()
     game = play_the_widest_room()
     call("DELETE", game, status=204)
