@@ -20,10 +20,14 @@ def start(**settings):
     return server
 
 
+def encode(value):
+    return json.dumps(value, separators=(",", ":"))
+
+
 def send(method, path, body=None):
     connection = http.client.HTTPConnection("127.0.0.1", int(os.environ["PORT"]), timeout=60)
     began = time.monotonic()
-    connection.request(method, path, None if body is None else json.dumps(body), headers)
+    connection.request(method, path, None if body is None else encode(body), headers)
     response = connection.getresponse()
     text = response.read()
     connection.close()
@@ -132,6 +136,11 @@ def refuse_a_body_full_of_pieces():
     call("POST", "/rooms", {"name": "crammed", "pieces": pieces}, 400)
 
 
+def refuse_a_body_full_of_inputs():
+    pieces = {"door": {"piece": "puzzle", "type": "t", "inputs": {"keys": ["k"] * 2_000_000}}}
+    call("POST", "/rooms", {"name": "crammed", "pieces": pieces}, 400)
+
+
 def add_rooms_until_refused():
     """Smaller ones fill the space that's too small for the larger."""
     card = {"piece": "clue", "kind": "card", "description": PROSE}
@@ -177,6 +186,7 @@ try:
     check_the_most_broken_room()
     check_the_longest_fragments()
     refuse_a_body_full_of_pieces()
+    refuse_a_body_full_of_inputs()
 
     # The data is really on the disk.
     server.kill()
