@@ -52,6 +52,7 @@ def names(prefix, count):
 
 PUZZLES, BOXES, CARDS, PRIZES = names("p", 200), names("b", 673), names("c", 63), names("r", 64)
 PROSE = "w" * 1000
+CRAMMED_BYTES = (8 << 20) - 200  # The largest body, less what goes around the part that fills it.
 VAULT = {
     "needs": {"cards": {"kind": "card", "many": True}, "place": {"kind": "box"}},
     "reveals": {"prizes": {"kind": "card", "many": True}},
@@ -131,14 +132,22 @@ def check_the_longest_fragments():
     assert [problem["problem"] for problem in problems] == ["mismatched_code"] * 200
 
 
-def refuse_a_body_full_of_pieces():
-    pieces = {f"{i}": {"piece": "clue", "kind": "k"} for i in range(190_000)}
-    call("POST", "/rooms", {"name": "crammed", "pieces": pieces}, 400)
+def full_list(item):
+    return [item] * (CRAMMED_BYTES // (len(encode(item)) + len(",")))
 
 
-def refuse_a_body_full_of_inputs():
-    pieces = {"door": {"piece": "puzzle", "type": "t", "inputs": {"keys": ["k"] * 2_000_000}}}
-    call("POST", "/rooms", {"name": "crammed", "pieces": pieces}, 400)
+def full_map(value):
+    return {f"{i:05x}": value for i in range(CRAMMED_BYTES // (len(encode(value)) + len('"00000":,')))}
+
+
+def refuse_crammed_bodies():
+    """Whichever list or map of a room fills the body, the reply says that it has too many."""
+    bare = {"piece": "puzzle", "type": "t"}
+    rooms = [full_map({"piece": "clue", "kind": "k"}), full_map(bare), {"p": bare | {"hints": full_list("h")}}]
+    for slots in [{"keys": full_list("k")}, full_map([]), full_map(["k"] * 64)]:
+        rooms += [{"p": bare | {side: slots}} for side in ["inputs", "rewards"]]
+    for pieces in rooms:
+        assert "at most" in call("POST", "/rooms", {"name": "crammed", "pieces": pieces}, 400)["message"]
 
 
 def add_rooms_until_refused():
@@ -185,8 +194,7 @@ try:
     check_the_longest_room()
     check_the_most_broken_room()
     check_the_longest_fragments()
-    refuse_a_body_full_of_pieces()
-    refuse_a_body_full_of_inputs()
+    refuse_crammed_bodies()
 
     # The data is really on the disk.
     server.kill()
