@@ -39,8 +39,11 @@ pub type Filling = Map<Name, List<Name>>
   where is_filling(it), "can have at most 16 slots and 64 pieces, and no piece twice"
 
 fn is_filling(slots: Map<Name, List<Name>>) -> Bool {
+  // A body can hold millions of names, so rule that out before copying them.
+  if slots.size > 16 or slots.any((_, listed) => listed.size > 64) { return false }
+
   names = pieces_in(slots)
-  slots.size <= 16 and names.size <= 64 and Set.of(names).size == names.size
+  names.size <= 64 and Set.of(names).size == names.size
 }
 
 pub fn pieces_in(slots: Map<Name, List<Name>>) -> List<Name> {

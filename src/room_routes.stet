@@ -15,8 +15,11 @@ import ./room { Room }
 import ./state { database }
 
 pub fn add_routes(edit router: http.Router<Text>) {
-  // The largest room fits in one body.
-  router.with(http.Options { max_body: 8 << 20 }, group => { group.write("POST /rooms", create) })
+  // The largest room fits in one body, unless much of its text is escaped. A body that's full of
+  // tiny values takes about a second to read.
+  router.with(http.Options { max_body: 8 << 20, cpu: 5s }, group => {
+    group.write("POST /rooms", create)
+  })
 
   router.read("GET /rooms", list)
   router.read("GET /rooms/:room", show)
