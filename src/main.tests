@@ -152,6 +152,29 @@ test "a room is assembled a piece at a time" {
   })
 }
 
+test "removing a piece or a room leaves the others as they were, through a crash" {
+  with_server(() => {
+    bea = build_study()
+    before = bea.get("/rooms/study").body
+
+    // These names are nearly those of a piece and a room that have to stay.
+    for name in ["re", "red-2"] {
+      expect bea.put("/rooms/study/pieces/{name}", card).status() == 201
+      expect bea.delete("/rooms/study/pieces/{name}").status() == 204
+    }
+
+    for name in ["stud", "study-2"] {
+      expect bea.post("/rooms", study.replace("study", name)).status() == 201
+      expect bea.delete("/rooms/{name}").status() == 204
+    }
+
+    kill()
+    start([])
+    expect bea.get("/rooms/study").body == before
+    expect bea.get("/rooms").int_at("items.size") == 1
+  })
+}
+
 test "rooms don't grow while memory is short, but a repeat still gets its first reply" {
   with_server(() => {
     bea = hire("bea", :builder)
@@ -253,6 +276,7 @@ test "a ready room and its types can't change until it's a draft again" {
     expect lea.delete("/puzzle-types/padlock").text_at("error") == "type_in_use"
     described = padlock.replace(`"needs"`, `"description":"A dial","needs"`)
     expect lea.put("/puzzle-types/padlock", described).status() == 200
+    expect lea.get("/puzzle-types/padlock").text_at("description") == "A dial"
 
     expect bea.delete("/rooms/study/ready").json_at("ready") == "false"
     expect lea.put("/puzzle-types/padlock", keyhole).status() == 200
@@ -308,6 +332,7 @@ test "a host follows a game from its start to its finish, through a crash" {
     kill()
     start([])
     expect hal.get(game).json_at("finished") == "false"
+    expect hal.get(game).json_at("within_reach") == `["desk","red","blue","chest","brass"]`
     expect hal.put("{game}/solved/door", "").json_at("finished") == "true"
     expect hal.delete("{game}/solved/dial").text_at("error") == "led_to_others"
     expect hal.delete("{game}/solved/door").json_at("solved") == `["dial"]`
@@ -331,6 +356,24 @@ test "a room is only played while it's ready, and stays ready until its games en
     }))
 
     expect statuses == [200, 409] or statuses == [409, 201]
+  })
+}
+
+test "a game belongs to its own room, and ending it leaves the others" {
+  with_server(() => {
+    (hal, first) = start_game()
+    bea = enter("/login", "bea")
+    expect bea.post("/rooms", study.replace("study", "study-2")).status() == 201
+    expect bea.put("/rooms/study-2/ready", "").status() == 200
+    second = hal.post("/rooms/study/games", owls).text_at("id")
+    elsewhere = hal.post("/rooms/study-2/games", owls).text_at("id")
+    expect hal.get("/rooms/study/games/{elsewhere}").status() == 404
+
+    expect hal.delete(first).status() == 204
+    for (room, id) in [("study", second), ("study-2", elsewhere)] {
+      listed = hal.get("/rooms/{room}/games")
+      expect listed.int_at("items.size") == 1 and listed.text_at("items.0.id") == id
+    }
   })
 }
 
