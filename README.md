@@ -72,6 +72,8 @@ Each role may also do all that's above it. A new member is a guest, who can see 
 
 A list has `items` and `next`, and takes `?limit=` and `?from=NEXT`. An error has an `error` code and a `message`. A write that's repeated with the same `idempotency-key` header is done once.
 
+A body can have 1 MiB, or 8 MiB for `POST /rooms`. If a room's JSON is larger than that, add the rest a piece at a time.
+
 Each problem has a `message`, usually a `piece`, and a `problem`, which is one of `no_puzzles`, `missing_piece`, `not_a_container`, `circular_lock` (with its `loop`), `unreachable`, `unknown_type`, `unknown_slot`, `empty_slot`, `overfull_slot`, `wrong_kind`, `wrong_shape`, `unreadable_clue` and `mismatched_code`.
 
 ## What's proved, and what's tested
@@ -97,6 +99,7 @@ A room is **sound** if it has a puzzle, every piece that it names exists, it has
 
 - They cover calls that return, so they don't rule out a panic or a slow request. They take the word of Stet's libraries, such as the store.
 - That all ready rooms are sound, and that only ready rooms have games, is proved of data that this server built up from an empty store.
+- The rules for every route only say what can't be saved. That a route saves what was asked, and leaves other drafts, pieces, games and solved puzzles alone, is only tested.
 - They end at the values that a handler is given and gets back. Reading a request, putting those values in the reply, and the wording of problems are only tested. So is which fault a problem has, apart from loops and unreachable puzzles.
 
 **Checked on every write,** which is refused otherwise: each kind of data is changed only by its role, and the quotas hold. Those aren't proved. The rules about ready rooms are checked as well as proved.
@@ -108,6 +111,6 @@ A room is **sound** if it has a puzzle, every piece that it names exists, it has
 - Against slow models, on generated rooms and drafts: all of a room's flow, and that each group of pieces which wait for each other has one loop reported.
 - On a simulated server: that valid requests are accepted, who may use each route, a game's `finished` and `within_reach`, requests that race, and crashes and disk faults.
 - On two simulated servers, one with a room and one without: that a guest or a stranger gets the same replies from both.
-- On the built server, by test/run.py: the largest rooms, and that saved data outlasts a kill.
+- On the built server, by test/run.py: the largest rooms and bodies, a server that's full of rooms, and that saved data outlasts a kill.
 
 NOTES.md has the open questions, and the smaller rules and limits.
