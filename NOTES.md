@@ -2,16 +2,7 @@
 
 ## Open questions about the spec
 - **How does an owner lose access?** They can't. No owner can demote another, no password can be changed, and a new OWNER_PASSWORD is ignored. So a former owner, or anyone with their password, keeps every right. The server could instead demote all owners but OWNER_NAME as it starts.
-- **Should strangers be able to join?** They can, at 600 an hour from each address, and their accounts stay for good and use memory. One can also pick a name that looks like a colleague's, as with a Cyrillic letter, so give a role by the id that its holder tells you. The alternative is to join by invitation.
-- **What is a dead end?** Here it's a puzzle that players can never reach, and it keeps a room from being ready. A puzzle that leads nowhere, or a clue that nothing needs, may be the finale or a red herring, so it's listed but allowed.
-- **Do fragments spell the answer before or after a cipher?** After. They're decoded by the puzzle type's cipher, and must then equal the answer.
 - **Is an emoji one symbol?** Only if it's one code point. `↑` is, but `⬆️` is two, so two of those pass as a four-symbol answer and four are refused. Counting what a person sees would mend that, but could make a ready room unsound.
-- **Do all of a lock's clues spell its answer?** Only those in its `spelled_by` slot. A fragment in another slot is ignored, since it may belong to another lock. It could be reported instead.
-- **May a host read ahead?** Yes. Hosts can read a whole room, with its answers and all of its hints, and rule 5 is about what's offered for a game. Those could be kept for builders instead.
-- **What if two people replace the same piece or type?** The later one wins, with no warning. The service could instead refuse an edit that was made from an older copy.
-- **What if players guess a code early?** A host can't record a puzzle as solved until the team can have its inputs, since one slip would then unlock hints that spoil the room.
-- **Are things used up?** No. One key may open several locks.
-- **Does one server hold several businesses?** No. It serves one escape room team, whose staff all see every room.
 
 ## Rules that must always hold
 1. A room is ready only if players can reach every puzzle in it.
@@ -25,16 +16,24 @@
 9. A puzzle's hints are given in order, and none is skipped or repeated.
 
 ## Other rules
+- A server holds one business, whose staff all see every room.
+- Anyone may join, as a guest, at 600 an hour from each address. A name can look like a colleague's, as with a Cyrillic letter, so give a role by the id that its holder tells you.
+- Hosts may read a whole room, with its answers and all of its hints. Rule 5 is about what's offered for a game.
+- Of two edits to the same piece or type, the later wins, with no warning.
+- A dead end is a puzzle that players can never reach, and it keeps a room from being ready. A puzzle that leads nowhere, or a clue that nothing needs, is listed but allowed.
+- Nothing is used up, so one key may open several locks.
 - A draft may name pieces and types that don't exist yet. Its check reports them, and its flow covers only what can be reached.
 - Any loop keeps a room from being ready, even one that no puzzle needs. Where loops share pieces, one is reported, and mending it may show the next. A piece that's missing is reported as that, and is on no loop.
 - A puzzle can't list one piece twice among its inputs, or twice among its rewards.
 - Answers are compared character by character, with no change of case, spacing or Unicode form.
+- Fragments are decoded by the type's cipher before they're compared with the answer. Only those in the `spelled_by` slot count, and one in another slot is ignored.
 - A riddle's clue carries its solution as its fragment, since every answer has to be spelled.
 - In each stage of a flow, players solve every puzzle that's available. The first stage is what they find as they come in.
 - `most_at_once` is over every order of play, so it can be more than any one stage has.
 - While a ready room uses a type, only the type's description can change. A type that only drafts use can be changed or deleted.
 - A ready room has to be made a draft before it's deleted.
 - A game lasts until a host ends it, even once it's finished, and ending it deletes it. Any host may act on any game.
+- A code that's guessed early can't be recorded. A host has to wait until the team can have the puzzle's inputs.
 - A solved puzzle can't be taken back while another solved puzzle waits for it. Hints that were given stay given.
 - Only OWNER_NAME and OWNER_PASSWORD make an owner, and each name works once. Accounts can't be deleted, so the owner makes a leaver a guest.
 - A name, apart from a member's or a team's, is 1 to 64 lower-case letters, digits, `-` or `_`. A description, a hint or a set of symbols has up to 1,000 bytes, an answer or a fragment 400, a team's name 200 and a cipher's mark 32.
