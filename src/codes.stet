@@ -1,9 +1,9 @@
 // Checks that each lock's answer has the right shape, and that its clues spell it.
 import ./cipher { Cipher }
-import ./design { Design, Puzzle }
+import ./design { Code, Design, Puzzle }
 import ./names { Name }
 import ./problem { Problem }
-import ./puzzle_type { AnswerShape, Catalog }
+import ./puzzle_type { AnswerShape, Catalog, symbols_in }
 
 // A puzzle whose type isn't defined is left to fit.stet.
 pub spec fn all_match(pieces: Design, types: Catalog) -> Bool {
@@ -21,9 +21,9 @@ pub spec fn matches(pieces: Design, wanted: AnswerShape?, puzzle: Puzzle) -> Boo
   has_shape(answer, shape) and spell(pieces, shape.cipher, clues, answer)
 }
 
-pub spec fn has_shape(answer: Str, shape: AnswerShape) -> Bool {
-  shape.min_length <= answer.char_list().size <= shape.max_length
-    and every symbol in answer.char_list() { shape.symbols.char_list().has(symbol) }
+pub spec fn has_shape(answer: Code, shape: AnswerShape) -> Bool {
+  shape.min_length <= symbols_in(answer).size <= shape.max_length
+    and every symbol in symbols_in(answer) { symbols_in(shape.symbols).has(symbol) }
 }
 
 // Each clue can be read, and in this order they make up the whole answer and nothing more.
@@ -89,7 +89,7 @@ fn puzzle_problems(
   }
 }
 
-fn shape_problems(name: Name, answer: Str, shape: AnswerShape) -> List<Problem> {
+fn shape_problems(name: Name, answer: Code, shape: AnswerShape) -> List<Problem> {
   claim result.is_empty() == has_shape(answer, shape)
   claim problem.are_mismatches(result)
 

@@ -49,6 +49,47 @@ test "symbols are characters and not bytes, and their case matters" {
   expect faults(arrows, ["aaa"], "AAA") == [:mismatched_code]
 }
 
+// A person sees each of these as one character, whichever others are beside it. Many are a part of
+// another, or look just like one.
+table Glyph   | written: Str {
+  letter      | "e"
+  accented    | "e\u{301}"
+  composed    | "\u{e9}"
+  digit       | "1"
+  keycap      | "1\u{fe0f}\u{20e3}"
+  bare_arrow  | "\u{2b06}"
+  emoji_arrow | "\u{2b06}\u{fe0f}"
+  france      | "🇫🇷"
+  italy       | "🇮🇹"
+  finland     | "🇫🇮"
+  woman       | "👩"
+  astronaut   | "👩\u{1f3fd}\u{200d}🚀"
+  syllable    | "\u{1112}\u{1161}\u{11ab}"
+}
+
+type Glyphs = List<Glyph> where 1 <= it.size <= 8
+type Few = Int where 1 <= it <= 8
+
+fn written(glyphs: Glyphs) -> Text { glyphs.map(glyph => glyph.written).join("") }
+
+test "an answer is judged as a person sees it" (answer: Glyphs, others: Glyphs, a: Few, b: Few) {
+  (min_length, max_length) = (min(a, b), max(a, b))
+  code = Code(written(answer))
+  for allowed in [answer, others] {
+    shape = AnswerShape { ..digits, symbols: written(allowed), min_length, max_length }
+    fits = min_length <= answer.size <= max_length and answer.all(glyph => allowed.has(glyph))
+    expect faults(shape, [code], code) == if fits { [] } else { [:wrong_shape] }
+  }
+}
+
+test "no symbol passes for another" {
+  for allowed in Glyph.all {
+    shape = AnswerShape { ..digits, symbols: allowed.written, min_length: 1 }
+    passed = Glyph.all.filter(glyph => faults(shape, [glyph.written], glyph.written).is_empty())
+    expect passed == [allowed]
+  }
+}
+
 test "with a cipher, it's the decoded fragments that have to spell the answer" {
   runes = AnswerShape { ..digits, cipher: json.decode<Cipher>(`{"△":"1","○":"2","2":"3"}`) }
   expect faults(runes, ["△ ○", "2"], "123") == []

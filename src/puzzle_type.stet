@@ -1,5 +1,6 @@
 // A reusable kind of puzzle: what it needs, what it reveals and the shape of its answer.
 import json { Json }
+import unicode
 import ./cipher { Cipher }
 import ./names { Name, Prose }
 
@@ -11,6 +12,9 @@ pub type Slots = Map<Name, Slot> where it.size <= 16, "can have at most 16 slots
 
 pub type Symbols = Text where 1 <= it.size <= 1_000, "must be 1 to 1,000 bytes"
 pub type Length = Int where 1 <= it <= 100
+
+// A symbol is what a person sees as one character, such as a flag or a letter with its accents.
+pub fn symbols_in(text: Str) -> List<Str> { unicode.graphemes(text).list() }
 
 pub data AnswerShape {
   symbols: Symbols,
@@ -41,4 +45,18 @@ pub fn PuzzleType.works_like(self, other: PuzzleType) -> Bool {
   claim result == (@needs == other.needs and @reveals == other.reveals and @answer == other.answer)
 
   PuzzleType { ..self, description: other.description } == other
+}
+
+// Whether each mark of any cipher stands for one of the symbols, and not for a part of one. A type
+// that an earlier release saved may fail this and still has to open, so no `where` above asks it.
+pub fn PuzzleType.has_whole_symbols(self) -> Bool {
+  claim result
+    == if @answer is some(shape) and shape.cipher is some(marks) {
+      every _, symbol in marks { symbols_in(shape.symbols).has(symbol) }
+    }
+
+  shape = @answer else return true
+  marks = shape.cipher else return true
+  symbols = symbols_in(shape.symbols)
+  marks.all((_, symbol) => symbols.has(symbol))
 }

@@ -96,6 +96,9 @@ pub State is saved_state.Stored {
     kept_types = tx.keeps_rule("a ready room keeps its puzzle types", keeps_types(before, after))
     proved require kept_types
 
+    are_whole = tx.keeps_rule("a mark stands for a whole symbol", ciphers_are_whole(before, after))
+    proved require are_whole
+
     stay_ready = played_rooms_are_ready(before, after)
     tx.guard_rule("only a ready room has games", stay_ready)
 
@@ -175,6 +178,13 @@ fn keeps_types(before: State, after: State) -> Bool {
   after.types.all_changes(before.types, (name, earlier, saved) => {
     definition = earlier else return true
     not after.has_ready_room_with(name) or saved is some(now) and definition.works_like(now)
+  })
+}
+
+fn ciphers_are_whole(before: State, after: State) -> Bool {
+  after.types.all_changes(before.types, (_, _, saved) => {
+    definition = saved else return true
+    definition.has_whole_symbols()
   })
 }
 

@@ -1,5 +1,6 @@
 // These tests break each rule in `State.rules` on purpose. The routes never do, so nothing else
 // would notice if a rule were weakened or removed.
+import json
 import ./design { Clue, Piece, Puzzle }
 import ./names { Name }
 import ./puzzle_type { Slot }
@@ -100,6 +101,17 @@ test "a ready room keeps its puzzle types" {
   expect is_allowed(:lead, state => state.types.put("lock", PuzzleType { description: "A lock" }))
   expect not is_allowed(:lead, state => state.types.put("lock", stricter))
   expect not is_allowed(:lead, state => state.types.remove("lock"))
+}
+
+test "a mark stands for a whole symbol" {
+  compass = `
+    {"needs":{"card":{"kind":"card"}},"answer":
+    {"symbols":"⬆️⬇️","min_length":1,"max_length":1,"spelled_by":"card","cipher":{"N":"NORTH"}}}
+    `
+  for (north, is_whole) in [("⬆️", true), ("\u{2b06}", false)] {
+    definition = json.decode<PuzzleType>(compass.replace("NORTH", north))
+    expect is_allowed(:lead, state => state.types.put("compass", definition)) == is_whole
+  }
 }
 
 test "only a host changes a game" {
