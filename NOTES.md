@@ -2,13 +2,12 @@
 
 ## Open questions about the spec
 - **How does an owner lose access?** They can't. No owner can demote another, no password can be changed, and a new OWNER_PASSWORD is ignored. So a former owner, or anyone with their password, keeps every right. The server could instead demote all owners but OWNER_NAME as it starts.
-- **Is an emoji one symbol?** Only if it's one code point. `↑` is, but `⬆️` is two, so two of those pass as a four-symbol answer and four are refused. Counting what a person sees would mend that, but could make a ready room unsound.
 
 ## Rules that must always hold
 1. A room is ready only if players can reach every puzzle in it.
 2. A circular lock is reported with its loop.
 3. In a ready room, each lock's clue fragments spell its answer exactly.
-4. In a ready room, each puzzle has the inputs, rewards and shape of answer that its type asks for.
+4. In a ready room, each puzzle has the inputs and rewards that its type asks for. A room is marked ready only if each answer, counted as a person sees it, has its type's length and only its type's symbols.
 5. A team is never offered a hint for a puzzle whose inputs it can't have yet.
 6. A ready room doesn't change, nor do its puzzle types, and it stays ready while a team is playing it.
 7. Only staff see a room's secrets. Only lead designers change puzzle types, and hosts can't change rooms.
@@ -25,7 +24,8 @@
 - A draft may name pieces and types that don't exist yet. Its check reports them, and its flow covers only what can be reached.
 - Any loop keeps a room from being ready, even one that no puzzle needs. Where loops share pieces, one is reported, and mending it may show the next. A piece that's missing is reported as that, and is on no loop.
 - A puzzle can't list one piece twice among its inputs, or twice among its rewards.
-- Answers are compared character by character, with no change of case, spacing or Unicode form.
+- Answers and symbols are compared exactly, with no change of case, spacing or Unicode form.
+- The message about an answer's wrong length gives the length that's needed and the one that it has.
 - Fragments are decoded by the type's cipher before they're compared with the answer. Only those in the `spelled_by` slot count, and one in another slot is ignored.
 - A riddle's clue carries its solution as its fragment, since every answer has to be spelled.
 - In each stage of a flow, players solve every puzzle that's available. The first stage is what they find as they come in.

@@ -45,6 +45,7 @@ A room is made of named **pieces**. Any piece can be `inside` a container and ha
 - A **puzzle** has a `type`, and fills that type's `needs` with `inputs` and its `reveals` with `rewards`. A slot takes one piece of its kind, or one or more if it's `many`. A puzzle's `hints` go from gentle to direct.
 - A piece **waits for** the container that it's in, a puzzle waits for its inputs, and a reward waits for every puzzle that reveals it. So a container that's no puzzle's reward is unlocked, and one that's the reward of two has two locks.
 - If a type has an `answer`, then the fragments of the clues in its `spelled_by` slot, in the order listed, have to spell the puzzle's answer. With a `cipher` in that shape, such as `{"...": "S", "---": "O"}`, fragments are marks with spaces between them, and are decoded first.
+- A **symbol** is what a person sees as one character, such as `7`, `⬆️` or `🇫🇷` (a Unicode extended grapheme cluster). That goes for a type's `symbols`, an answer and what a mark stands for. A part of a symbol isn't that symbol.
 
 ## Routes
 

@@ -1,11 +1,12 @@
 // A cipher of a designer's own: what each of its marks stands for. Marks can be any length, as in
 // Morse code, so a fragment has spaces between them.
+import unicode
 
 pub type Mark = Text
   where 1 <= it.size <= 32 and not it.bytes.any(byte => byte.is_space()),
     "must be 1 to 32 bytes, with no spaces"
 
-pub type Symbol = Text where it.char_count() == 1, "must be one character"
+pub type Symbol = Text where unicode.grapheme_count(it) == 1, "must be one character"
 
 // Several marks may stand for the same symbol.
 pub type Cipher = Map<Mark, Symbol> where 1 <= it.size <= 256, "must have 1 to 256 marks"

@@ -93,10 +93,18 @@ fn shape_problems(name: Name, answer: Code, shape: AnswerShape) -> List<Problem>
   claim result.is_empty() == has_shape(answer, shape)
   claim problem.are_mismatches(result)
 
-  (symbols, allowed) = (answer.char_list(), shape.symbols.char_list())
+  (symbols, allowed) = (symbols_in(answer), symbols_in(shape.symbols))
   if not shape.min_length <= symbols.size <= shape.max_length {
-    lengths = "{shape.min_length} to {shape.max_length}"
-    return [problem.about(name, :wrong_shape, "needs an answer of {lengths} symbols")]
+    most = shape.max_length.with_noun("symbol", "symbols")
+    wanted = if shape.min_length == shape.max_length {
+      most
+    } else {
+      "{shape.min_length} to {most}"
+    }
+
+    return [
+      problem.about(name, :wrong_shape, "needs an answer of {wanted}, but has {symbols.size}"),
+    ]
   }
 
   stray = symbols.first_where(symbol => not allowed.has(symbol)) else return []

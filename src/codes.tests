@@ -39,6 +39,8 @@ test "an answer has to have its type's shape" {
   expect faults(digits, ["123"], none) == [:wrong_shape]
   expect faults(none, ["123"], "123") == [:wrong_shape]
   expect faults(none, ["123"], none) == []
+  expect inspect(digits, ["12"], "12")[0].message
+    == "dial needs an answer of 3 to 4 symbols, but has 2"
 }
 
 test "symbols are characters and not bytes, and their case matters" {

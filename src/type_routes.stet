@@ -17,7 +17,10 @@ pub fn add_routes(edit router: http.Router<Text>) {
   router.write("DELETE /puzzle-types/:name", delete)
 }
 
-fn define(lead: Lead, request: Request, name: Name, definition: PuzzleType) -> Response {
+type NewType = PuzzleType
+  where it.has_whole_symbols(), "each of the cipher's marks must stand for a whole symbol"
+
+fn define(lead: Lead, request: Request, name: Name, definition: NewType) -> Response {
   database.write(request, lead.caller, (state, _) => {
     earlier = state.types.get(name)
     if earlier is some(current) and not current.works_like(definition) {
