@@ -31,6 +31,8 @@
 - In each stage of a flow, players solve every puzzle that's available. The first stage is what they find as they come in.
 - `most_at_once` is over every order of play, so it can be more than any one stage has.
 - While a ready room uses a type, only the type's description can change. A type that only drafts use can be changed or deleted.
+- A type that an earlier release saved may have a mark that stands for part of a symbol. It still decodes that way, but saving it again gets 400 until it's mended, even if only its description is new.
+- If an earlier release left a room ready that now has a problem, marking it ready again gets 409 `has_problems`, and it stays ready.
 - A ready room has to be made a draft before it's deleted.
 - A game lasts until a host ends it, even once it's finished, and ending it deletes it. Any host may act on any game.
 - A code that's guessed early can't be recorded. A host has to wait until the team can have the puzzle's inputs.

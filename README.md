@@ -47,6 +47,8 @@ A room is made of named **pieces**. Any piece can be `inside` a container and ha
 - If a type has an `answer`, then the fragments of the clues in its `spelled_by` slot, in the order listed, have to spell the puzzle's answer. With a `cipher` in that shape, such as `{"...": "S", "---": "O"}`, fragments are marks with spaces between them, and are decoded first.
 - A **symbol** is what a person sees as one character, such as `7`, `⬆️` or `🇫🇷` (a Unicode extended grapheme cluster). That goes for a type's `symbols`, an answer and what a mark stands for. A part of a symbol isn't that symbol.
 
+Earlier releases counted code points, so `⬆️` was two symbols. All that they saved still opens. A room that's already ready stays ready and playable even if today's count faults it. Its check then reports the problem, and once it's a draft it needs mending like any other.
+
 ## Routes
 
 Each role may also do all that's above it. A new member is a guest, who can see nothing.
@@ -92,14 +94,16 @@ A room is **sound** if it has a puzzle, every piece that it names exists, it has
 
 **Proved for every route,** including any that's added later:
 
-- Every ready room in the store is sound by the types that are stored with it.
+- A room is sound by the stored types when it's marked ready, and stays sound while it's ready.
+- A type is only saved if each of its cipher's marks stands for one whole symbol of its own.
 - A ready room keeps its pieces, its types keep all but their descriptions, and a room that has games is ready.
 - A game starts with nothing solved and no hints. After that, a hint or a solved puzzle is only recorded for a puzzle that's on offer in that game's own room, and a puzzle's hints are recorded one at a time.
 
 **Where the proofs stop:**
 
 - They cover calls that return, so they don't rule out a panic or a slow request. They take the word of Stet's libraries, such as the store.
-- That all ready rooms are sound, and that only ready rooms have games, is proved of data that this server built up from an empty store.
+- That only ready rooms have games is proved of data that this server built up from an empty store. A room that an earlier release marked ready may have an answer of the wrong shape.
+- Splitting text into symbols is only tested.
 - The rules for every route only say what can't be saved. That a route saves what was asked, and leaves other drafts, pieces, games and solved puzzles alone, is only tested.
 - They end at the values that a handler is given and gets back. Reading a request, putting those values in the reply, and the wording of problems are only tested. So is which fault a problem has, apart from loops and unreachable puzzles.
 
@@ -112,6 +116,6 @@ A room is **sound** if it has a puzzle, every piece that it names exists, it has
 - Against slow models, on generated rooms and drafts: all of a room's flow, and that each group of pieces which wait for each other has one loop reported.
 - On a simulated server: that valid requests are accepted, who may use each route, a game's `finished` and `within_reach`, requests that race, and crashes and disk faults.
 - On two simulated servers, one with a room and one without: that a guest or a stranger gets the same replies from both.
-- On the built server, by test/run.py: the largest rooms and bodies, a server that's full of rooms, and that saved data outlasts a kill.
+- On the built server, by test/run.py: the largest rooms and bodies, a server that's full of rooms, that saved data outlasts a kill, and that an earlier release's data opens.
 
 NOTES.md has the open questions, and the smaller rules and limits.

@@ -108,7 +108,7 @@ pub State is saved_state.Stored {
         stay_ready and after.plays_only_ready_rooms()
       }
 
-      proved require if before.has_only_sound_rooms() { after.has_only_sound_rooms() }
+      proved require rooms_stay_sound(before, after)
       proved require games_follow_play(before, after)
     }
   }

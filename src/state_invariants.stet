@@ -8,12 +8,19 @@ spec fn State.plays_only_ready_rooms(self) -> Bool {
   }
 }
 
-// Each ready room is sound by the types that are stored now. This reads the table itself, and not
-// `types_for` or the index.
-spec fn State.has_only_sound_rooms(self) -> Bool {
+// This is said of each room by itself, since an earlier release may have left one ready that isn't
+// sound by today's rules.
+spec fn rooms_stay_sound(before: State, after: State) -> Bool {
   every name: Text {
-    if @rooms.row(name) is some(room) and room.is_ready { @is_sound(room.design) }
+    before.is_wrongly_ready(before.rooms.row(name))
+      or not after.is_wrongly_ready(after.rooms.row(name))
   }
+}
+
+// It goes by the types that are stored now. This reads the table itself, and not `types_for` or the
+// index.
+spec fn State.is_wrongly_ready(self, row: Room?) -> Bool {
+  row is some(room) and room.is_ready and not @is_sound(room.design)
 }
 
 spec fn State.is_sound(self, pieces: Design) -> Bool {
@@ -40,5 +47,6 @@ spec fn games_follow_play(before: State, after: State) -> Bool {
 }
 
 pub proof fn new_state_is_valid() {
-  claim State {}.plays_only_ready_rooms() and State {}.has_only_sound_rooms()
+  claim State {}.plays_only_ready_rooms()
+  claim every name: Text { not State {}.is_wrongly_ready(State {}.rooms.row(name)) }
 }

@@ -1,11 +1,12 @@
 #!/usr/bin/env python3
-"""Drives the built server, with real sockets and files, on the largest rooms that it allows.
+"""Drives the built server, with real sockets and files, on the largest rooms and on old data.
 
 It's run in an empty folder, with the program's path in PROGRAM and a free port in PORT.
 """
 import http.client
 import json
 import os
+import shutil
 import subprocess
 import time
 
@@ -14,7 +15,7 @@ headers = {"content-type": "application/json"}
 
 
 def start(**settings):
-    settings |= {"OWNER_NAME": OWNER["name"], "OWNER_PASSWORD": OWNER["password"]}
+    settings = {"OWNER_NAME": OWNER["name"], "OWNER_PASSWORD": OWNER["password"]} | settings
     server = subprocess.Popen([os.environ["PROGRAM"]], env=os.environ | settings, stdout=subprocess.PIPE)
     assert server.stdout.readline(), "the server didn't start"
     return server
@@ -186,6 +187,43 @@ def use_a_server_that_is_full_of_rooms():
     call("DELETE", "/rooms/wide", status=204)
 
 
+def unpack_old_data(folder):
+    """This was saved by the last release that counted code points, and kept every owner.
+
+    It has the owners olga and pia, the types `arrows` and `compass`, and the ready room `maze`, which
+    has one game. The room's lock takes four arrows, but its answer is two.
+    """
+    os.mkdir(folder, 0o700)
+    shutil.unpack_archive(os.path.join(os.path.dirname(__file__), "old-data.zip"), folder)
+    return folder
+
+
+def show_old_types():
+    arrows = {"symbols": "⬆️⬇️⬅️➡️", "min_length": 4, "max_length": 4, "spelled_by": "card"}
+    rest = {"description": "", "needs": {"card": {"kind": "card", "many": False}}, "reveals": {}}
+    compass = rest | {"answer": arrows | {"cipher": {"N": "\u2b06"}}}
+    assert call("GET", "/puzzle-types/arrows") == rest | {"answer": arrows}
+    assert call("GET", "/puzzle-types/compass") == compass
+    call("PUT", "/puzzle-types/arrows", rest | {"answer": arrows, "description": "A lock"})
+    call("PUT", "/puzzle-types/compass", compass, 400)
+
+
+def play_an_old_room_that_now_has_a_problem():
+    assert [found["problem"] for found in call("GET", "/rooms/maze/check")["problems"]] == ["wrong_shape"]
+    call("PUT", "/rooms/maze/ready", status=409)
+    assert call("GET", "/rooms/maze")["ready"]
+
+    [old_game] = call("GET", "/rooms/maze/games")["items"]
+    for played in [old_game, call("POST", "/rooms/maze/games", {"team": "Foxes"}, 201)]:
+        game = "/rooms/maze/games/" + played["id"]
+        call("POST", f"{game}/hints/lock")
+        assert call("PUT", f"{game}/solved/lock")["finished"]
+        call("DELETE", game, status=204)
+
+    call("DELETE", "/rooms/maze/ready")
+    assert call("PUT", "/rooms/maze/ready", status=409)["error"] == "has_problems"
+
+
 server = start()
 try:
     log_in()
@@ -205,6 +243,13 @@ try:
 
     server.terminate()
     assert server.wait(10) == 0, "the server didn't stop cleanly"
+
+    server = start(DATA=unpack_old_data("old"))
+    log_in()
+    show_old_types()
+    play_an_old_room_that_now_has_a_problem()
+    server.kill()
+    server.wait()
 
     server = start(DATA="small", STET_MEMORY="256M")
     log_in()
