@@ -25,7 +25,7 @@
 - Any loop keeps a room from being ready, even one that no puzzle needs. Where loops share pieces, one is reported, and mending it may show the next. A piece that's missing is reported as that, and is on no loop.
 - A puzzle can't list one piece twice among its inputs, or twice among its rewards.
 - Answers and symbols are compared exactly, with no change of case, spacing or Unicode form.
-- The message about an answer's wrong length gives the length that's needed and the one that it has.
+- The message about an answer's wrong length gives the length that's needed and the one that it has. One about a mismatched code quotes up to 51,200 bytes of what the clues spell, and then `…`.
 - Fragments are decoded by the type's cipher before they're compared with the answer. Only those in the `spelled_by` slot count, and one in another slot is ignored.
 - A riddle's clue carries its solution as its fragment, since every answer has to be spelled.
 - In each stage of a flow, players solve every puzzle that's available. The first stage is what they find as they come in.

@@ -111,27 +111,38 @@ fn shape_problems(name: Name, answer: Code, shape: AnswerShape) -> List<Problem>
   [problem.about(name, :wrong_shape, "has '{stray}' in its answer, which isn't one of its symbols")]
 }
 
+// With long symbols, a room's clues can spell gigabytes, so a message quotes only this many bytes.
+// That's all that 64 clues of 200 marks can spell if each symbol is one code point.
+const max_quoted = 64 * 200 * 4
+
 fn spelling_problems(
   pieces: Design,
   name: Name,
   key: Cipher?,
   clues: [Name],
-  answer: Str,
+  answer: Code,
 ) -> List<Problem> {
   claim result.is_empty() == spell(pieces, key, clues, answer)
   claim problem.are_mismatches(result)
 
   var spelled = ""
-  for clue in clues {
+  for at, clue in clues {
+    invariant if spelled.size <= max_quoted {
+      spelled == clues[..at].flat_map(done => share_of(pieces, key, done))
+    } else {
+      clues[..at].flat_map(done => share_of(pieces, key, done)).size > max_quoted
+    }
+
     share = reading(pieces, key, clue) else {
       wanted = if key is none { "fragment" } else { "fragment in its cipher" }
       return [problem.about(name, :unreadable_clue, "is spelled by {clue}, which has no {wanted}")]
     }
 
-    spelled.add(share)
+    if spelled.size <= max_quoted { spelled.add(share) }
   }
 
   if spelled == answer { return [] }
+  if spelled.size > max_quoted { spelled = "{spelled.first_bytes(max_quoted)}…" }
   [
     problem.about(
       name,

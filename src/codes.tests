@@ -99,3 +99,17 @@ test "with a cipher, it's the decoded fragments that have to spell the answer" {
   expect faults(runes, ["△ ○", "3"], "123") == [:unreadable_clue]
   expect faults(runes, ["△ ○ 2", " "], "123") == [:unreadable_clue]
 }
+
+test "a message quotes only the start of a very long spelling, but every clue is read" {
+  symbol = "é" + "\u{301}".repeat(499)
+  long = AnswerShape {
+    ..digits,
+    symbols: symbol,
+    cipher: json.decode<Cipher>(json.object().put("x", symbol).finish()),
+  }
+
+  marks = Code("x ".repeat(200))
+  expect inspect(long, [marks, marks], "1")[1].message
+    == "dial has the answer '1', but its clues spell '{symbol.repeat(52).first_bytes(51_200)}…'"
+  expect faults(long, [marks, "y"], "1") == [:wrong_shape, :unreadable_clue]
+}

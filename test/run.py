@@ -133,6 +133,28 @@ def check_the_longest_fragments():
     assert [problem["problem"] for problem in problems] == ["mismatched_code"] * 200
 
 
+def check_the_longest_symbol():
+    """Each puzzle's clues spell 12 MB."""
+    symbol = "é" + "\u0301" * 499
+    shape = VAULT["answer"] | {"symbols": symbol, "cipher": {"x": symbol}}
+    call("PUT", "/puzzle-types/runes", VAULT | {"answer": shape})
+    problems = call("GET", "/rooms/runes/check")["problems"]
+    assert [problem["problem"] for problem in problems] == ["wrong_shape", "mismatched_code"] * 200
+    assert call("PUT", "/rooms/runes/ready", status=409)["problems"] == problems
+
+
+def ready_the_room_with_the_most_symbols():
+    """Each symbol of each answer is the last of its type's 1,000."""
+    shape = VAULT["answer"] | {"symbols": "0" * 999 + "7", "cipher": {f"{i}": "7" for i in range(256)}}
+    call("PUT", "/puzzle-types/many", VAULT | {"answer": shape}, 201)
+    pieces = largest_room()
+    for name in PUZZLES:
+        pieces[name] |= {"type": "many", "answer": "7" * 100}
+    pieces[CARDS[0]]["fragment"] = "7 " * (100 - len(CARDS[1:]))
+    call("POST", "/rooms", {"name": "with-many", "pieces": pieces}, 201)
+    call("PUT", "/rooms/with-many/ready")
+
+
 def full_list(item):
     return [item] * (CRAMMED_BYTES // (len(encode(item)) + len(",")))
 
@@ -232,6 +254,7 @@ try:
     check_the_longest_room()
     check_the_most_broken_room()
     check_the_longest_fragments()
+    check_the_longest_symbol()
     refuse_crammed_bodies()
 
     # The data is really on the disk.
@@ -241,6 +264,7 @@ try:
     assert call("GET", game)["solved"] == [PUZZLES[1]]
     assert [room["ready"] for room in call("GET", "/rooms")["items"]] == [False, False, False, True]
 
+    ready_the_room_with_the_most_symbols()
     server.terminate()
     assert server.wait(10) == 0, "the server didn't stop cleanly"
 
