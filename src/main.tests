@@ -111,6 +111,39 @@ test "only the owner gives roles, and one that's taken away ends at once" {
   })
 }
 
+// An empty name is as good as none.
+fn restart_for(name: Str) {
+  start(["OWNER_NAME={name}", "OWNER_PASSWORD={name} password"])
+}
+
+// Each member's name and role, in the order that they joined.
+fn roles_seen(by: TestClient) -> List<Text> {
+  listed = by.get("/members")
+  List.filled_by(listed.int_at("items.size"), i => {
+    "{listed.text_at("items.{i}.name")} {listed.text_at("items.{i}.role")}"
+  })
+}
+
+test "a new owner replaces the old one, who becomes a member like any other" {
+  with_server(() => {
+    olga = owner()
+    _ = hire("hal", :host)
+    restart_for("pia")
+    for former in [olga, enter("/login", "olga")] {
+      expect former.get("/rooms").status() == 403 and former.get("/members").status() == 403
+    }
+
+    pia = enter("/login", "pia")
+    expect roles_seen(pia) == ["olga guest", "hal host", "pia owner"]
+    expect set_role(pia, pia.get("/members").text_at("items.0.id"), :builder) == 204
+
+    for name in ["olga", "hal", ""] {
+      restart_for(name)
+      expect roles_seen(pia) == ["olga builder", "hal host", "pia owner"]
+    }
+  })
+}
+
 test "puzzle types are listed in pages, shown and deleted" {
   with_server(() => {
     (lea, hal) = (hire("lea", :lead), hire("hal", :host))
