@@ -144,6 +144,50 @@ test "a new owner replaces the old one, who becomes a member like any other" {
   })
 }
 
+type Person = olga | hal | pia | quin
+type Attempt = usual | in_capitals | with_bad_password
+
+test "after any two restarts, only the last owner to be added has an owner's rights" {
+  set_time_limit(5m)
+  names: List<Person?> = [none, :olga, :hal, :pia, :quin]
+  restarts = [(each(names), each(Attempt.all)), (each(names), each(Attempt.all))]
+  with_server(() => {
+    var clients = Map.of_pairs([(Person.olga, owner()), (Person.hal, hire("hal", :host))])
+    var latest = Person.olga
+    for (named, attempt) in restarts {
+      name = if named is some(person) { person.name } else { "" }
+      spelling = if attempt is :in_capitals { name.upper_ascii() } else { Text(name) }
+      password = if attempt is :with_bad_password { "short" } else { "{name} password" }
+      start(["OWNER_NAME={spelling}", "OWNER_PASSWORD={password}"])
+      if named is some(person) and not clients.has(person) and attempt is not :with_bad_password {
+        clients[person] = enter("/login", name)
+        latest = person
+      }
+
+      listed = clients[latest].get("/members")
+      expect listed.int_at("items.size") == clients.size
+      for i, person in clients.keys() {
+        role: Role = if person == latest { :owner } else if person is :hal { :host } else { :guest }
+        expect listed.text_at("items.{i}.role") == role.name
+        expect clients[person].get("/rooms").status() == if role is :guest { 403 } else { 200 }
+      }
+    }
+  })
+}
+
+test "whatever fails as the owner is replaced, the old one isn't served and the new one is" {
+  with_server(() => {
+    olga = owner()
+    kill()
+    simulate(() => {
+      restart_for("pia")
+      expect olga.get("/rooms").end is not :status(200)
+    })
+
+    expect roles_seen(enter("/login", "pia")) == ["olga guest", "pia owner"]
+  })
+}
+
 test "puzzle types are listed in pages, shown and deleted" {
   with_server(() => {
     (lea, hal) = (hire("lea", :lead), hire("hal", :host))

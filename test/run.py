@@ -16,7 +16,8 @@ headers = {"content-type": "application/json"}
 
 def start(**settings):
     settings = {"OWNER_NAME": OWNER["name"], "OWNER_PASSWORD": OWNER["password"]} | settings
-    server = subprocess.Popen([os.environ["PROGRAM"]], env=os.environ | settings, stdout=subprocess.PIPE)
+    env = {name: value for name, value in (dict(os.environ) | settings).items() if value is not None}
+    server = subprocess.Popen([os.environ["PROGRAM"]], env=env, stdout=subprocess.PIPE)
     assert server.stdout.readline(), "the server didn't start"
     return server
 
@@ -220,6 +221,10 @@ def unpack_old_data(folder):
     return folder
 
 
+def roles():
+    return {member["name"]: member["role"] for member in call("GET", "/members")["items"]}
+
+
 def show_old_types():
     arrows = {"symbols": "⬆️⬇️⬅️➡️", "min_length": 4, "max_length": 4, "spelled_by": "card"}
     rest = {"description": "", "needs": {"card": {"kind": "card", "many": False}}, "reveals": {}}
@@ -268,8 +273,15 @@ try:
     server.terminate()
     assert server.wait(10) == 0, "the server didn't stop cleanly"
 
-    server = start(DATA=unpack_old_data("old"))
+    server = start(DATA=unpack_old_data("old"), OWNER_NAME=None)
     log_in()
+    assert roles() == {"olga": "owner", "pia": "owner"}
+    server.kill()
+    server.wait()
+
+    server = start(DATA="old", OWNER_PASSWORD="a password that's ignored")
+    log_in()
+    assert roles() == {"olga": "owner", "pia": "guest"}
     show_old_types()
     play_an_old_room_that_now_has_a_problem()
     server.kill()
