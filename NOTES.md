@@ -1,7 +1,7 @@
 # Notes
 
 ## Open questions about the spec
-- **How does an owner lose access?** They can't. No owner can demote another, no password can be changed, and a new OWNER_PASSWORD is ignored. So a former owner, or anyone with their password, keeps every right. The server could instead demote all owners but OWNER_NAME as it starts.
+None.
 
 ## Rules that must always hold
 1. A room is ready only if players can reach every puzzle in it.
@@ -13,6 +13,8 @@
 7. Only staff see a room's secrets. Only lead designers change puzzle types, and hosts can't change rooms.
 8. A room with no problems can be marked ready, and a team is offered every puzzle that it can work on.
 9. A puzzle's hints are given in order, and none is skipped or repeated.
+10. A restart never takes away the last owner, and never makes an existing member an owner.
+11. If OWNER_NAME names an owner, no other member is an owner when a request is served.
 
 ## Other rules
 - A server holds one business, whose staff all see every room.
@@ -38,6 +40,7 @@
 - A code that's guessed early can't be recorded. A host has to wait until the team can have the puzzle's inputs.
 - A solved puzzle can't be taken back while another solved puzzle waits for it. Hints that were given stay given.
 - Only OWNER_NAME and OWNER_PASSWORD make an owner, and each name works once. Accounts can't be deleted, so the owner makes a leaver a guest.
+- If the server can't save that a former owner is a guest, it doesn't start.
 - A name, apart from a member's or a team's, is 1 to 64 lower-case letters, digits, `-` or `_`. A description, a hint or a set of symbols has up to 1,000 bytes, an answer or a fragment 400, a team's name 200 and a cipher's mark 32.
 - There can be 1,000 types and 1,000 rooms. A room can have 1,000 games and 1,000 pieces, of which 200 can be puzzles.
 - Once stored data takes half of the memory limit, saving a room or a piece gets 507 `no_space`. The rest is kept so that staff can still log in, play rooms and delete them.

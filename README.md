@@ -37,6 +37,16 @@ That's refused with a loop, since the blue card is locked in the chest that it o
     GAME=$(api POST /rooms/study/games '{"team": "Owls"}' | sed 's/.*"id":"\([^"]*\)".*/\1/')
     api GET /rooms/study/games/$GAME/hints
 
+### Replacing the owner
+
+To shut out an owner who has left, or somebody who has learned their password, restart the server with a name that no member has:
+
+    OWNER_NAME=pia OWNER_PASSWORD='another long password' tmp/main
+
+Whenever OWNER_NAME names an owner, new or existing, every other owner becomes a guest before any request is served. That binds the tokens that they hold, and the owner can then give them a role like any member. Other members keep their roles, and an existing owner keeps their password.
+
+Nobody's role changes if OWNER_NAME isn't set, if it names a member who isn't an owner (even a former one), or if the new owner can't be added, as with too short a password. The server still starts, so log in as the new owner and look over `GET /members`.
+
 ## How a room works
 
 A room is made of named **pieces**. Any piece can be `inside` a container and have a `description`.
@@ -114,7 +124,7 @@ A room is **sound** if it has a puzzle, every piece that it names exists, it has
 **Only tested:**
 
 - Against slow models, on generated rooms and drafts: all of a room's flow, and that each group of pieces which wait for each other has one loop reported.
-- On a simulated server: that valid requests are accepted, who may use each route, a game's `finished` and `within_reach`, requests that race, and crashes and disk faults.
+- On a simulated server: that valid requests are accepted, who may use each route, who's an owner after a restart, a game's `finished` and `within_reach`, requests that race, and crashes and disk faults.
 - On two simulated servers, one with a room and one without: that a guest or a stranger gets the same replies from both.
 - On the built server, by test/run.py: the largest rooms and bodies, a server that's full of rooms, that saved data outlasts a kill, and that an earlier release's data opens.
 

@@ -8,6 +8,9 @@ limits src/main.stet
   may edit ($DATA or data) including $MORE_DATA
   // So the rules that are proved in src/state.stet cover every change.
   nobody may use saved_state.Tx.skip_proof
+  // So no route can demote the owner.
+  only src/ownership may use members.allowed_by_app
+  only src/main may use src/ownership.stet
   // Only the routes for accounts take a caller with no role. They can't read the tables outside
   // a write.
   only src/accounts may use http.Anyone.admit, http.SignedIn.admit

@@ -12,6 +12,7 @@ import server/saved_state
 import ./access { Role }
 import ./accounts
 import ./game_routes
+import ./ownership
 import ./room_routes
 import ./state { database }
 import ./type_routes
@@ -42,7 +43,7 @@ fn main() {
   // Check the settings first, since opening the data may upgrade it, and that can't be undone.
   http_config.validate(host)
   with saved_state.Store = database.open() {
-    members.add_admin_from_env("OWNER_NAME", "OWNER_PASSWORD", database, role: Role.owner.rank)
+    ownership.set_from_env()
     cores.each(config.core_count(port), _ => {
       http.serve(
         host,

@@ -175,16 +175,35 @@ test "after any two restarts, only the last owner to be added has an owner's rig
   })
 }
 
-test "whatever fails as the owner is replaced, the old one isn't served and the new one is" {
+test "an owner who joined after many others is replaced too" {
+  with_server(() => {
+    for i in 0..200 { _ = enter("/join", "guest{i}") }
+    restart_for("pia")
+    pia = enter("/login", "pia")
+    expect pia.get("/members").status() == 200
+    restart_for("quin")
+    expect pia.get("/members").status() == 403
+  })
+}
+
+test "whatever fails as the owner is replaced, just one of the two has an owner's rights" {
   with_server(() => {
     olga = owner()
     kill()
     simulate(() => {
       restart_for("pia")
-      expect olga.get("/rooms").end is not :status(200)
+      seen = olga.get("/members")
+      expect seen.end is not :status(200) or seen.int_at("items.size") == 1
     })
 
-    expect roles_seen(enter("/login", "pia")) == ["olga guest", "pia owner"]
+    // A bad disk can keep pia from being added, and then nobody's role changes.
+    if olga.get("/rooms").status() != 403 {
+      expect roles_seen(olga) == ["olga owner"]
+      restart_for("pia")
+    }
+
+    // If the clock was set back, pia is listed first.
+    expect roles_seen(enter("/login", "pia")).sorted() == ["olga guest", "pia owner"]
   })
 }
 
