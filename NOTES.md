@@ -15,6 +15,7 @@ None.
 9. A puzzle's hints are given in order, and none is skipped or repeated.
 10. A restart never takes away the last owner, and never makes an existing member an owner.
 11. If OWNER_NAME names an owner, no other member is an owner when a request is served.
+12. A game's solved puzzles are always ones that a team could have solved, each listed once.
 
 ## Other rules
 - A server holds one business, whose staff all see every room.

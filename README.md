@@ -108,11 +108,12 @@ A room is **sound** if it has a puzzle, every piece that it names exists, it has
 - A type is only saved if each of its cipher's marks stands for one whole symbol of its own.
 - A ready room keeps its pieces, its types keep all but their descriptions, and a room that has games is ready.
 - A game starts with nothing solved and no hints. After that, a hint or a solved puzzle is only recorded for a puzzle that's on offer in that game's own room, and a puzzle's hints are recorded one at a time.
+- A game never lists a solved puzzle twice, nor one without the puzzles that it waits for.
 
 **Where the proofs stop:**
 
 - They cover calls that return, so they don't rule out a panic or a slow request. They take the word of Stet's libraries, such as the store.
-- That only ready rooms have games is proved of data that this server built up from an empty store. A room that an earlier release marked ready may have an answer of the wrong shape.
+- That only ready rooms have games, and that no game repeats or skips a solved puzzle, is proved of data that this server built up from an empty store. A room that an earlier release marked ready may have an answer of the wrong shape.
 - Splitting text into symbols is only tested.
 - The rules for every route only say what can't be saved. That a route saves what was asked, and leaves other drafts, pieces, games and solved puzzles alone, is only tested.
 - They end at the values that a handler is given and gets back. Reading a request, putting those values in the reply, and the wording of problems are only tested. So is which fault a problem has, apart from loops and unreachable puzzles.

@@ -28,9 +28,10 @@ pub fn Game.new(team: Team, started: Moment) -> Game {
 pub spec fn Game.is_new(self) -> Bool { @solved.is_empty() and @hints_given.is_empty() }
 
 // Since `earlier`, only puzzles that the team was at have been solved or had a hint, and none has
-// had more than one.
+// had more than one. If its list of solved puzzles was possible, it still is.
 pub spec fn Game.follows(self, earlier: Game, pieces: Design) -> Bool {
   (every puzzle in @solved { earlier.solved.has(puzzle) or earlier.is_at(pieces, puzzle) })
+    and (if earlier.is_possible(pieces) { @is_possible(pieces) })
     and every puzzle: Name {
       @hints_had(puzzle) == earlier.hints_had(puzzle)
         or (@hints_had(puzzle) == earlier.hints_had(puzzle) + 1 and earlier.is_at(pieces, puzzle))
@@ -38,6 +39,56 @@ pub spec fn Game.follows(self, earlier: Game, pieces: Design) -> Bool {
 }
 
 pub spec fn Game.hints_had(self, puzzle: Name) -> Int { @hints_given.get(puzzle) else 0 }
+
+// Its list has only puzzles, has none twice, and has all the puzzles that each one waits for.
+pub spec fn Game.is_possible(self, pieces: Design) -> Bool {
+  @solved.all_distinct(name => name) and every name in @solved {
+    pieces.get(name) is some(:puzzle(_)) and has_all_before(pieces, @solved, name)
+  }
+}
+
+// Whether every puzzle that this one waits for is solved, however many pieces lie between them.
+spec fn has_all_before(pieces: Design, solved: [Name], puzzle: Name) -> Bool {
+  every chain: [Name] {
+    if chain.size >= 2 and chain[0] == puzzle and play.is_chain(pieces, chain) {
+      every i in 1..chain.size {
+        pieces.get(chain[i]) is not some(:puzzle(_)) or solved.has(chain[i])
+      }
+    }
+  }
+}
+
+proof fn all_before_are_solved(pieces: Design, solved: [Name], puzzle: Name) {
+  require progress.can_work_on(pieces, solved, puzzle)
+  claim has_all_before(pieces, solved, puzzle)
+
+  prove every chain: [Name] {
+    if chain.size >= 2 and chain[0] == puzzle and play.is_chain(pieces, chain) {
+      every i in 1..chain.size {
+        pieces.get(chain[i]) is not some(:puzzle(_)) or solved.has(chain[i])
+      }
+    }
+  } by {
+    progress.nothing_unsolved_is_skipped(pieces, solved, chain)
+  }
+}
+
+// No change to a game lists a puzzle twice, or without one whose reward it needs.
+pub proof fn none_is_repeated_or_skipped(earlier: Game, game: Game, pieces: Design) {
+  require earlier.is_new() or earlier.is_possible(pieces), game.follows(earlier, pieces)
+  claim every i, puzzle in game.solved { not game.solved[..i].has(puzzle) }
+  claim every puzzle in game.solved {
+    every reward: Name {
+      every source: Name {
+        if play.waits_for(pieces, puzzle, reward) and play.reveals(pieces, source, reward) {
+          game.solved.has(source)
+        }
+      }
+    }
+  } by {
+    prove play.is_chain(pieces, [puzzle, reward, source])
+  }
+}
 
 // Whether a team could have solved just these puzzles, without skipping one on the way.
 pub spec fn could_have_solved(pieces: Design, solved: [Name]) -> Bool {
@@ -52,9 +103,11 @@ pub fn Game.solve(edit self, pieces: Design, puzzle: Name) {
   claim @solved
     == if (old self).is_at(pieces, puzzle) { old @solved + [puzzle] } else { old @solved }
   claim identical(self, Game { ..old self, solved: @solved })
+  claim if (old self).is_possible(pieces) { @is_possible(pieces) }
 
   if @solved.has(puzzle) { return }
   @check_is_available(pieces, puzzle)
+  proof all_before_are_solved(pieces, @solved, puzzle)
   @solved.push(puzzle)
 }
 
@@ -64,6 +117,7 @@ pub fn Game.unsolve(edit self, pieces: Design, puzzle: Name) {
   claim succeeds == ((old @solved).has(puzzle) and could_have_solved(pieces, others))
   claim @solved == if succeeds { others } else { old @solved }
   claim identical(self, Game { ..old self, solved: @solved })
+  claim if (old self).is_possible(pieces) { @is_possible(pieces) }
 
   if not @solved.has(puzzle) { fail error.not_found() }
   rest = @solved.filter(other => other != puzzle)
@@ -73,6 +127,10 @@ pub fn Game.unsolve(edit self, pieces: Design, puzzle: Name) {
       "first take back the solved puzzles that wait for this one",
       code: "led_to_others",
     )
+  }
+
+  prove every other in rest { has_all_before(pieces, rest, other) } by {
+    all_before_are_solved(pieces, rest, other)
   }
 
   @solved = rest

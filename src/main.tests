@@ -494,6 +494,19 @@ test "a host follows a game from its start to its finish, through a crash" {
   })
 }
 
+test "a solved puzzle is listed once, and stays while another waits for it" {
+  with_server(() => {
+    (hal, game) = start_game()
+    for puzzle in ["dial", "door", "door"] {
+      expect hal.put("{game}/solved/{puzzle}", "").status() == 200
+    }
+
+    refusal = hal.delete("{game}/solved/dial")
+    expect refusal.status() == 409 and refusal.text_at("error") == "led_to_others"
+    expect hal.get(game).json_at("solved") == `["dial","door"]`
+  })
+}
+
 test "a room is only played while it's ready, and stays ready until its games end" {
   with_server(() => {
     (hal, game) = start_game()
