@@ -16,6 +16,7 @@ None.
 10. A restart never takes away the last owner, and never makes an existing member an owner.
 11. If OWNER_NAME names an owner, no other member is an owner when a request is served.
 12. A game's solved puzzles are always ones that a team could have solved, each listed once.
+13. No puzzle is offered twice in one reply.
 
 ## Other rules
 - A server holds one business, whose staff all see every room.

@@ -99,6 +99,7 @@ A room is **sound** if it has a puzzle, every piece that it names exists, it has
 - A circular lock is reported if the room has a loop, and each one comes with a real loop. That separate loops are each reported is only tested.
 - The puzzles that are called unreachable are just those that no order of play gets to.
 - A team is offered just the unsolved puzzles whose place and inputs it can get to with what it has solved. So no unsolved puzzle stands in the way of one, and in a ready room there's always one until all are solved.
+- No puzzle is listed twice among a game's offers, or among its `available` puzzles.
 - An offer has the hints that the team has had for that puzzle, and the next one. Giving a hint gives that next one, and works whenever the puzzle is on offer and has one left.
 - A puzzle is newly recorded as solved if and only if it's on offer. It can be taken back if and only if the team could have solved the others without it, and nothing else changes.
 

@@ -168,13 +168,15 @@ pub fn Game.give_hint(edit self, pieces: Design, puzzle: Name) -> Text {
   hint
 }
 
-// No offer spoils anything, and no puzzle that the team is at is left out.
+// No offer spoils anything, and each puzzle that the team is at has exactly one.
 pub spec fn Game.is_offered(self, pieces: Design, offers: [Offer]) -> Bool {
-  (every offer in offers { @may_see(pieces, offer) }) and every puzzle: Name {
-    if @is_at(pieces, puzzle) {
-      any offer in offers { offer.puzzle == puzzle }
+  offers.all_distinct(offer => offer.puzzle)
+    and (every offer in offers { @may_see(pieces, offer) })
+    and every puzzle: Name {
+      if @is_at(pieces, puzzle) {
+        any offer in offers { offer.puzzle == puzzle }
+      }
     }
-  }
 }
 
 // An offer spoils nothing if it's for a puzzle that the team is at, and has only the hints that the

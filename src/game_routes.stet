@@ -36,6 +36,8 @@ data GameView is Json {
 }
 
 fn view(id: Str, game: Game, pieces: Design) -> GameView {
+  claim result.solved == game.solved and result.available.all_distinct(name => name)
+
   reached = progress.reached(pieces, game.solved)
   GameView {
     id,

@@ -47,6 +47,7 @@ pub fn reached(pieces: Design, solved: [Name]) -> Playthrough {
 // The unsolved puzzles that the team can work on now.
 pub fn available(pieces: Design, solved: [Name]) -> List<Name> {
   claim every name: Name { result.has(name) == is_at(pieces, solved, name) }
+  claim result.all_distinct(name => name)
 
   // In a room that can be finished, no team is left with nothing to work on before the end.
   claim if result.is_empty() and dead_ends.can_be_finished(pieces) {
@@ -56,6 +57,7 @@ pub fn available(pieces: Design, solved: [Name]) -> List<Name> {
   (steps, needs) = (reached(pieces, solved), play.prerequisites(pieces))
   var puzzles = List<Name>()
   for name, needed in needs {
+    invariant puzzles.all_distinct(puzzle => puzzle)
     invariant every done: Name {
       puzzles.has(done) == (is_at(pieces, solved, done) and not _rest.has(done))
     }
