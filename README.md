@@ -95,7 +95,7 @@ A room is **sound** if it has a puzzle, every piece that it names exists, it has
 
 **Proved,** for every room and every team's progress:
 
-- A room's check finds no problems, and the room is marked ready, if and only if it's sound.
+- A room's check finds no problems, and a draft is marked ready, if and only if it's sound.
 - A circular lock is reported if the room has a loop, and each one comes with a real loop. That separate loops are each reported is only tested.
 - The puzzles that are called unreachable are just those that no order of play gets to.
 - A team is offered just the unsolved puzzles whose place and inputs it can get to with what it has solved. So no unsolved puzzle stands in the way of one, and in a ready room there's always one until all are solved.
@@ -119,7 +119,7 @@ A room is **sound** if it has a puzzle, every piece that it names exists, it has
 - The rules for every route only say what can't be saved. That a route saves what was asked, and leaves other drafts, pieces, games and solved puzzles alone, is only tested.
 - They end at the values that a handler is given and gets back. Reading a request, putting those values in the reply, and the wording of problems are only tested. So is which fault a problem has, apart from loops and unreachable puzzles.
 
-**Checked on every write,** which is refused otherwise: each kind of data is changed only by its role, and the quotas hold. Those aren't proved. The rules about ready rooms are checked as well as proved.
+**Checked on every write,** which is refused otherwise: each kind of data is changed only by its role, and the quotas hold. Those aren't proved. The rules about ready rooms and ciphers are checked as well as proved.
 
 **Checked by the compiler:** apart from `/healthz`, only the routes for accounts can take a caller who's anonymous or merely signed in, and they can't read the tables outside a write. Which role each route asks for, and that no reply to an outsider shows a room, are only tested.
 
@@ -130,4 +130,4 @@ A room is **sound** if it has a puzzle, every piece that it names exists, it has
 - On two simulated servers, one with a room and one without: that a guest or a stranger gets the same replies from both.
 - On the built server, by test/run.py: the largest rooms and bodies, a server that's full of rooms, that saved data outlasts a kill, and that an earlier release's data opens.
 
-NOTES.md has the open questions, and the smaller rules and limits.
+NOTES.md has the rules that must always hold, and the smaller rules and limits.
