@@ -400,6 +400,9 @@ test "a mark stands for one whole arrow" {
       expect olga.put("/puzzle-types/lock", compass.replace("NORTH", wrong)).status() == 400
     }
 
+    refusal = olga.put("/puzzle-types/lock", compass.replace("NORTH", "\u{2b06}"))
+    expect refusal.text_at("field") == "answer" and refusal.contains("stand for a whole symbol")
+
     expect olga.put("/puzzle-types/lock", compass.replace("NORTH", "⬆️")).status() == 201
     expect try_lock(olga, "maze", "N S S N", "⬆️⬇️⬇️⬆️").status() == 200
   })

@@ -17,11 +17,13 @@ pub fn add_routes(edit router: http.Router<Text>) {
   router.write("DELETE /puzzle-types/:name", delete)
 }
 
-type NewType = PuzzleType
-  where it.has_whole_symbols(), "each of the cipher's marks must stand for a whole symbol"
-
-fn define(lead: Lead, request: Request, name: Name, definition: NewType) -> Response {
+fn define(lead: Lead, request: Request, name: Name, definition: PuzzleType) -> Response {
   database.write(request, lead.caller, (state, _) => {
+    if not definition.has_whole_symbols() {
+      refusal = error.bad_request("each of the cipher's marks must stand for a whole symbol")
+      fail error.with_field(refusal, "answer")
+    }
+
     earlier = state.types.get(name)
     if earlier is some(current) and not current.works_like(definition) {
       check_is_free(state, name)
