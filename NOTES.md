@@ -1,7 +1,8 @@
 # Notes
 
 ## Open questions about the spec
-None.
+- Should the list of a room's games show their clocks? It still has just `id`, `team` and `started`. Every reply that shows one game has its clock.
+- Should a change to a puzzle type start a new edition? It doesn't, since the ticket only names pieces.
 
 ## Rules that must always hold
 1. A room is ready only if players can reach every puzzle in it.
@@ -17,6 +18,11 @@ None.
 11. If OWNER_NAME names an owner, no other member is an owner when a request is served.
 12. A game's solved puzzles are always ones that a team could have solved, each listed once.
 13. No puzzle is offered twice in one reply.
+14. Closing a game either keeps exactly one result and ends the game, or changes nothing.
+15. A kept result never changes, whatever is done to the room's pieces.
+16. Paused time never counts.
+17. No puzzle's `seconds` are negative or more than `elapsed`, even if the machine's clock is set back.
+18. Statistics never mix editions or rooms.
 
 ## Other rules
 - A server holds one business, whose staff all see every room.
@@ -38,12 +44,20 @@ None.
 - A type that an earlier release saved may have a mark that stands for part of a symbol. It still decodes that way, but saving it again gets 400 until it's mended, even if only its description is new.
 - If an earlier release left a room ready that now has a problem, marking it ready again gets 409 `has_problems`, and it stays ready.
 - A ready room has to be made a draft before it's deleted.
-- A game lasts until a host ends it, even once it's finished, and ending it deletes it. Any host may act on any game.
+- Saving a piece leads to a new edition even if the piece is as it was. A save that's refused doesn't.
+- A game lasts until a host closes or deletes it, even once it's finished or out of time. Any host may act on any game.
+- A clock keeps parts of a second across pauses, and only its reading is rounded down.
+- A finished game can be paused and resumed, and a take-back doesn't count that pause. A paused game can be closed.
+- A clock follows the machine's, so it gains any step forward. If that's set back, it loses time, but never reads less than at its last solve or pause, and it runs on from the next solve or resume.
+- A game that's finished just as `elapsed` reaches `time_limit` is `overtime`.
+- A room's 2,000 results are counted over all of its editions. Closing one more game drops the one that was closed first.
+- A draft's current edition is the one that it last had. `?edition=0` has no results, and a negative one gets 400.
+- The offers of a game with no clock still have `usual`.
 - A code that's guessed early can't be recorded. A host has to wait until the team can have the puzzle's inputs.
 - A solved puzzle can't be taken back while another solved puzzle waits for it. Hints that were given stay given.
 - Only OWNER_NAME and OWNER_PASSWORD make an owner, and each name works once. Accounts can't be deleted, so the owner makes a leaver a guest.
 - If the server can't save that a former owner is a guest, it doesn't start.
 - A name, apart from a member's or a team's, is 1 to 64 lower-case letters, digits, `-` or `_`. A description, a hint or a set of symbols has up to 1,000 bytes, an answer or a fragment 400, a team's name 200 and a cipher's mark 32.
 - There can be 1,000 types and 1,000 rooms. A room can have 1,000 games and 1,000 pieces, of which 200 can be puzzles.
-- Once stored data takes half of the memory limit, saving a room or a piece gets 507 `no_space`. The rest is kept so that staff can still log in, play rooms and delete them.
+- Once stored data takes half of the memory limit, saving a room or a piece, or closing a game, gets 507 `no_space`. The rest is kept so that staff can still log in, play rooms and delete them.
 - A type has up to 16 slots on each side, 256 marks in its cipher and 100 symbols in an answer. A puzzle has up to 64 inputs, 64 rewards and 10 hints.
