@@ -442,6 +442,36 @@ test "a ready room and its types can't change until it's a draft again" {
   })
 }
 
+test "a room has a new edition when it's marked ready after a piece was saved or removed" {
+  with_server(() => {
+    bea = build_study()
+    expect bea.post("/rooms", `{"name":"vault"}`).int_at("edition") == 0
+    for _ in 0..2 {
+      expect bea.put("/rooms/study/ready", "").int_at("edition") == 1
+    }
+
+    // Edits that are refused don't count.
+    expect bea.put("/rooms/study/pieces/spare", card).status() == 409
+    expect bea.delete("/rooms/study/ready").int_at("edition") == 1
+    expect bea.delete("/rooms/study/pieces/spare").status() == 404
+    expect bea.put("/rooms/study/ready", "").int_at("edition") == 1
+
+    for (method, body, edition) in [("PUT", card, 2), ("PUT", card, 3), ("DELETE", "", 4)] {
+      expect bea.delete("/rooms/study/ready").status() == 200
+      expect bea.call(method, "/rooms/study/pieces/spare", body).status() < 300
+      kill()
+      start([])
+      expect bea.get("/rooms/study").int_at("edition") == edition - 1
+      expect bea.put("/rooms/study/ready", "").int_at("edition") == edition
+    }
+
+    expect bea.delete("/rooms/study/ready").status() == 200
+    expect bea.put("/rooms/study/pieces/blue", wrong_card).status() == 200
+    expect bea.put("/rooms/study/ready", "").status() == 409
+    expect bea.get("/rooms").int_at("items.0.edition") == 4
+  })
+}
+
 test "a room isn't left ready by an edit that's made at the same time" {
   with_server(() => {
     (bea, lea) = (build_study(), enter("/login", "lea"))

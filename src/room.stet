@@ -8,14 +8,37 @@ import ./names { Name }
 import ./problem { Problem }
 import ./puzzle_type { Catalog }
 
-pub type Room { pub readonly design: Design, pub readonly is_ready: Bool = false }
+// Counts the sets of pieces that a room has been ready with.
+pub type Edition = Int where it >= 0, "can't be negative"
+
+pub type Room {
+  pub readonly design: Design,
+  pub readonly is_ready: Bool = false,
+  pub readonly edition: Edition = 0,
+  is_revised: Bool = true,  // Whether marking it ready starts a new edition.
+}
   // No edit leaves a room ready with other pieces than it had.
   claim every method {
     if @is_ready { identical(@design, old @design) }
   }
 
-pub Room is store.Row
 pub Room is Equal
+
+pub Room is store.Row {
+  version = 2
+  fn upgrade(take old: RoomV1) -> Room {
+    Room {
+      design: old.design,
+      is_ready: old.is_ready,
+      edition: if old.is_ready { 1 } else { 0 },
+      is_revised: not old.is_ready,
+    }
+  }
+}
+
+// A room as it was saved before there were editions.
+data RoomV1 { design: Design, is_ready: Bool = false }
+pub RoomV1 is store.Row
 
 pub fn Room.new(take design: Design) -> Room {
   claim not result.is_ready
@@ -26,12 +49,14 @@ pub fn Room.new(take design: Design) -> Room {
 pub fn Room.put_piece(edit self, name: Name, take piece: Piece) {
   @check_is_draft()
   @design[name] = piece
+  @is_revised = true
 }
 
 pub fn Room.remove_piece(edit self, name: Str) {
   @check_is_draft()
   if not @design.has(name) { fail error.not_found() }
   @design.retain((other, _) => other != name)
+  @is_revised = true
 }
 
 pub fn Room.check_is_draft(self) {
@@ -50,6 +75,11 @@ pub fn Room.mark_ready(edit self, types: Catalog) -> List<Problem> {
 
   problems = inspection.problems(@design, types)
   @is_ready = problems.is_empty()
+  if @is_ready and @is_revised {
+    @edition += 1
+    @is_revised = false
+  }
+
   problems
 }
 

@@ -11,7 +11,7 @@ import ./inspection
 import ./names { Name }
 import ./paging { Listing, Wanted }
 import ./problem { Problem }
-import ./room { Room }
+import ./room { Edition, Room }
 import ./state { database }
 
 pub fn add_routes(edit router: http.Router<Text>) {
@@ -39,11 +39,16 @@ type FirstPieces = Design
   where design.is_within_limits(it), "can have at most 1,000 pieces, of which 200 can be puzzles"
 
 data NewRoom is Json { name: Name, pieces: FirstPieces = Map() }
-data RoomSummary is Json { name: Text, ready: Bool, puzzles: Int }
-data RoomView is Json { name: Text, ready: Bool, pieces: Design }
+data RoomSummary is Json { name: Text, ready: Bool, edition: Edition, puzzles: Int }
+data RoomView is Json { name: Text, ready: Bool, edition: Edition, pieces: Design }
 
 fn summary(name: Str, room: Room) -> RoomSummary {
-  RoomSummary { name, ready: room.is_ready, puzzles: design.count_puzzles(room.design) }
+  RoomSummary {
+    name,
+    ready: room.is_ready,
+    edition: room.edition,
+    puzzles: design.count_puzzles(room.design),
+  }
 }
 
 // Rooms stop growing once stored data takes half of memory. The store would go on to three
@@ -83,7 +88,7 @@ fn list(_: Host, request: Request, wanted: Wanted) -> Listing<RoomSummary> {
 fn show(_: Host, request: Request, room: Name) -> RoomView {
   database.read(request, state => {
     found = state.room(room)
-    RoomView { name: room, ready: found.is_ready, pieces: found.design }
+    RoomView { name: room, ready: found.is_ready, edition: found.edition, pieces: found.design }
   })
 }
 
