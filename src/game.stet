@@ -3,6 +3,7 @@ import error
 import json { Json }
 import server/store
 import ./design { Design }
+import ./game_clock { GameClock, TimeLimit }
 import ./names { Name, Prose }
 import ./play { Playthrough }
 import ./progress
@@ -12,17 +13,18 @@ pub type Team = Text where 1 <= it.size <= 200, "must be 1 to 200 bytes"
 pub type Game {
   pub readonly team: Team,
   pub readonly started: Moment,
-  pub readonly solved: List<Name> = [],  // In the order that they were recorded.
-  hints_given: Map<Name, Size> = Map(),  // How many, for each puzzle.
+  pub readonly solved: List<Name> = [],   // In the order that they were recorded.
+  hints_given: Map<Name, Size> = Map(),   // How many, for each puzzle.
+  pub readonly clock: GameClock? = none,  // Earlier releases started games without one.
 }
 
 pub Game is store.Row
 pub Game is Equal
 
-pub fn Game.new(team: Team, started: Moment) -> Game {
+pub fn Game.new(team: Team, time_limit: TimeLimit, started: Moment) -> Game {
   claim result.is_new()
 
-  Game { team, started }
+  Game { team, started, clock: GameClock(time_limit, started) }
 }
 
 pub spec fn Game.is_new(self) -> Bool { @solved.is_empty() and @hints_given.is_empty() }
@@ -97,18 +99,35 @@ pub spec fn could_have_solved(pieces: Design, solved: [Name]) -> Bool {
   }
 }
 
+pub fn Game.is_finished(self, pieces: Design) -> Bool {
+  @solved.size == design.count_puzzles(pieces)
+}
+
+// Fails with 409 if the game has no clock.
+pub fn Game.required_clock(self) -> GameClock {
+  @clock else fail error.conflict("the game was started without a clock", code: "untimed")
+}
+
+pub fn Game.set_paused(edit self, is_paused: Bool, now: Moment) {
+  var clock = @required_clock()
+  clock.set_paused(is_paused, now)
+  @clock = clock
+}
+
 // Recording a puzzle again changes nothing, since two hosts may both see it solved.
-pub fn Game.solve(edit self, pieces: Design, puzzle: Name) {
+pub fn Game.solve(edit self, pieces: Design, puzzle: Name, now: Moment) {
   claim succeeds == ((old @solved).has(puzzle) or (old self).is_at(pieces, puzzle))
   claim @solved
     == if (old self).is_at(pieces, puzzle) { old @solved + [puzzle] } else { old @solved }
-  claim identical(self, Game { ..old self, solved: @solved })
+  claim identical(self, Game { ..old self, solved: @solved, clock: @clock })
+  claim if not (old self).is_at(pieces, puzzle) { identical(self, old self) }
   claim if (old self).is_possible(pieces) { @is_possible(pieces) }
 
   if @solved.has(puzzle) { return }
   @check_is_available(pieces, puzzle)
   proof all_before_are_solved(pieces, @solved, puzzle)
   @solved.push(puzzle)
+  if edit @clock is some(clock) { clock.record_solve(puzzle, now) }
 }
 
 // Takes back a puzzle that was recorded by mistake.
@@ -116,7 +135,8 @@ pub fn Game.unsolve(edit self, pieces: Design, puzzle: Name) {
   spec others = (old @solved).filter(other => other != puzzle)
   claim succeeds == ((old @solved).has(puzzle) and could_have_solved(pieces, others))
   claim @solved == if succeeds { others } else { old @solved }
-  claim identical(self, Game { ..old self, solved: @solved })
+  claim identical(self, Game { ..old self, solved: @solved, clock: @clock })
+  claim if fails { identical(self, old self) }
   claim if (old self).is_possible(pieces) { @is_possible(pieces) }
 
   if not @solved.has(puzzle) { fail error.not_found() }
@@ -134,6 +154,7 @@ pub fn Game.unsolve(edit self, pieces: Design, puzzle: Name) {
   }
 
   @solved = rest
+  if edit @clock is some(clock) { clock.forget_solve(puzzle) }
 }
 
 // The hints that a team has had for one puzzle, and the one to give next, if any is left.

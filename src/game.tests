@@ -6,7 +6,7 @@ test "a game agrees with a plain model" (sketches: List<Sketch>, steps: List<Ste
   pieces = samples.without_loops(sketches)
   puzzles = Set.of(pieces.keys().filter(name => pieces[name] is :puzzle(_)))
   before = Map.of(puzzles.keys(), name => (name, ancestors(pieces, name).intersection(puzzles)))
-  var game = Game("Owls", Moment.epoch()), solved = Set<Name>()
+  var game = Game("Owls", 3_600, Moment.epoch()), solved = Set<Name>()
   for step in steps {
     available = puzzles.filter(name => not solved.has(name) and solved.has_all(before[name]))
     expect Set.of(progress.available(pieces, game.solved)) == available
@@ -16,10 +16,10 @@ test "a game agrees with a plain model" (sketches: List<Sketch>, steps: List<Ste
       :solve(id) => {
         name = Name(id.name)
         if available.has(name) or solved.has(name) {
-          game.solve(pieces, name)
+          game.solve(pieces, name, Moment.epoch())
           solved.add(name)
         } else {
-          expect game.solve(pieces, name) fails error.Error { .. }
+          expect game.solve(pieces, name, Moment.epoch()) fails error.Error { .. }
         }
       }
       :unsolve(id) => {

@@ -6,6 +6,7 @@ import server/verbs { Verbs }
 import ./access { Host }
 import ./design { Design }
 import ./game { Game, Offer, Team }
+import ./game_clock { TimeLimit }
 import ./names { Name }
 import ./paging { Listing, Wanted }
 import ./progress
@@ -16,34 +17,47 @@ pub fn add_routes(edit router: http.Router<Text>) {
   router.read("GET /rooms/:room/games", list)
   router.read("GET /rooms/:room/games/:id", show)
   router.write("DELETE /rooms/:room/games/:id", end)
+  router.write("PUT /rooms/:room/games/:id/paused", pause)
+  router.write("DELETE /rooms/:room/games/:id/paused", resume)
   router.write("PUT /rooms/:room/games/:id/solved/:puzzle", solve)
   router.write("DELETE /rooms/:room/games/:id/solved/:puzzle", unsolve)
   router.read("GET /rooms/:room/games/:id/hints", offer_hints)
   router.write("POST /rooms/:room/games/:id/hints/:puzzle", give_hint)
 }
 
-data NewGame is Json { team: Team }
+data NewGame is Json { team: Team, time_limit: TimeLimit = 3_600 }
 data GameSummary is Json { id: Text, team: Text, started: Moment }
 
-data GameView is Json {
+data GameView {
   id: Text,
   team: Text,
   started: Moment,
+  time_limit: Int?,
+  elapsed: Int?,
+  remaining: Int?,
+  paused: Bool,
   finished: Bool,
   solved: List<Name>,
   available: List<Name>,
   within_reach: List<Name>,  // The containers and clues that the team can get to.
 }
 
-fn view(id: Str, game: Game, pieces: Design) -> GameView {
+GameView is Json { writes_null = true }
+
+fn view(id: Str, game: Game, pieces: Design, now: Moment) -> GameView {
   claim result.solved == game.solved and result.available.all_distinct(name => name)
 
   reached = progress.reached(pieces, game.solved)
+  finished = game.is_finished(pieces)
   GameView {
     id,
     team: game.team,
     started: game.started,
-    finished: game.solved.size == design.count_puzzles(pieces),
+    time_limit: game.clock?.limit,
+    elapsed: game.clock.map(clock => clock.elapsed(finished, now)),
+    remaining: game.clock.map(clock => clock.remaining(finished, now)),
+    paused: game.clock is some(clock) and clock.is_paused(),
+    finished,
     solved: game.solved,
     available: progress.available(pieces, game.solved),
     within_reach: pieces.keys()
@@ -58,9 +72,9 @@ fn start(host: Host, request: Request, room: Name, new: NewGame) -> Response {
       fail error.conflict("the room is a draft", code: "room_not_ready")
     }
 
-    (id, game) = (tx.new_id(), Game(new.team, tx.now))
+    (id, game) = (tx.new_id(), Game(new.team, new.time_limit, tx.now))
     state.games.insert((room, id), game)
-    Created(view(id, game, played.design)).respond()
+    Created(view(id, game, played.design, tx.now)).respond()
   })
 }
 
@@ -76,7 +90,8 @@ fn list(_: Host, request: Request, room: Name, wanted: Wanted) -> Listing<GameSu
 }
 
 fn show(_: Host, request: Request, room: Name, id: Str) -> GameView {
-  database.read(request, state => view(id, state.game(room, id), state.room(room).design))
+  now = Clock.now()
+  database.read(request, state => view(id, state.game(room, id), state.room(room).design, now))
 }
 
 fn end(host: Host, request: Request, room: Name, id: Str) -> Response {
@@ -87,23 +102,40 @@ fn end(host: Host, request: Request, room: Name, id: Str) -> Response {
   })
 }
 
+fn pause(host: Host, request: Request, room: Name, id: Str) -> Response {
+  set_paused(host, request, room, id, true)
+}
+
+fn resume(host: Host, request: Request, room: Name, id: Str) -> Response {
+  set_paused(host, request, room, id, false)
+}
+
+fn set_paused(host: Host, request: Request, room: Name, id: Str, is_paused: Bool) -> Response {
+  database.write(request, host.caller, (state, tx) => {
+    var game = state.game(room, id)
+    game.set_paused(is_paused, tx.now)
+    state.games.put((room, id), game)
+    http.json_of(200, view(id, game, state.room(room).design, tx.now))
+  })
+}
+
 fn solve(host: Host, request: Request, room: Name, id: Str, puzzle: Name) -> Response {
-  database.write(request, host.caller, (state, _) => {
+  database.write(request, host.caller, (state, tx) => {
     var game = state.game(room, id)
     pieces = state.room(room).design
-    game.solve(pieces, puzzle)
+    game.solve(pieces, puzzle, tx.now)
     state.games.put((room, id), game)
-    http.json_of(200, view(id, game, pieces))
+    http.json_of(200, view(id, game, pieces, tx.now))
   })
 }
 
 fn unsolve(host: Host, request: Request, room: Name, id: Str, puzzle: Name) -> Response {
-  database.write(request, host.caller, (state, _) => {
+  database.write(request, host.caller, (state, tx) => {
     var game = state.game(room, id)
     pieces = state.room(room).design
     game.unsolve(pieces, puzzle)
     state.games.put((room, id), game)
-    http.json_of(200, view(id, game, pieces))
+    http.json_of(200, view(id, game, pieces, tx.now))
   })
 }
 

@@ -4,7 +4,7 @@ import runtime
 import tasks
 import server/access_test { Customer }
 import server/request_search
-import server/scenarios { TestClient, anonymous, as_user, kill, start }
+import server/scenarios { TestClient, anonymous, as_user, kill, move_clock, start, wait }
 import server/two_worlds
 
 with scenarios
@@ -616,6 +616,90 @@ test "whatever fails, hosts who give hints at once and retry don't skip or repea
   })
 }
 
+// `a` opens the box that has `b` in it, and `side` waits for nothing.
+const forked_study = `
+  {"name":"study","pieces":{
+    "box":{"piece":"container","kind":"box"},
+    "a":{"piece":"puzzle","type":"opener","rewards":{"opens":["box"]},"hints":["a1","a2"]},
+    "b":{"piece":"puzzle","type":"plain","inside":"box","hints":["b1","b2"]},
+    "side":{"piece":"puzzle","type":"plain","hints":["s1","s2"]}}}
+  `
+
+// Makes that study ready, and returns its builder and a host.
+fn open_forked_study() -> (TestClient, TestClient) {
+  (olga, bea) = (owner(), hire("bea", :builder))
+  expect olga.put("/puzzle-types/opener", `{"reveals":{"opens":{"kind":"box"}}}`).status() == 201
+  expect olga.put("/puzzle-types/plain", `{}`).status() == 201
+  expect bea.post("/rooms", forked_study).status() == 201
+  expect bea.put("/rooms/study/ready", "").status() == 200
+  (bea, hire("hal", :host))
+}
+
+// A game as its host sees it. `began` is in the scene's milliseconds, which are never set back.
+data Hosted { host: TestClient, path: Text, began: Int }
+
+fn host_game(host: TestClient, team: Str, room: Str = "study") -> Hosted {
+  body = json.object().put("team", team).put("time_limit", 600).finish()
+  id = host.post("/rooms/{room}/games", body).text_at("id")
+  Hosted { host, path: "/rooms/{room}/games/{id}", began: scenarios.now() }
+}
+
+// Waits until this many real seconds after the game was started.
+fn Hosted.at(self, seconds: Int) -> Hosted {
+  wait(Duration.from_ms(@began + seconds * 1_000 - scenarios.now()))
+  self
+}
+
+fn Hosted.send(self, method: Str, rest: Str) {
+  expect @host.call(method, "{@path}/{rest}", "").status() == 200
+}
+
+fn Hosted.solve(self, puzzle: Str) { @send("PUT", "solved/{puzzle}") }
+fn Hosted.take_back(self, puzzle: Str) { @send("DELETE", "solved/{puzzle}") }
+fn Hosted.hint(self, puzzle: Str) { @send("POST", "hints/{puzzle}") }
+fn Hosted.pause(self) { @send("PUT", "paused") }
+fn Hosted.resume(self) { @send("DELETE", "paused") }
+fn Hosted.shows(self, names: Str) -> Text { fields(@host.get(@path), names) }
+
+// The values of these fields. Both the names and the values have spaces between them.
+fn fields(reply: scenarios.Reply, names: Str, prefix: Str = "") -> Text {
+  names.words().map(name => reply.json_at("{prefix}{name}").replace(`"`, "")).join(" ")
+}
+
+test "a game has an hour unless it's given a time limit" {
+  with_server(() => {
+    (_, hal) = open_forked_study()
+    started = hal.post("/rooms/study/games", owls)
+    expect fields(started, "time_limit elapsed remaining paused") == "3600 0 3600 false"
+    for (limit, status) in [(0, 400), (1, 201), (86_400, 201), (86_401, 400)] {
+      body = json.object().put("team", "Owls").put("time_limit", limit).finish()
+      expect hal.post("/rooms/study/games", body).status() == status
+    }
+  })
+}
+
+test "a paused game can be played, and no pause counts, even one after the finish" {
+  with_server(() => {
+    (_, hal) = open_forked_study()
+    game = host_game(hal, "Owls")
+    expect fields(hal.put("{game.at(10).path}/paused", ""), "elapsed paused") == "10 true"
+    game.at(20).hint("a")
+    game.solve("a")
+    kill()
+    start([])
+    expect fields(hal.delete("{game.at(30).path}/paused"), "elapsed paused") == "10 false"
+    game.at(35).resume()
+    game.solve("b")
+    game.at(40).solve("side")
+
+    game.at(50).pause()
+    game.at(80).resume()
+    expect game.at(85).shows("finished elapsed remaining") == "true 20 580"
+    game.take_back("b")
+    expect game.shows("finished elapsed remaining") == "false 35 565"
+  })
+}
+
 // The test below tries each word of its scene in each route, so this has as few as it can.
 const cell = `
   {"name":"cell","pieces":{"red":{"piece":"clue","kind":"card","fragment":"471"},
@@ -683,6 +767,7 @@ fn set_up_staff(name: Str) -> Customer {
   game = "/rooms/{live}/games/{host.post("/rooms/{live}/games", owls).text_at("id")}"
   expect host.post("{game}/hints/dial", "").status() == 200
   expect host.put("{game}/solved/dial", "").status() == 200
+  expect host.put("{game}/paused", "").status() == 200
   expect host.put("{game}/solved/door", "").status() == 200
   expect host.delete("{game}/solved/door").status() == 200
 

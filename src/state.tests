@@ -13,7 +13,7 @@ fn ready_room(type_name: Name) -> Room {
 }
 
 fn add_game(edit state: State, room: Str, number: Int) {
-  state.games.put((room, "{number}"), Game("Owls", Moment.epoch()))
+  state.games.put((room, "{number}"), Game("Owls", 3_600, Moment.epoch()))
 }
 
 fn sample_state() -> State {

@@ -1,0 +1,52 @@
+// A game's clock. It goes by the machine's, so it runs while the server is down.
+import server/store
+import ./names { Name }
+
+pub type TimeLimit = Int where 1 <= it <= 86_400, "must be 1 to 86,400 seconds"
+
+pub type GameClock {
+  pub readonly limit: TimeLimit,
+  counted: Duration,                    // The time played up to the last solve or pause.
+  running_since: Moment?,               // When the rest began. It's none while the clock is paused.
+  pub readonly solves: Map<Name, Int>,  // The reading at which each puzzle was solved.
+}
+
+pub GameClock is store.Row
+pub GameClock is Equal
+
+pub fn GameClock.new(limit: TimeLimit, now: Moment) -> GameClock {
+  GameClock { limit, counted: 0s, running_since: now, solves: Map() }
+}
+
+pub fn GameClock.is_paused(self) -> Bool { @running_since is none }
+
+// A finished game shows its last solve. The clock runs on unseen, in case that's taken back.
+pub fn GameClock.elapsed(self, is_finished: Bool, now: Moment) -> Int {
+  if is_finished { @solves.values().max() else 0 } else { @played(now).seconds() }
+}
+
+pub fn GameClock.remaining(self, is_finished: Bool, now: Moment) -> Int {
+  max(@limit - @elapsed(is_finished, now), 0)
+}
+
+pub fn GameClock.set_paused(edit self, is_paused: Bool, now: Moment) {
+  if is_paused == @is_paused() { return }
+  @counted = @played(now)
+  @running_since = if is_paused { none } else { now }
+}
+
+// This also saves the time played, so that no later reading is less, whatever `now` is then.
+pub fn GameClock.record_solve(edit self, puzzle: Name, now: Moment) {
+  @counted = @played(now)
+  if not @is_paused() { @running_since = now }
+  @solves[puzzle] = @counted.seconds()
+}
+
+pub fn GameClock.forget_solve(edit self, puzzle: Name) { @solves.swap_remove(puzzle) }
+
+fn GameClock.played(self, now: Moment) -> Duration {
+  since = @running_since else return @counted
+
+  // `now` is the earlier of the two if the machine's clock was set back.
+  @counted + max(now - since, 0s)
+}
