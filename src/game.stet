@@ -7,6 +7,7 @@ import ./game_clock { GameClock, TimeLimit }
 import ./names { Name, Prose }
 import ./play { Playthrough }
 import ./progress
+import ./timing
 
 pub type Team = Text where 1 <= it.size <= 200, "must be 1 to 200 bytes"
 
@@ -157,16 +158,30 @@ pub fn Game.unsolve(edit self, pieces: Design, puzzle: Name) {
   if edit @clock is some(clock) { clock.forget_solve(puzzle) }
 }
 
+// How long the team has spent on each of these puzzles. It's empty if the game has no clock.
+pub fn Game.seconds_on(self, pieces: Design, puzzles: [Name], now: Moment) -> Map<Name, Int> {
+  clock = @clock else return Map()
+  elapsed = clock.elapsed(@is_finished(pieces), now)
+  starts = timing.starts(pieces, clock.solves)
+  Map.of(puzzles, puzzle => (puzzle, (clock.solves.get(puzzle) else elapsed) - starts[puzzle]))
+}
+
 // The hints that a team has had for one puzzle, and the one to give next, if any is left.
-pub data Offer { puzzle: Name, given: List<Text>, next: Text? }
+pub data Offer { puzzle: Name, given: List<Text>, next: Text?, seconds: Int? = none }
 pub Offer is Json { writes_null = true }
 
-// One for each puzzle that the team can work on now.
-pub fn Game.offers(self, pieces: Design) -> List<Offer> {
+// One for each puzzle that the team can work on now, with the most overdue first.
+pub fn Game.offers(self, pieces: Design, now: Moment) -> List<Offer> {
   claim @is_offered(pieces, result)
 
-  progress.available(pieces, @solved).map(puzzle => @offer(pieces, puzzle))
+  available = progress.available(pieces, @solved)
+  seconds = @seconds_on(pieces, available, now)
+  available
+    .map(puzzle => Offer { ..@offer(pieces, puzzle), seconds: seconds.get(puzzle) })
+    .sorted_by(offer => -offer.overdue())
 }
+
+fn Offer.overdue(self) -> Int { @seconds else 0 }
 
 // Records that the puzzle's next hint was given, and returns it.
 pub fn Game.give_hint(edit self, pieces: Design, puzzle: Name) -> Text {

@@ -142,10 +142,11 @@ fn unsolve(host: Host, request: Request, room: Name, id: Str, puzzle: Name) -> R
 data Offers is Json { hints: List<Offer> }
 
 fn offer_hints(_: Host, request: Request, room: Name, id: Str) -> Offers {
-  database.read(request, state => offers_in(state, room, id))
+  now = Clock.now()
+  database.read(request, state => offers_in(state, room, id, now))
 }
 
-fn offers_in(state: State, room: Name, id: Str) -> Offers {
+fn offers_in(state: State, room: Name, id: Str, now: Moment) -> Offers {
   claim succeeds == (state.games.has((room, id)) and state.rooms.has(room))
   claim if succeeds {
     state.games.row((room, id)) is some(game)
@@ -153,7 +154,7 @@ fn offers_in(state: State, room: Name, id: Str) -> Offers {
       and game.is_offered(played.design, result.hints)
   }
 
-  Offers { hints: state.game(room, id).offers(state.room(room).design) }
+  Offers { hints: state.game(room, id).offers(state.room(room).design, now) }
 }
 
 data GivenHint is Json { puzzle: Name, hint: Text }

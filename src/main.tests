@@ -582,7 +582,7 @@ test "hints fit a team's progress, and come in order" {
   with_server(() => {
     (hal, game) = start_game()
     expect hal.get("{game}/hints").json_at("hints")
-      == `[{"puzzle":"dial","given":[],"next":"Look in the desk."}]`
+      == `[{"puzzle":"dial","given":[],"next":"Look in the desk.","seconds":0}]`
     expect hal.post("{game}/hints/door", "").text_at("error") == "not_available"
 
     expect hal.post("{game}/hints/dial", "").text_at("hint") == "Look in the desk."
@@ -592,7 +592,7 @@ test "hints fit a team's progress, and come in order" {
 
     expect hal.put("{game}/solved/dial", "").status() == 200
     expect hal.get("{game}/hints").json_at("hints")
-      == `[{"puzzle":"door","given":[],"next":"Try the key."}]`
+      == `[{"puzzle":"door","given":[],"next":"Try the key.","seconds":0}]`
     expect hal.post("{game}/hints/dial", "").text_at("error") == "not_available"
 
     // Another team's progress is its own, and a puzzle that's taken back takes its hints with it.
@@ -661,9 +661,16 @@ fn Hosted.pause(self) { @send("PUT", "paused") }
 fn Hosted.resume(self) { @send("DELETE", "paused") }
 fn Hosted.shows(self, names: Str) -> Text { fields(@host.get(@path), names) }
 
+fn Hosted.offers(self) -> List<Text> { rows(@host.get("{@path}/hints"), "hints", "puzzle seconds") }
+
 // The values of these fields. Both the names and the values have spaces between them.
 fn fields(reply: scenarios.Reply, names: Str, prefix: Str = "") -> Text {
   names.words().map(name => reply.json_at("{prefix}{name}").replace(`"`, "")).join(" ")
+}
+
+// Those fields of each item of a list.
+fn rows(reply: scenarios.Reply, list: Str, names: Str) -> List<Text> {
+  List.filled_by(reply.int_at("{list}.size"), i => fields(reply, names, "{list}.{i}."))
 }
 
 test "a game has an hour unless it's given a time limit" {
@@ -697,6 +704,16 @@ test "a paused game can be played, and no pause counts, even one after the finis
     expect game.at(85).shows("finished elapsed remaining") == "true 20 580"
     game.take_back("b")
     expect game.shows("finished elapsed remaining") == "false 35 565"
+  })
+}
+
+test "offers come most overdue first, and ties keep the room's order" {
+  with_server(() => {
+    (_, hal) = open_forked_study()
+    game = host_game(hal, "Owls")
+    expect game.offers() == ["a 0", "side 0"]
+    game.at(10).solve("a")
+    expect game.at(25).offers() == ["side 25", "b 15"]
   })
 }
 

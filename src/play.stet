@@ -230,7 +230,7 @@ proof fn has_rival_step(
 
 // Puts each piece after what it waits for, unless they're on a loop. `play` is right in any order,
 // but this one takes it two passes, where another could take a pass for each piece.
-fn earliest_first(needs: Prerequisites) -> List<Name> {
+pub fn earliest_first(needs: Prerequisites) -> List<Name> {
   claim every name: Name { result.has(name) == needs.has(name) }
 
   numbers = groups(needs)
