@@ -15,5 +15,5 @@ limits src/main.stet
   // a write.
   only src/accounts may use http.Anyone.admit, http.SignedIn.admit
   nobody may use http.IfSignedIn.admit, http.Visitor.admit, http.MaybeStaff.admit
-  only src/type_routes, src/room_routes, src/game_routes may use saved_state.Database.read
-  only src/type_routes, src/room_routes, src/game_routes may use saved_state.Database.state
+  only src/type_routes, src/room_routes, src/game_routes, src/result_routes may use saved_state.Database.read
+  only src/type_routes, src/room_routes, src/game_routes, src/result_routes may use saved_state.Database.state

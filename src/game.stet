@@ -104,6 +104,8 @@ pub fn Game.is_finished(self, pieces: Design) -> Bool {
   @solved.size == design.count_puzzles(pieces)
 }
 
+pub fn Game.hint_count(self, puzzle: Name) -> Size { @hints_given.get(puzzle) else 0 }
+
 // Fails with 409 if the game has no clock.
 pub fn Game.required_clock(self) -> GameClock {
   @clock else fail error.conflict("the game was started without a clock", code: "untimed")
@@ -240,7 +242,7 @@ spec fn hints_for(pieces: Design, name: Name) -> [Prose] {
 
 fn Game.offer(self, pieces: Design, name: Name) -> Offer {
   :puzzle(puzzle) = pieces[name] else panic("only puzzles are available")
-  count = @hints_given.get(name) else 0
+  count = @hint_count(name)
   Offer { puzzle: name, given: puzzle.hints[..count], next: puzzle.hints.get(count) }
 }
 

@@ -13,6 +13,7 @@ import ./access { Role }
 import ./accounts
 import ./game_routes
 import ./ownership
+import ./result_routes
 import ./room_routes
 import ./state { database }
 import ./type_routes
@@ -25,6 +26,7 @@ fn add_routes(edit router: http.Router<Text>) {
   router.with(http.Options { cpu: 2s }, group => {
     room_routes.add_routes(edit group)
     game_routes.add_routes(edit group)
+    result_routes.add_routes(edit group)
   })
 
   router.health("/healthz", () => true)

@@ -661,6 +661,12 @@ fn Hosted.pause(self) { @send("PUT", "paused") }
 fn Hosted.resume(self) { @send("DELETE", "paused") }
 fn Hosted.shows(self, names: Str) -> Text { fields(@host.get(@path), names) }
 
+fn Hosted.close(self) -> scenarios.Reply {
+  closed = @host.post("{@path}/close", "")
+  expect closed.status() == 201
+  closed
+}
+
 fn Hosted.offers(self) -> List<Text> { rows(@host.get("{@path}/hints"), "hints", "puzzle seconds") }
 
 // The values of these fields. Both the names and the values have spaces between them.
@@ -714,6 +720,169 @@ test "offers come most overdue first, and ties keep the room's order" {
     expect game.offers() == ["a 0", "side 0"]
     game.at(10).solve("a")
     expect game.at(25).offers() == ["side 25", "b 15"]
+  })
+}
+
+fn puzzles_in(closed: scenarios.Reply) -> List<Text> {
+  rows(closed, "puzzles", "puzzle solved seconds hints")
+}
+
+fn teams_with_results(host: TestClient) -> List<Text> {
+  rows(host.get("/rooms/study/results"), "items", "team")
+}
+
+// Returns their result.
+fn owls_escape(hal: TestClient) -> scenarios.Reply {
+  game = host_game(hal, "Owls")
+  identity = game.shows("id team started time_limit")
+  game.at(100).hint("a")
+  game.at(120).solve("a")
+  game.at(150).pause()
+  game.at(200).pause()
+  expect game.at(400).shows("elapsed remaining paused") == "150 450 true"
+  game.at(450).resume()
+  game.at(500).solve("a")
+  game.at(530).solve("b")
+  game.at(600).solve("side")
+
+  closed = game.at(900).close()
+  expect fields(closed, "id team started time_limit") == identity
+  expect fields(closed, "outcome edition elapsed") == "escaped 1 300"
+  expect puzzles_in(closed) == ["a true 120 1", "b true 110 0", "side true 300 0"]
+  expect hal.get(game.path).status() == 404 and hal.post("{game.path}/close", "").status() == 404
+  closed
+}
+
+fn bats_run_over(hal: TestClient) {
+  game = host_game(hal, "Bats")
+  game.at(40).solve("side")
+  game.at(200).solve("a")
+  game.at(500).solve("b")
+  expect game.at(550).shows("elapsed") == "500"
+  game.at(560).take_back("b")
+  expect game.shows("elapsed") == "560"
+  _ = game.at(570)
+  kill()
+  _ = game.at(590)
+  start([])
+  expect game.at(610).shows("elapsed remaining") == "610 0"
+  game.hint("b")
+  game.at(650).solve("b")
+
+  closed = game.at(700).close()
+  expect fields(closed, "outcome elapsed") == "overtime 650"
+  expect puzzles_in(closed) == ["a true 200 0", "b true 450 1", "side true 40 0"]
+}
+
+fn cats_give_up(hal: TestClient) {
+  game = host_game(hal, "Cats")
+  game.at(30).solve("a")
+  game.at(35).hint("b")
+  game.at(50).take_back("a")
+  game.at(90).solve("side")
+
+  closed = game.at(400).close()
+  expect fields(closed, "outcome elapsed") == "unfinished 400"
+  expect puzzles_in(closed) == ["a false 400 0", "b false null 1", "side true 90 0"]
+}
+
+test "results are kept through a restart and a new edition, until they or their room are deleted" {
+  with_server(() => {
+    (bea, hal) = open_forked_study()
+    first = owls_escape(hal)
+    bats_run_over(hal)
+    cats_give_up(hal)
+    listed = hal.get("/rooms/study/results")
+    expect teams_with_results(hal) == ["Cats", "Bats", "Owls"]
+    expect listed.json_at("items.2") == first.body
+
+    kill()
+    start([])
+    expect bea.delete("/rooms/study/ready").status() == 200
+    expect bea.delete("/rooms/study/pieces/side").status() == 204
+    expect bea.put("/rooms/study/ready", "").status() == 200
+    expect hal.get("/rooms/study/results").body == listed.body
+
+    path = "/rooms/study/results/{first.text_at("id")}"
+    expect enter("/join", "gus").get("/rooms/study/results").status() == 403
+    expect hal.delete(path).status() == 403
+    expect bea.delete(path.replace("study", "attic")).status() == 404
+    expect bea.delete(path).status() == 204 and bea.delete(path).status() == 404
+    expect bea.post("/rooms", `{"name":"stud"}`).status() == 201
+    expect bea.delete("/rooms/stud").status() == 204
+    expect teams_with_results(hal) == ["Cats", "Bats"]
+
+    expect bea.delete("/rooms/study/ready").status() == 200
+    expect bea.delete("/rooms/study").status() == 204
+    expect hal.get("/rooms/study/results").status() == 404
+    expect bea.post("/rooms", forked_study).int_at("edition") == 0
+    expect teams_with_results(hal) == []
+  })
+}
+
+test "results are paged last closed first, even if the machine's clock is set back" {
+  with_server(() => {
+    (_, hal) = open_forked_study()
+    games = ["Owls", "Bats", "Cats"].map(team => host_game(hal, team))
+    for i in [1, 2, 0] {
+      _ = games[i].close()
+      kill()
+      move_clock(-1h)
+      start([])
+    }
+
+    first = hal.get("/rooms/study/results?limit=2")
+    expect rows(first, "items", "team") == ["Owls", "Cats"]
+    rest = hal.get("/rooms/study/results?from={first.text_at("next")}")
+    expect rows(rest, "items", "team") == ["Bats"] and rest.json_at("next") == "null"
+  })
+}
+
+test "a puzzle's seconds stay within the game's when the machine's clock is set back" {
+  step = each(30s, 1h)
+  with_server(() => {
+    (_, hal) = open_forked_study()
+    game = host_game(hal, "Owls")
+    game.at(100).solve("a")
+    move_clock(-step)
+    expect game.shows("elapsed") == "100"
+    game.solve("b")
+    expect puzzles_in(game.close()) == ["a true 100 0", "b true 0 0", "side false 100 0"]
+  })
+}
+
+test "a game stays if there's no space for its result, but a repeat still gets its first reply" {
+  with_server(() => {
+    (_, hal) = open_forked_study()
+    first = Hosted { ..host_game(hal, "Owls"), host: hal.with_header("idempotency-key", "k") }
+    (closed, second) = (first.close(), host_game(hal, "Bats"))
+
+    runtime.simulate_memory_shortage(true)
+    expect first.close().body == closed.body
+    refusal = hal.post("{second.path}/close", "")
+    expect refusal.status() == 507 and refusal.text_at("error") == "no_space"
+    expect second.shows("team") == "Bats" and teams_with_results(hal) == ["Owls"]
+
+    runtime.simulate_memory_shortage(false)
+    _ = second.close()
+  })
+}
+
+test "whatever fails as hosts close a game at once, it has one result or is still in play" {
+  with_server(() => {
+    (_, hal) = open_forked_study()
+    game = host_game(hal, "Owls").path
+    replies = simulate(() => tasks.map_index(3, i => {
+      if i == 0 { hal.put("{game}/solved/a", "") } else { hal.post("{game}/close", "") }
+    }))
+
+    listed = hal.get("/rooms/study/results")
+    kept = listed.int_at("items.size")
+    expect (hal.get(game).status(), kept) is (200, 0) | (404, 1)
+    expect replies.count(reply => reply.end is :status(201)) <= kept
+    if kept == 1 and replies[0].end is :status(200) {
+      expect listed.json_at("items.0.puzzles.0.solved") == "true"
+    }
   })
 }
 
@@ -787,6 +956,8 @@ fn set_up_staff(name: Str) -> Customer {
   expect host.put("{game}/paused", "").status() == 200
   expect host.put("{game}/solved/door", "").status() == 200
   expect host.delete("{game}/solved/door").status() == 200
+  closed = ["Bats", "Cats"].map(team => host_game(host, team, live).close().text_at("id"))
+  expect builder.delete("/rooms/{live}/results/{closed[0]}").status() == 204
 
   Customer {
     people: [owner(), lead, builder, host, guest],

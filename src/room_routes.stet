@@ -1,7 +1,6 @@
 // The routes for assembling rooms.
 import error
 import json { Json }
-import runtime
 import server/http { Created, Reply, Request, Response }
 import server/verbs { Verbs }
 import ./access { Builder, Host }
@@ -12,6 +11,7 @@ import ./names { Name }
 import ./paging { Listing, Wanted }
 import ./problem { Problem }
 import ./room { Edition, Room }
+import ./space { has_spare_memory, no_space }
 import ./state { database }
 
 pub fn add_routes(edit router: http.Router<Text>) {
@@ -51,22 +51,6 @@ fn summary(name: Str, room: Room) -> RoomSummary {
   }
 }
 
-// Rooms stop growing once stored data takes half of memory. The store would go on to three
-// quarters, which leaves too little to play or delete a large room, since those copy it.
-//
-// A change can't ask this, so a route asks first. It refuses inside the change, so that the repeat
-// of a request that was saved still gets its first reply.
-fn has_spare_memory() -> Bool {
-  limit = runtime.read(:memory_limit) else return true
-  stored = runtime.read(:memory_long_lived) else panic("a runtime with a limit counts its memory")
-  stored < limit / 2
-}
-
-fn no_space() -> error.Error {
-  refusal = error.new(507, "stored data takes half of the memory limit", code: "no_space")
-  error.with_client_message(refusal, "there's no space for more pieces, so delete a room first")
-}
-
 fn create(builder: Builder, request: Request, new: NewRoom) -> Response {
   has_space = has_spare_memory()
   database.write(request, builder.caller, (state, _) => {
@@ -96,6 +80,7 @@ fn delete(builder: Builder, request: Request, room: Name) -> Response {
   database.write(request, builder.caller, (state, _) => {
     state.room(room).check_is_draft()
     state.rooms.remove(room)
+    _ = state.results.remove_range(:under(room))
     http.empty(204)
   })
 }

@@ -7,6 +7,7 @@ import server/store
 import ./access { Role }
 import ./design { Design }
 import ./game { Game }
+import ./game_result { GameResult }
 import ./dead_ends
 import ./inspection
 import ./names { Name }
@@ -36,10 +37,25 @@ pub RoomIndexes is store.Indexes<Text, Room> {
   }
 }
 
+const max_results = 2_000  // For each room.
+
+// A room, and an id that's made as the game is closed. So a room's results are in that order.
+pub type ResultKey = (Text, Text)
+
+pub data ResultIndexes { game: store.Index<(Text, Text)> }
+
+pub ResultIndexes is store.Indexes<ResultKey, Frozen<GameResult>> {
+  fn add_keys(edit self, key: ResultKey, kept: Frozen<GameResult>) {
+    @game.add_unique((key.0, kept.id))
+  }
+}
+
 pub type State {
   pub types: store.Table<Text, PuzzleType> = store.Table(),
   pub rooms: store.Table<Text, Room, store.InMemory, RoomIndexes> = store.Table(),
   pub games: store.Table<(Text, Text), Game> = store.Table(),  // By room and id.
+  pub results: store.Table<ResultKey, Frozen<GameResult>, store.InMemory, ResultIndexes> =
+    store.Table(),
 }
 
 pub State is store.Tables
@@ -76,15 +92,26 @@ pub fn State.has_ready_room_with(self, type_name: Str) -> Bool {
 
 pub fn State.has_games(self, room: Str) -> Bool { @games.count_under(room) > 0 }
 
+// Ends a game and keeps its result. If the room then has too many, it loses its oldest.
+pub fn State.close_game(edit self, room: Str, closing_id: Str, kept: GameResult) {
+  @games.remove((room, kept.id))
+  if @results.count_under(room) >= max_results {
+    @results.remove(@results.keys_in(:under(room))[0])
+  }
+
+  @results.insert((room, closing_id), Frozen.of(kept))
+}
+
 pub State is saved_state.Stored {
   keeps_members = true
 
   // This runs after every change. If a rule is broken, nothing is saved.
   fn rules(before: State, after: State, edit tx: Tx) {
     // A new table won't compile until it's listed here.
-    State { types: _, rooms: _, games: _ } = after
+    State { types: _, rooms: _, games: _, results: _ } = after
     guard_roles(before, after, edit tx)
     guard_quotas(before, after, edit tx)
+    tx.guard_rule("a room has at most 2,000 results", results_are_few(before, after))
 
     // These are also proved for every route, including any that's added later.
     are_sound = tx.keeps_rule("a ready room has no problems", ready_rooms_are_sound(before, after))
@@ -98,6 +125,14 @@ pub State is saved_state.Stored {
 
     are_whole = tx.keeps_rule("a mark stands for a whole symbol", ciphers_are_whole(before, after))
     proved require are_whole
+
+    kept_results = tx.keeps_rule("a kept result never changes", keeps_results(before, after))
+    proved require kept_results
+
+    end_games = tx.keeps_rule("a new result ends its game", results_end_games(before, after))
+    proved require end_games
+
+    tx.guard_rule("a deleted room leaves no results", results_have_rooms(before, after))
 
     stay_ready = played_rooms_are_ready(before, after)
     tx.guard_rule("only a ready room has games", stay_ready)
@@ -123,6 +158,13 @@ fn guard_roles(before: State, after: State, edit tx: Tx) {
 
   by_host = after.games.all_changes(before.games, (_, _, _) => tx.role >= Role.host.rank)
   tx.guard_rule("only a host changes a game", by_host)
+
+  by_staff = after.results.all_changes(before.results, ((room, _), _, saved) => {
+    is_closing = saved is not none or after.results.count_under(room) == max_results
+    tx.role >= if is_closing { Role.host.rank } else { Role.builder.rank }
+  })
+
+  tx.guard_rule("only a host closes a game, and only a builder deletes a result", by_staff)
 }
 
 // These have messages, so a request that breaks one gets 409, and routes needn't test them.
@@ -160,6 +202,12 @@ fn guard_quotas(before: State, after: State, edit tx: Tx) {
   )
 }
 
+fn results_are_few(before: State, after: State) -> Bool {
+  after.results.all_changes(before.results, ((room, _), _, _) => {
+    after.results.count_under(room) <= max_results
+  })
+}
+
 fn ready_rooms_are_sound(before: State, after: State) -> Bool {
   after.rooms.all_changes(before.rooms, (_, _, saved) => {
     room = saved else return true
@@ -185,6 +233,28 @@ fn ciphers_are_whole(before: State, after: State) -> Bool {
   after.types.all_changes(before.types, (_, _, saved) => {
     definition = saved else return true
     definition.has_whole_symbols()
+  })
+}
+
+fn keeps_results(before: State, after: State) -> Bool {
+  after.results.all_changes(before.results, (_, earlier, saved) => earlier is none or saved is none)
+}
+
+// It's also kept under that game's room, and that room's edition.
+fn results_end_games(before: State, after: State) -> Bool {
+  after.results.all_changes(before.results, ((room, _), earlier, saved) => {
+    kept = saved else return true
+    earlier is not none
+      or (before.games.has((room, kept.id))
+        and not after.games.has((room, kept.id))
+        and before.rooms.read(room, played => played.edition) == kept.edition)
+  })
+}
+
+// Otherwise they'd count for the next room to have its name.
+fn results_have_rooms(before: State, after: State) -> Bool {
+  after.rooms.all_changes(before.rooms, (room, _, saved) => {
+    saved is not none or after.results.count_under(room) == 0
   })
 }
 

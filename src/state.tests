@@ -16,6 +16,10 @@ fn add_game(edit state: State, room: Str, number: Int) {
   state.games.put((room, "{number}"), Game("Owls", 3_600, Moment.epoch()))
 }
 
+fn result_of(id: Str) -> GameResult {
+  game_result.of(id, Game("Owls", 3_600, Moment.epoch()), ready_room("lock"), Moment.epoch())
+}
+
 fn sample_state() -> State {
   var state = State {}
   state.types.put("latch", PuzzleType {})
@@ -24,12 +28,17 @@ fn sample_state() -> State {
   state.rooms.put("ready", ready_room("lock"))
   state.rooms.put("busy", ready_room("lock"))
   add_game(edit state, "busy", 0)
+  state.rooms.put("retired", Room(Map()))
+  state.results.put(("retired", "first"), Frozen.of(result_of("closed")))
   state
 }
 
 // Returns whether the rules let someone in this role make the edit.
 fn is_allowed(role: Role, make_edit: fn(edit State)) -> Bool {
-  before = sample_state()
+  is_allowed_in(sample_state(), role, make_edit)
+}
+
+fn is_allowed_in(before: State, role: Role, make_edit: fn(edit State)) -> Bool {
   var after = copy before, tx = saved_state.fake_tx("ann", Moment.epoch(), role.rank)
   make_edit(edit after)
   saved_state.run_rules(before, after, edit tx)
@@ -131,4 +140,48 @@ test "only a ready room has games" {
   expect not is_allowed(:builder, state => {
     _ = state.rooms.update("busy", room => room.reopen())
   })
+}
+
+test "only a host closes a game, and only a builder deletes a result" {
+  (role, kept) = (each(Role.all), result_of("0"))
+  expect is_allowed(role, state => state.close_game("busy", "next", kept)) == (role is not :guest)
+  expect is_allowed(role, state => state.results.remove(("retired", "first")))
+    == (role is :builder | :lead | :owner)
+}
+
+test "a room keeps its newest 2,000 results" {
+  var full = sample_state()
+  kept = result_of("0")
+  for i in 0..2_000 {
+    full.results.put(("busy", i.zero_pad(4)), Frozen.of(GameResult { ..kept, id: "game{i}" }))
+  }
+
+  expect is_allowed_in(full, :host, state => state.close_game("busy", "2000", kept))
+  expect not is_allowed_in(full, :host, state => state.results.remove(("busy", "0000")))
+  expect not is_allowed_in(full, :host, state => {
+    state.games.remove(("busy", "0"))
+    state.results.put(("busy", "2000"), Frozen.of(kept))
+  })
+
+  full.close_game("busy", "2000", kept)
+  expect full.results.all().keys().map(((_, id)) => id)
+    == List.filled_by(2_000, i => (i + 1).zero_pad(4)) + ["first"]
+}
+
+test "a kept result never changes" {
+  changed = Frozen.of(GameResult { ..result_of("closed"), puzzles: [] })
+  expect not is_allowed(:owner, state => state.results.put(("retired", "first"), changed))
+}
+
+test "a new result ends its game" {
+  kept = result_of("0")
+  expect not is_allowed(:host, state => state.results.put(("busy", "next"), Frozen.of(kept)))
+  expect not is_allowed(:host, state => state.close_game("ready", "next", kept))
+  for wrong in [GameResult { ..kept, id: "1" }, GameResult { ..kept, edition: 2 }] {
+    expect not is_allowed(:host, state => state.close_game("busy", "next", wrong))
+  }
+}
+
+test "a deleted room leaves no results" {
+  expect not is_allowed(:builder, state => state.rooms.remove("retired"))
 }

@@ -1,0 +1,43 @@
+// The routes for closing games, and for what's kept of them.
+import error
+import server/http { Created, Reply, Request, Response }
+import server/verbs { Verbs }
+import ./access { Builder, Host }
+import ./game_result { GameResult }
+import ./names { Name }
+import ./paging { Listing, Wanted }
+import ./space { has_spare_memory, no_space }
+import ./state { database }
+
+pub fn add_routes(edit router: http.Router<Text>) {
+  router.write("POST /rooms/:room/games/:id/close", close)
+  router.read("GET /rooms/:room/results", list)
+  router.write("DELETE /rooms/:room/results/:id", delete)
+}
+
+fn close(host: Host, request: Request, room: Name, id: Str) -> Response {
+  has_space = has_spare_memory()
+  database.write(request, host.caller, (state, tx) => {
+    kept = game_result.of(id, state.game(room, id), state.room(room), tx.now)
+    if not has_space { fail no_space() }
+    state.close_game(room, tx.new_id(), kept)
+    Created(kept).respond()
+  })
+}
+
+fn list(_: Host, request: Request, room: Name, wanted: Wanted) -> Listing<GameResult> {
+  database.read(request, state => {
+    if not state.rooms.has(room) { fail error.not_found() }
+    last_first = state.results.all().under(room).reversed()
+    page = last_first.page(wanted.from, wanted.limit, (_, kept) => kept.value)
+    Listing { items: page.items, next: page.next }
+  })
+}
+
+fn delete(builder: Builder, request: Request, room: Name, id: Str) -> Response {
+  database.write(request, builder.caller, (state, _) => {
+    (key, _) = error.found(state.results.find(it => it.game, (room, id)))
+    state.results.remove(key)
+    http.empty(204)
+  })
+}
