@@ -820,6 +820,55 @@ test "results are kept through a restart and a new edition, until they or their 
   })
 }
 
+// The totals, and then a line for each puzzle.
+fn statistics_seen(host: TestClient, query: Str = "") -> List<Text> {
+  seen = host.get("/rooms/study/stats{query}")
+  [fields(seen, "edition games escaped")]
+    + rows(seen, "puzzles", "puzzle reached solved hints usual")
+}
+
+test "statistics cover the results that are kept for one edition of one room" {
+  with_server(() => {
+    (bea, hal) = open_forked_study()
+    expect bea.post("/rooms", forked_study.replace("study", "study-2")).status() == 201
+    expect bea.put("/rooms/study-2/ready", "").status() == 200
+    _ = host_game(hal, "Foxes", "study-2").close()
+    expect hal.delete(host_game(hal, "Moles").path).status() == 204
+    expect teams_with_results(hal) == [] and statistics_seen(hal) == ["1 0 0"]
+
+    escape = owls_escape(hal).text_at("id")
+    bats_run_over(hal)
+    cats_give_up(hal)
+    first = statistics_seen(hal)
+    expect first == ["1 3 1", "a 3 2 1 120", "b 2 2 2 110", "side 3 3 0 90"]
+    expect enter("/join", "gus").get("/rooms/study/stats").status() == 403
+
+    expect bea.delete("/rooms/study/ready").status() == 200
+    expect bea.delete("/rooms/study/pieces/side").status() == 204
+    expect statistics_seen(hal) == first
+    expect bea.put("/rooms/study/ready", "").int_at("edition") == 2
+    expect statistics_seen(hal) == ["2 0 0"]
+    _ = host_game(hal, "Hares").close()
+    expect statistics_seen(hal) == ["2 1 0", "a 1 0 0 null", "b 0 0 0 null"]
+    expect statistics_seen(hal, "?edition=1") == first
+    expect statistics_seen(hal, "?edition=0") == ["0 0 0"]
+    expect hal.get("/rooms/study/stats?edition=3").status() == 404
+    expect hal.get("/rooms/study/stats?edition=-1").status() == 400
+
+    expect bea.delete("/rooms/study/results/{escape}").status() == 204
+    expect statistics_seen(hal, "?edition=1")
+      == ["1 2 0", "a 2 1 0 200", "b 1 1 2 450", "side 2 2 0 40"]
+
+    expect bea.delete("/rooms/study/ready").status() == 200
+    expect bea.delete("/rooms/study").status() == 204
+    expect hal.get("/rooms/study/stats").status() == 404
+    expect bea.post("/rooms", forked_study).status() == 201
+    expect statistics_seen(hal) == ["0 0 0"]
+    expect bea.put("/rooms/study/ready", "").status() == 200
+    expect statistics_seen(hal) == ["1 0 0"]
+  })
+}
+
 test "results are paged last closed first, even if the machine's clock is set back" {
   with_server(() => {
     (_, hal) = open_forked_study()

@@ -6,13 +6,16 @@ import ./access { Builder, Host }
 import ./game_result { GameResult }
 import ./names { Name }
 import ./paging { Listing, Wanted }
+import ./room { Edition }
 import ./space { has_spare_memory, no_space }
 import ./state { database }
+import ./statistics { Statistics }
 
 pub fn add_routes(edit router: http.Router<Text>) {
   router.write("POST /rooms/:room/games/:id/close", close)
   router.read("GET /rooms/:room/results", list)
   router.write("DELETE /rooms/:room/results/:id", delete)
+  router.read("GET /rooms/:room/stats", show_statistics)
 }
 
 fn close(host: Host, request: Request, room: Name, id: Str) -> Response {
@@ -39,5 +42,16 @@ fn delete(builder: Builder, request: Request, room: Name, id: Str) -> Response {
     (key, _) = error.found(state.results.find(it => it.game, (room, id)))
     state.results.remove(key)
     http.empty(204)
+  })
+}
+
+data WantedEdition is http.Query { edition: Edition? }
+
+fn show_statistics(_: Host, request: Request, room: Name, wanted: WantedEdition) -> Statistics {
+  database.read(request, state => {
+    current = error.found(state.rooms.read(room, found => found.edition))
+    edition = wanted.edition else current
+    if edition > current { fail error.not_found() }
+    state.statistics(room, edition)
   })
 }

@@ -12,7 +12,8 @@ import ./dead_ends
 import ./inspection
 import ./names { Name }
 import ./puzzle_type { Catalog, PuzzleType }
-import ./room { Room }
+import ./room { Edition, Room }
+import ./statistics { Statistics }
 
 pub data RoomIndexes { ready_with_type: store.Index<Text> }
 
@@ -42,11 +43,12 @@ const max_results = 2_000  // For each room.
 // A room, and an id that's made as the game is closed. So a room's results are in that order.
 pub type ResultKey = (Text, Text)
 
-pub data ResultIndexes { game: store.Index<(Text, Text)> }
+pub data ResultIndexes { game: store.Index<(Text, Text)>, edition: store.Index<(Text, Int)> }
 
 pub ResultIndexes is store.Indexes<ResultKey, Frozen<GameResult>> {
   fn add_keys(edit self, key: ResultKey, kept: Frozen<GameResult>) {
     @game.add_unique((key.0, kept.id))
+    @edition.add((key.0, kept.edition))
   }
 }
 
@@ -100,6 +102,10 @@ pub fn State.close_game(edit self, room: Str, closing_id: Str, kept: GameResult)
   }
 
   @results.insert((room, closing_id), Frozen.of(kept))
+}
+
+pub fn State.statistics(self, room: Str, edition: Edition) -> Statistics {
+  statistics.of(edition, @results.all_with_key(it => it.edition, (room, edition)).values())
 }
 
 pub State is saved_state.Stored {
