@@ -169,21 +169,31 @@ pub fn Game.seconds_on(self, pieces: Design, puzzles: [Name], now: Moment) -> Ma
 }
 
 // The hints that a team has had for one puzzle, and the one to give next, if any is left.
-pub data Offer { puzzle: Name, given: List<Text>, next: Text?, seconds: Int? = none }
+pub data Offer {
+  puzzle: Name,
+  given: List<Text>,
+  next: Text?,
+  seconds: Int? = none,
+  usual: Int? = none,
+}
+
 pub Offer is Json { writes_null = true }
 
-// One for each puzzle that the team can work on now, with the most overdue first.
-pub fn Game.offers(self, pieces: Design, now: Moment) -> List<Offer> {
+// One for each puzzle that the team can work on now, with the most overdue first if it's timed.
+pub fn Game.offers(self, pieces: Design, usual: Map<Name, Int>, now: Moment) -> List<Offer> {
   claim @is_offered(pieces, result)
 
   available = progress.available(pieces, @solved)
   seconds = @seconds_on(pieces, available, now)
-  available
-    .map(puzzle => Offer { ..@offer(pieces, puzzle), seconds: seconds.get(puzzle) })
-    .sorted_by(offer => -offer.overdue())
+  var offers = available.map(puzzle => {
+    Offer { ..@offer(pieces, puzzle), seconds: seconds.get(puzzle), usual: usual.get(puzzle) }
+  })
+
+  if @clock is not none { offers.sort_by(offer => -offer.overdue()) }
+  offers
 }
 
-fn Offer.overdue(self) -> Int { @seconds else 0 }
+fn Offer.overdue(self) -> Int { (@seconds else 0) - (@usual else 0) }
 
 // Records that the puzzle's next hint was given, and returns it.
 pub fn Game.give_hint(edit self, pieces: Design, puzzle: Name) -> Text {

@@ -11,7 +11,7 @@ test "a game agrees with a plain model" (sketches: List<Sketch>, steps: List<Ste
   for step in steps {
     available = puzzles.filter(name => not solved.has(name) and solved.has_all(before[name]))
     expect Set.of(progress.available(pieces, game.solved)) == available
-    offers = game.offers(pieces, now)
+    offers = game.offers(pieces, Map(), now)
     expect Set.of(offers.map(offer => offer.puzzle)) == available
 
     seconds = Map.of(solved.union(available).keys(), name => {
@@ -67,4 +67,15 @@ test "a puzzle's time runs from the latest solve that it waits for, through any 
   }
 
   expect game.seconds_on(pieces, ["door"], Moment.from_seconds(10))["door"] == 8
+}
+
+test "a game with no clock keeps its offers in the room's order, whatever is usual" {
+  pieces = samples.room([("hard", samples.lock()), ("new", samples.lock())])
+  (usual, now) = (Map.of_pairs([(Name("hard"), 500)]), Moment.epoch())
+  timed = Game("Owls", 3_600, now)
+  expect timed.offers(pieces, usual, now).map(offer => offer.puzzle) == ["new", "hard"]
+  expect Game { ..timed, clock: none }.offers(pieces, usual, now) == [
+    Offer { puzzle: "hard", given: [], next: none, seconds: none, usual: 500 },
+    Offer { puzzle: "new", given: [], next: none, seconds: none, usual: none },
+  ]
 }

@@ -154,7 +154,9 @@ fn offers_in(state: State, room: Name, id: Str, now: Moment) -> Offers {
       and game.is_offered(played.design, result.hints)
   }
 
-  Offers { hints: state.game(room, id).offers(state.room(room).design, now) }
+  (game, played) = (state.game(room, id), state.room(room))
+  usual = state.statistics(room, played.edition).usual_seconds()
+  Offers { hints: game.offers(played.design, usual, now) }
 }
 
 data GivenHint is Json { puzzle: Name, hint: Text }

@@ -582,7 +582,7 @@ test "hints fit a team's progress, and come in order" {
   with_server(() => {
     (hal, game) = start_game()
     expect hal.get("{game}/hints").json_at("hints")
-      == `[{"puzzle":"dial","given":[],"next":"Look in the desk.","seconds":0}]`
+      == `[{"puzzle":"dial","given":[],"next":"Look in the desk.","seconds":0,"usual":null}]`
     expect hal.post("{game}/hints/door", "").text_at("error") == "not_available"
 
     expect hal.post("{game}/hints/dial", "").text_at("hint") == "Look in the desk."
@@ -592,7 +592,7 @@ test "hints fit a team's progress, and come in order" {
 
     expect hal.put("{game}/solved/dial", "").status() == 200
     expect hal.get("{game}/hints").json_at("hints")
-      == `[{"puzzle":"door","given":[],"next":"Try the key.","seconds":0}]`
+      == `[{"puzzle":"door","given":[],"next":"Try the key.","seconds":0,"usual":null}]`
     expect hal.post("{game}/hints/dial", "").text_at("error") == "not_available"
 
     // Another team's progress is its own, and a puzzle that's taken back takes its hints with it.
@@ -667,7 +667,9 @@ fn Hosted.close(self) -> scenarios.Reply {
   closed
 }
 
-fn Hosted.offers(self) -> List<Text> { rows(@host.get("{@path}/hints"), "hints", "puzzle seconds") }
+fn Hosted.offers(self) -> List<Text> {
+  rows(@host.get("{@path}/hints"), "hints", "puzzle seconds usual")
+}
 
 // The values of these fields. Both the names and the values have spaces between them.
 fn fields(reply: scenarios.Reply, names: Str, prefix: Str = "") -> Text {
@@ -717,9 +719,26 @@ test "offers come most overdue first, and ties keep the room's order" {
   with_server(() => {
     (_, hal) = open_forked_study()
     game = host_game(hal, "Owls")
-    expect game.offers() == ["a 0", "side 0"]
+    expect game.offers() == ["a 0 null", "side 0 null"]
     game.at(10).solve("a")
-    expect game.at(25).offers() == ["side 25", "b 15"]
+    expect game.at(25).offers() == ["side 25 null", "b 15 null"]
+  })
+}
+
+test "an offer is overdue by how far it's past what's usual in this edition" {
+  with_server(() => {
+    (bea, hal) = open_forked_study()
+    _ = owls_escape(hal)
+    bats_run_over(hal)
+    cats_give_up(hal)
+    game = host_game(hal, "Foxes")
+    expect game.at(100).offers() == ["side 100 90", "a 100 120"]
+    expect hal.delete(game.path).status() == 204
+
+    expect bea.delete("/rooms/study/ready").status() == 200
+    expect bea.delete("/rooms/study/pieces/side").status() == 204
+    expect bea.put("/rooms/study/ready", "").status() == 200
+    expect host_game(hal, "Hares").offers() == ["a 0 null"]
   })
 }
 

@@ -21,6 +21,11 @@ pub fn of(edition: Edition, results: [Frozen<GameResult>]) -> Statistics {
   }
 }
 
+// It leaves out the puzzles that nobody has solved.
+pub fn Statistics.usual_seconds(self) -> Map<Name, Int> {
+  Map.of_pairs(@puzzles.filter_map(counts => (counts.puzzle, try counts.usual)))
+}
+
 fn of_puzzle(results: [Frozen<GameResult>], at: Int) -> PuzzleStatistics {
   times = results.filter_map(kept => if kept.puzzles[at].solved {
     kept.puzzles[at].seconds
