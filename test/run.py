@@ -210,15 +210,19 @@ def use_a_server_that_is_full_of_rooms():
     call("DELETE", "/rooms/wide", status=204)
 
 
+def unpack(archive, folder):
+    os.mkdir(folder, 0o700)
+    shutil.unpack_archive(os.path.join(os.path.dirname(__file__), archive), folder)
+    return folder
+
+
 def unpack_old_data(folder):
     """This was saved by the last release that counted code points, and kept every owner.
 
     It has the owners olga and pia, the types `arrows` and `compass`, and the ready room `maze`, which
     has one game. The room's lock takes four arrows, but its answer is two.
     """
-    os.mkdir(folder, 0o700)
-    shutil.unpack_archive(os.path.join(os.path.dirname(__file__), "old-data.zip"), folder)
-    return folder
+    return unpack("old-data.zip", folder)
 
 
 def roles():
@@ -249,6 +253,37 @@ def play_an_old_room_that_now_has_a_problem():
 
     call("DELETE", "/rooms/maze/ready")
     assert call("PUT", "/rooms/maze/ready", status=409)["error"] == "has_problems"
+
+
+def unpack_untimed_data(folder):
+    """This was saved by the last release that had no clocks or editions.
+
+    It has the draft `attic`, and the ready room `study`, which has one game where `a` is solved.
+    """
+    return unpack("untimed-data.zip", folder)
+
+
+def play_a_game_that_has_no_clock():
+    [old_game] = call("GET", "/rooms/study/games")["items"]
+    game = "/rooms/study/games/" + old_game["id"]
+    shown = call("GET", game)
+    assert [shown[name] for name in ["time_limit", "elapsed", "remaining", "paused"]] == [None, None, None, False]
+    offers = call("GET", f"{game}/hints")["hints"]
+    assert [(offer["puzzle"], offer["seconds"]) for offer in offers] == [("b", None), ("side", None)]
+    for method, rest in [("PUT", "paused"), ("DELETE", "paused"), ("POST", "close")]:
+        assert call(method, f"{game}/{rest}", status=409)["error"] == "untimed"
+
+    assert call("POST", f"{game}/hints/b")["hint"] == "b1"
+    call("PUT", f"{game}/solved/b")
+    assert call("PUT", f"{game}/solved/side")["finished"]
+    call("DELETE", game, status=204)
+
+
+def check_the_editions_of_old_rooms():
+    assert {room["name"]: room["edition"] for room in call("GET", "/rooms")["items"]} == {"attic": 0, "study": 1}
+    call("DELETE", "/rooms/study/ready")
+    for room in ["attic", "study"]:
+        assert call("PUT", f"/rooms/{room}/ready")["edition"] == 1
 
 
 server = start()
@@ -284,6 +319,13 @@ try:
     assert roles() == {"olga": "owner", "pia": "guest"}
     show_old_types()
     play_an_old_room_that_now_has_a_problem()
+    server.kill()
+    server.wait()
+
+    server = start(DATA=unpack_untimed_data("untimed"))
+    log_in()
+    play_a_game_that_has_no_clock()
+    check_the_editions_of_old_rooms()
     server.kill()
     server.wait()
 
