@@ -32,7 +32,9 @@ fn list(_: Host, request: Request, room: Name, wanted: Wanted) -> Listing<GameRe
   database.read(request, state => {
     if not state.rooms.has(room) { fail error.not_found() }
     last_first = state.results.all().under(room).reversed()
-    page = last_first.page(wanted.from, wanted.limit, (_, kept) => kept.value)
+
+    // The largest page is about 6 MB, which the store would cut short by default.
+    page = last_first.page(wanted.from, wanted.limit, (_, kept) => kept.value, max_bytes: 16 << 20)
     Listing { items: page.items, next: page.next }
   })
 }

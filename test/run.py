@@ -156,6 +156,43 @@ def ready_the_room_with_the_most_symbols():
     call("PUT", "/rooms/with-many/ready")
 
 
+def start_game(room):
+    return f"/rooms/{room}/games/" + call("POST", f"/rooms/{room}/games", {"team": "t" * 200}, 201)["id"]
+
+
+def keep_the_most_results():
+    """Each has 200 puzzles. One more game is closed than the room can keep."""
+    call("PUT", "/puzzle-types/bare", {}, 201)
+    pieces = {name: {"piece": "puzzle", "type": "bare"} for name in PUZZLES}
+    call("POST", "/rooms", {"name": "busy", "pieces": pieces}, 201)
+    call("PUT", "/rooms/busy/ready")
+    closed = []
+    for _ in range(2001):
+        game = start_game("busy")
+        call("PUT", f"{game}/solved/{PUZZLES[0]}")
+        closed.append(call("POST", f"{game}/close", status=201)["id"])
+
+    listed, cursor = [], ""
+    while cursor is not None:
+        page = call("GET", f"/rooms/busy/results?limit=200&from={cursor}")
+        assert len(page["items"]) == 200
+        listed += [result["id"] for result in page["items"]]
+        cursor = page["next"]
+    assert listed == closed[:0:-1]
+
+
+def use_the_most_results():
+    stats = call("GET", "/rooms/busy/stats")
+    assert [(found["reached"], found["solved"]) for found in stats["puzzles"]] == [(2000, 2000)] + [(2000, 0)] * 199
+    assert len(call("GET", "/rooms/busy/results?limit=200")["items"]) == 200
+    game = start_game("busy")
+    offers = call("GET", f"{game}/hints")["hints"]
+    assert [offer["puzzle"] for offer in offers if offer["usual"] is not None] == PUZZLES[:1]
+    call("DELETE", game, status=204)
+    call("DELETE", "/rooms/busy/ready")
+    call("DELETE", "/rooms/busy", status=204)
+
+
 def full_list(item):
     return [item] * (CRAMMED_BYTES // (len(encode(item)) + len(",")))
 
@@ -191,6 +228,17 @@ def add_pieces_until_refused(rooms):
                 return
 
 
+def close_games_until_refused(room):
+    for kept in range(2000):
+        game = start_game(room)
+        status, text = send("POST", f"{game}/close")
+        if status != 201:
+            break
+    assert status == 507 and json.loads(text)["error"] == "no_space"
+    assert call("GET", f"/rooms/{room}/stats")["games"] == kept
+    call("DELETE", game, status=204)
+
+
 def use_a_server_that_is_full_of_rooms():
     """However much builders have saved, a room can still be checked, played and deleted."""
     build_the_widest_room()
@@ -206,6 +254,7 @@ def use_a_server_that_is_full_of_rooms():
     log_in()
     game = play_the_widest_room()
     call("DELETE", game, status=204)
+    close_games_until_refused("wide")
     call("DELETE", "/rooms/wide/ready")
     call("DELETE", "/rooms/wide", status=204)
 
@@ -302,6 +351,7 @@ try:
     server.wait()
     server = start()
     assert call("GET", game)["solved"] == [PUZZLES[1]]
+    assert [found["puzzle"] for found in call("POST", f"{game}/close", status=201)["puzzles"]] == PUZZLES
     assert [room["ready"] for room in call("GET", "/rooms")["items"]] == [False, False, False, True]
 
     ready_the_room_with_the_most_symbols()
@@ -332,5 +382,13 @@ try:
     server = start(DATA="small", STET_MEMORY="256M")
     log_in()
     use_a_server_that_is_full_of_rooms()
+    server.kill()
+    server.wait()
+
+    server = start(DATA="busy", STET_MEMORY="256M")
+    log_in()
+    keep_the_most_results()
+    add_rooms_until_refused()
+    use_the_most_results()
 finally:
     server.kill()
