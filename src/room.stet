@@ -17,6 +17,8 @@ pub type Room {
   pub readonly edition: Edition = 0,
   is_revised: Bool = true,  // Whether marking it ready starts a new edition.
 }
+  claim not (@is_ready and @is_revised)
+
   // No edit leaves a room ready with other pieces than it had.
   claim every method {
     if @is_ready { identical(@design, old @design) }
@@ -46,6 +48,13 @@ pub fn Room.new(take design: Design) -> Room {
   Room { design }
 }
 
+// An edition's number is never used again, nor for other pieces, since a revised room isn't ready.
+pub spec fn Room.follows(self, earlier: Room) -> Bool {
+  @edition > earlier.edition
+    or (@edition == earlier.edition
+      and (@is_revised or (not earlier.is_revised and identical(@design, earlier.design))))
+}
+
 pub fn Room.put_piece(edit self, name: Name, take piece: Piece) {
   @check_is_draft()
   @design[name] = piece
@@ -70,6 +79,7 @@ pub fn Room.check_is_draft(self) {
 // Returns the problems that keep it a draft, if there are any.
 pub fn Room.mark_ready(edit self, types: Catalog) -> List<Problem> {
   claim @is_ready == result.is_empty()
+  claim @edition == old @edition + if @is_ready and old @is_revised { 1 } else { 0 }
   claim @is_ready == inspection.is_sound(@design, types) and identical(@design, old @design)
   claim dead_ends.reports_loops(@design, result) and dead_ends.reports_unreachable(@design, result)
 

@@ -96,16 +96,47 @@ pub fn State.has_games(self, room: Str) -> Bool { @games.count_under(room) > 0 }
 
 // Ends a game and keeps its result. If the room then has too many, it loses its oldest.
 pub fn State.close_game(edit self, room: Str, closing_id: Str, kept: GameResult) {
-  @games.remove((room, kept.id))
-  if @results.count_under(room) >= max_results {
-    @results.remove(@results.keys_in(:under(room))[0])
+  claim @games.row((room, kept.id)) is none
+  claim @results.row((room, closing_id)) is some(saved) and saved.value == kept
+
+  // No other result is added, and only a full room's oldest is lost.
+  claim every key: ResultKey {
+    if key != (room, closing_id) and not identical(@results.row(key), (old @results).row(key)) {
+      @results.row(key) is none
+        and (old @results).count_under(room) >= 2_000
+        and (old self).is_oldest_result(room, key)
+    }
   }
 
+  earlier = @results.keys_in(:under(room))
+  @games.remove((room, kept.id))
   @results.insert((room, closing_id), Frozen.of(kept))
+  if earlier.size >= max_results { @results.remove(earlier[0]) }
+}
+
+spec fn State.is_oldest_result(self, room: Str, key: ResultKey) -> Bool {
+  key.0 == room and every other: ResultKey {
+    if other.0 == room and @results.row(other) is not none { not (other < key) }
+  }
 }
 
 pub fn State.statistics(self, room: Str, edition: Edition) -> Statistics {
-  statistics.of(edition, @results.all_with_key(it => it.edition, (room, edition)).values())
+  statistics.of(edition, @results_of(room, edition))
+}
+
+fn State.results_of(self, room: Str, edition: Edition) -> List<Frozen<GameResult>> {
+  claim every kept in result {
+    kept.edition == edition
+      and any key: ResultKey { key.0 == room and identical(@results.row(key), some(kept)) }
+  }
+
+  claim every key: ResultKey {
+    if key.0 == room and @results.row(key) is some(kept) and kept.edition == edition {
+      result.has(kept)
+    }
+  }
+
+  @results.all_with_key(it => it.edition, (room, edition)).values()
 }
 
 pub State is saved_state.Stored {
@@ -138,7 +169,9 @@ pub State is saved_state.Stored {
     end_games = tx.keeps_rule("a new result ends its game", results_end_games(before, after))
     proved require end_games
 
-    tx.guard_rule("a deleted room leaves no results", results_have_rooms(before, after))
+    have_rooms =
+      tx.keeps_rule("a deleted room leaves no results", results_have_rooms(before, after))
+    proved require have_rooms
 
     stay_ready = played_rooms_are_ready(before, after)
     tx.guard_rule("only a ready room has games", stay_ready)
@@ -150,6 +183,7 @@ pub State is saved_state.Stored {
       }
 
       proved require rooms_stay_sound(before, after)
+      proved require editions_follow_pieces(before, after)
       proved require games_follow_play(before, after)
     }
   }

@@ -32,6 +32,14 @@ spec fn State.is_sound(self, pieces: Design) -> Bool {
   }
 }
 
+spec fn editions_follow_pieces(before: State, after: State) -> Bool {
+  every name: Text {
+    if before.rooms.row(name) is some(earlier) and after.rooms.row(name) is some(room) {
+      room.follows(earlier)
+    }
+  }
+}
+
 // A game starts with nothing solved and no hints, and each change to it follows its own room.
 spec fn games_follow_play(before: State, after: State) -> Bool {
   every key: (Text, Text) {
