@@ -2,6 +2,7 @@
 import error
 import json { Json }
 import server/store
+import ./dependence { Chain, depends_on }
 import ./design { Design }
 import ./game_clock { GameClock, TimeLimit }
 import ./names { Name, Prose }
@@ -28,7 +29,12 @@ pub fn Game.new(team: Team, time_limit: TimeLimit, started: Moment) -> Game {
   Game { team, started, clock: GameClock(time_limit, started) }
 }
 
-pub spec fn Game.is_new(self) -> Bool { @solved.is_empty() and @hints_given.is_empty() }
+pub spec fn Game.is_new(self) -> Bool {
+  @solved.is_empty()
+    and @hints_given.is_empty()
+    and @clock is some(clock)
+    and clock.solves.is_empty()
+}
 
 // Since `earlier`, only puzzles that the team was at have been solved or had a hint, and none has
 // had more than one. If its list of solved puzzles was possible, it still is.
@@ -39,6 +45,35 @@ pub spec fn Game.follows(self, earlier: Game, pieces: Design) -> Bool {
       @hints_had(puzzle) == earlier.hints_had(puzzle)
         or (@hints_had(puzzle) == earlier.hints_had(puzzle) + 1 and earlier.is_at(pieces, puzzle))
     }
+}
+
+// If its readings were in order, they still are, and it has kept any clock that it had.
+pub spec fn Game.keeps_time(self, earlier: Game, pieces: Design) -> Bool {
+  if earlier.is_possible(pieces) and earlier.is_in_order(pieces) {
+    @is_in_order(pieces)
+      and if earlier.clock is some(was) { @clock is some(clock) and clock.follows(was) }
+  }
+}
+
+// Just the solved puzzles have readings, and none is earlier than one that it waits for.
+pub spec fn Game.is_in_order(self, pieces: Design) -> Bool {
+  if @clock is some(clock) {
+    (every name: Name { clock.solves.has(name) == @solved.has(name) })
+      and every name, at in clock.solves {
+        every other, earlier in clock.solves {
+          if depends_on(pieces, name, other) { earlier <= at }
+        }
+      }
+  }
+}
+
+pub proof fn new_game_is_in_order(game: Game, pieces: Design) {
+  claim if game.is_new() { game.is_possible(pieces) and game.is_in_order(pieces) }
+}
+
+// Whether these seconds are neither negative nor more than the game's `elapsed`.
+pub spec fn Game.has_lasted(self, pieces: Design, seconds: Int, now: Moment) -> Bool {
+  @clock is some(clock) and 0 <= seconds <= clock.elapsed(@is_finished(pieces), now)
 }
 
 pub spec fn Game.hints_had(self, puzzle: Name) -> Int { @hints_given.get(puzzle) else 0 }
@@ -52,11 +87,9 @@ pub spec fn Game.is_possible(self, pieces: Design) -> Bool {
 
 // Whether every puzzle that this one waits for is solved, however many pieces lie between them.
 spec fn has_all_before(pieces: Design, solved: [Name], puzzle: Name) -> Bool {
-  every chain: [Name] {
-    if chain.size >= 2 and chain[0] == puzzle and play.is_chain(pieces, chain) {
-      every i in 1..chain.size {
-        pieces.get(chain[i]) is not some(:puzzle(_)) or solved.has(chain[i])
-      }
+  every other: Name {
+    if depends_on(pieces, puzzle, other) {
+      pieces.get(other) is not some(:puzzle(_)) or solved.has(other)
     }
   }
 }
@@ -65,14 +98,14 @@ proof fn all_before_are_solved(pieces: Design, solved: [Name], puzzle: Name) {
   require progress.can_work_on(pieces, solved, puzzle)
   claim has_all_before(pieces, solved, puzzle)
 
-  prove every chain: [Name] {
-    if chain.size >= 2 and chain[0] == puzzle and play.is_chain(pieces, chain) {
-      every i in 1..chain.size {
-        pieces.get(chain[i]) is not some(:puzzle(_)) or solved.has(chain[i])
+  prove every other: Name {
+    every chain: Chain {
+      if chain.joins(pieces, puzzle, other) {
+        pieces.get(other) is not some(:puzzle(_)) or solved.has(other)
       }
     }
   } by {
-    progress.nothing_unsolved_is_skipped(pieces, solved, chain)
+    progress.nothing_unsolved_is_skipped(pieces, solved, chain.links)
   }
 }
 
@@ -89,7 +122,7 @@ pub proof fn none_is_repeated_or_skipped(earlier: Game, game: Game, pieces: Desi
       }
     }
   } by {
-    prove play.is_chain(pieces, [puzzle, reward, source])
+    prove Chain { links: [puzzle, reward, source] }.joins(pieces, puzzle, source)
   }
 }
 
@@ -125,10 +158,15 @@ pub fn Game.solve(edit self, pieces: Design, puzzle: Name, now: Moment) {
   claim identical(self, Game { ..old self, solved: @solved, clock: @clock })
   claim if not (old self).is_at(pieces, puzzle) { identical(self, old self) }
   claim if (old self).is_possible(pieces) { @is_possible(pieces) }
+  claim @keeps_time(old self, pieces)
 
   if @solved.has(puzzle) { return }
   @check_is_available(pieces, puzzle)
   proof all_before_are_solved(pieces, @solved, puzzle)
+  prove if @is_possible(pieces) {
+    every other in @solved { not depends_on(pieces, other, puzzle) }
+  }
+
   @solved.push(puzzle)
   if edit @clock is some(clock) { clock.record_solve(puzzle, now) }
 }
@@ -141,6 +179,7 @@ pub fn Game.unsolve(edit self, pieces: Design, puzzle: Name) {
   claim identical(self, Game { ..old self, solved: @solved, clock: @clock })
   claim if fails { identical(self, old self) }
   claim if (old self).is_possible(pieces) { @is_possible(pieces) }
+  claim @keeps_time(old self, pieces)
 
   if not @solved.has(puzzle) { fail error.not_found() }
   rest = @solved.filter(other => other != puzzle)
@@ -162,6 +201,17 @@ pub fn Game.unsolve(edit self, pieces: Design, puzzle: Name) {
 
 // How long the team has spent on each of these puzzles. It's empty if the game has no clock.
 pub fn Game.seconds_on(self, pieces: Design, puzzles: [Name], now: Moment) -> Map<Name, Int> {
+  claim if @is_in_order(pieces) {
+    every _, seconds in result { @has_lasted(pieces, seconds, now) }
+  }
+
+  claim every puzzle, seconds in result {
+    @clock is some(clock) and {
+      end = clock.solves.get(puzzle) else clock.elapsed(@is_finished(pieces), now)
+      timing.is_start(pieces, clock.solves, puzzle, end - seconds)
+    }
+  }
+
   clock = @clock else return Map()
   elapsed = clock.elapsed(@is_finished(pieces), now)
   starts = timing.starts(pieces, clock.solves)
@@ -182,6 +232,9 @@ pub Offer is Json { writes_null = true }
 // One for each puzzle that the team can work on now, with the most overdue first if it's timed.
 pub fn Game.offers(self, pieces: Design, usual: Map<Name, Int>, now: Moment) -> List<Offer> {
   claim @is_offered(pieces, result)
+  claim every offer in result {
+    if @is_in_order(pieces) and offer.seconds is some(seconds) { @has_lasted(pieces, seconds, now) }
+  }
 
   available = progress.available(pieces, @solved)
   seconds = @seconds_on(pieces, available, now)

@@ -1,27 +1,59 @@
 // A game's clock. It goes by the machine's, so it runs while the server is down.
 import server/store
 import ./names { Name }
+import ./timing { Solves }
 
 pub type TimeLimit = Int where 1 <= it <= 86_400, "must be 1 to 86,400 seconds"
 
 pub type GameClock {
   pub readonly limit: TimeLimit,
-  counted: Duration,                    // The time played up to the last solve or pause.
-  running_since: Moment?,               // When the rest began. It's none while the clock is paused.
-  pub readonly solves: Map<Name, Int>,  // The reading at which each puzzle was solved.
+  counted: Duration,       // The time played up to the last solve or pause.
+  running_since: Moment?,  // When the rest began. It's none while the clock is paused.
+  pub readonly solves: Solves,
 }
+  claim @counted >= 0s and every _, at in @solves { 0 <= at <= @counted.seconds() }
 
 pub GameClock is store.Row
 pub GameClock is Equal
 
 pub fn GameClock.new(limit: TimeLimit, now: Moment) -> GameClock {
+  claim every later: Moment {
+    result.played(later) == if later < now { 0s } else { later - now }
+  }
+
   GameClock { limit, counted: 0s, running_since: now, solves: Map() }
+}
+
+// Since `earlier`, no time was lost or counted during a pause, and no solve's reading has changed.
+pub spec fn GameClock.follows(self, earlier: GameClock) -> Bool {
+  @limit == earlier.limit
+    and (if earlier.is_paused() {
+      @counted == earlier.counted
+    } else {
+      @counted >= earlier.counted
+    })
+    and every puzzle, at in @solves { (earlier.solves.get(puzzle) else at) == at }
+}
+
+// It goes on from what `earlier` had at `now`, or stays at that if it's paused.
+spec fn GameClock.goes_on_from(self, earlier: GameClock, now: Moment) -> Bool {
+  every later: Moment {
+    @played(later)
+      == earlier.played(now) + if @is_paused() or later < now { 0s } else { later - now }
+  }
 }
 
 pub fn GameClock.is_paused(self) -> Bool { @running_since is none }
 
 // A finished game shows its last solve. The clock runs on unseen, in case that's taken back.
 pub fn GameClock.elapsed(self, is_finished: Bool, now: Moment) -> Int {
+  claim result >= 0 and every _, at in @solves { at <= result }
+  claim if is_finished {
+    result <= @played(now).seconds()
+  } else {
+    result == @played(now).seconds()
+  }
+
   if is_finished { @solves.values().max() else 0 } else { @played(now).seconds() }
 }
 
@@ -30,6 +62,13 @@ pub fn GameClock.remaining(self, is_finished: Bool, now: Moment) -> Int {
 }
 
 pub fn GameClock.set_paused(edit self, is_paused: Bool, now: Moment) {
+  claim @is_paused() == is_paused and identical(@solves, old @solves)
+  claim if is_paused == (old self).is_paused() {
+    identical(self, old self)
+  } else {
+    @goes_on_from(old self, now)
+  }
+
   if is_paused == @is_paused() { return }
   @counted = @played(now)
   @running_since = if is_paused { none } else { now }
@@ -37,6 +76,9 @@ pub fn GameClock.set_paused(edit self, is_paused: Bool, now: Moment) {
 
 // This also saves the time played, so that no later reading is less, whatever `now` is then.
 pub fn GameClock.record_solve(edit self, puzzle: Name, now: Moment) {
+  claim @is_paused() == (old self).is_paused() and @goes_on_from(old self, now)
+  claim @solves.get(puzzle) is some(reading) and every _, at in @solves { at <= reading }
+
   @counted = @played(now)
   if not @is_paused() { @running_since = now }
   @solves[puzzle] = @counted.seconds()

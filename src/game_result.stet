@@ -27,6 +27,13 @@ pub PuzzleResult is Json { writes_null = true }
 
 // Fails with 409 if the game has no clock.
 pub fn of(id: Str, game: Game, room: Room, now: Moment) -> GameResult {
+  claim fails == (game.clock is none)
+  claim if succeeds and game.is_in_order(room.design) {
+    every entry in result.puzzles {
+      if entry.seconds is some(seconds) { 0 <= seconds <= result.elapsed }
+    }
+  }
+
   clock = game.required_clock()
   is_finished = game.is_finished(room.design)
   GameResult {

@@ -46,7 +46,9 @@ spec fn games_follow_play(before: State, after: State) -> Bool {
     if after.games.row(key) is some(game) {
       if before.games.row(key) is some(earlier) {
         identical(game, earlier)
-          or before.rooms.row(key.0) is some(room) and game.follows(earlier, room.design)
+          or before.rooms.row(key.0) is some(room)
+            and game.follows(earlier, room.design)
+            and game.keeps_time(earlier, room.design)
       } else {
         game.is_new()
       }
