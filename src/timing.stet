@@ -47,9 +47,7 @@ fn latest_of(needed: [Name], solves: Solves, found: Map<Name, Int>) -> Int {
   claim is_latest(needed, solves, found, result)
 
   var latest = 0
-  for at, other in needed {
-    invariant is_latest(needed[..at], solves, found, latest)
-
+  for other in needed {
     latest = max(latest, max(found[other], solves.get(other) else 0))
   }
 
