@@ -1,6 +1,6 @@
 # Escape Room Puzzle Kits
 
-An HTTP service for an escape room team. Lead designers define reusable puzzle types, builders assemble rooms from them, and hosts follow each game. The service checks a room for dead ends and mismatched codes, works out what opens when, and says which hints fit a team's progress.
+An HTTP service for an escape room team. Lead designers define reusable puzzle types, builders assemble rooms from them, and hosts follow each game. The service checks a room for dead ends and mismatched codes, works out what opens when, and says which hints fit a team's progress. It also times each game, keeps its result, and shows where teams stall.
 
 ## Running it
 
@@ -37,6 +37,12 @@ That's refused with a loop, since the blue card is locked in the chest that it o
     GAME=$(api POST /rooms/study/games '{"team": "Owls"}' | sed 's/.*"id":"\([^"]*\)".*/\1/')
     api GET /rooms/study/games/$GAME/hints
 
+Once the team has opened the lock, close the game and see how teams do:
+
+    api PUT /rooms/study/games/$GAME/solved/dial
+    api POST /rooms/study/games/$GAME/close
+    api GET /rooms/study/stats
+
 ### Replacing the owner
 
 To shut out an owner who has left, or somebody who has learned their password, restart the server with a name that no member has:
@@ -59,6 +65,17 @@ A room is made of named **pieces**. Any piece can be `inside` a container and ha
 
 Earlier releases counted code points, so `⬆️` was two symbols. All that they saved still opens. A room that's already ready stays ready and playable even if today's count faults it. Its check then reports the problem, and once it's a draft it needs mending like any other.
 
+## Clocks, results and statistics
+
+- A game has a `time_limit` of 1 to 86,400 seconds, or 3,600 by default, and shows `elapsed`, `remaining` and `paused`. Its **clock** reads whole seconds, and runs while the server is down. It stops when the game is finished, but after a take-back it reads as though it hadn't. Hosts can record puzzles and give hints while it's paused or out of time.
+- A puzzle's **seconds** run from the latest solve that it waits for, however indirectly, or from 0. They run to its own solve, or else to `elapsed`. They're null if it's neither solved nor available.
+- Closing a game keeps a **result**, with the game's `id`, `team`, `started`, `time_limit` and `elapsed`, and the room's `edition`. Its `outcome` is `escaped` if it was finished with time remaining, `overtime` if with none, and otherwise `unfinished`. Its `puzzles` say whether each was `solved`, and give its `seconds` and `hints`. A room keeps its newest 2,000 until it's deleted. With 200 puzzles, those take about 60 MB of memory.
+- A room's **edition** is 0 until it's first marked ready. It goes up then, and whenever it's marked ready after a piece was saved or removed.
+- **Statistics** cover one edition's results. They count its `games` and how many `escaped`. For each puzzle they count the teams that `reached` and `solved` it and the `hints` given. Its `usual` is the median `seconds` of those who solved it, or the lower of two middle ones.
+- **Offers** of hints come most overdue first, by `seconds` minus `usual`, where null counts as 0. Ties keep the room's order.
+
+A room that an earlier release left ready is edition 1, and a draft is 0. A game that it started has no clock, so its times are null, its offers keep the room's order, and pausing, resuming or closing it gets 409 `untimed`. Those releases can't open what this one saves, so back up data/ first if you may go back.
+
 ## Routes
 
 Each role may also do all that's above it. A new member is a guest, who can see nothing.
@@ -72,14 +89,19 @@ Each role may also do all that's above it. A new member is a guest, who can see 
 | | `GET /rooms`, `/rooms/:room` | Lists or shows rooms |
 | | `GET /rooms/:room/check` | Lists the `problems` that keep it from being ready |
 | | `GET /rooms/:room/flow` | Its `stages`, `most_at_once`, `longest_chain`, `final_puzzles` and `unused_clues` |
-| | `POST`, `GET /rooms/:room/games` | Starts a game for a `team`, or lists games |
-| | `GET`, `DELETE /rooms/:room/games/:id` | Shows a game's progress, or ends it |
+| | `POST`, `GET /rooms/:room/games` | Starts a game for a `team`, with any `time_limit`, or lists games |
+| | `GET`, `DELETE /rooms/:room/games/:id` | Shows a game's progress and clock, or ends it and keeps nothing |
+| | `PUT`, `DELETE /rooms/:room/games/:id/paused` | Pauses its clock, or resumes it |
 | | `PUT`, `DELETE /rooms/:room/games/:id/solved/:puzzle` | Records a puzzle as solved, or takes that back |
-| | `GET /rooms/:room/games/:id/hints` | For each available puzzle, the hints `given` and the `next` one |
+| | `GET /rooms/:room/games/:id/hints` | For each available puzzle, the hints `given`, the `next` one, its `seconds` and its `usual` |
 | | `POST /rooms/:room/games/:id/hints/:puzzle` | Gives the next hint |
-| builder | `POST /rooms`, `DELETE /rooms/:room` | Creates a draft from a `name` and any `pieces`, or deletes one |
+| | `POST /rooms/:room/games/:id/close` | Ends a game, and keeps its result |
+| | `GET /rooms/:room/results` | Lists results, last closed first |
+| | `GET /rooms/:room/stats` | Statistics for the current edition, or for `?edition=N` |
+| builder | `POST /rooms`, `DELETE /rooms/:room` | Creates a draft from a `name` and any `pieces`, or deletes one and its results |
 | | `PUT`, `DELETE /rooms/:room/pieces/:name` | Adds, replaces or removes a draft's piece |
 | | `PUT`, `DELETE /rooms/:room/ready` | Marks it ready, or makes it a draft again |
+| | `DELETE /rooms/:room/results/:id` | Deletes a result |
 | lead | `PUT`, `DELETE /puzzle-types/:name` | Defines, replaces or deletes a type |
 | owner | `GET /members`, `PUT /members/:id/role` | Lists members, or sets a `role` to `guest`, `host`, `builder` or `lead` |
 
@@ -101,7 +123,10 @@ A room is **sound** if it has a puzzle, every piece that it names exists, it has
 - A team is offered just the unsolved puzzles whose place and inputs it can get to with what it has solved. So no unsolved puzzle stands in the way of one, and in a ready room there's always one until all are solved.
 - No puzzle is listed twice among a game's offers, or among its `available` puzzles.
 - An offer has the hints that the team has had for that puzzle, and the next one. Giving a hint gives that next one, and works whenever the puzzle is on offer and has one left.
-- A puzzle is newly recorded as solved if and only if it's on offer. It can be taken back if and only if the team could have solved the others without it, and nothing else changes.
+- A puzzle is newly recorded as solved if and only if it's on offer. It can be taken back if and only if the team could have solved the others without it. Either way, only the game's solved puzzles and its clock change.
+- A paused clock keeps the time that it had, and a resumed one goes on from there. Pausing or resuming again changes nothing.
+- In an offer or a new result, no puzzle's `seconds` are negative or more than `elapsed`, whatever the machine's clock says.
+- The results that statistics are worked out from are just those kept for that room and edition. The counting, and which edition a request means, are only tested.
 
 **Proved for every route,** including any that's added later:
 
@@ -110,24 +135,27 @@ A room is **sound** if it has a puzzle, every piece that it names exists, it has
 - A ready room keeps its pieces, its types keep all but their descriptions, and a room that has games is ready.
 - A game starts with nothing solved and no hints. After that, a hint or a solved puzzle is only recorded for a puzzle that's on offer in that game's own room, and a puzzle's hints are recorded one at a time.
 - A game never lists a solved puzzle twice, nor one without the puzzles that it waits for.
+- A solve keeps its reading, which is never before that of one it waits for. The time that a clock has saved never goes down, and doesn't go up while it's paused.
+- A result is only added by a write that ends its game, under that game's room and edition. It never changes, and a deleted room leaves none.
+- Until a room is deleted, its edition never goes down, and it's never ready with two sets of pieces under one edition.
 
 **Where the proofs stop:**
 
 - They cover calls that return, so they don't rule out a panic or a slow request. They take the word of Stet's libraries, such as the store.
-- That only ready rooms have games, and that no game repeats or skips a solved puzzle, is proved of data that this server built up from an empty store. A room that an earlier release marked ready may have an answer of the wrong shape.
+- That only ready rooms have games, that no game repeats or skips a solved puzzle, and all that's said of readings and `seconds`, is proved of data that this server built up from an empty store. A room that an earlier release marked ready may have an answer of the wrong shape.
 - Splitting text into symbols is only tested.
-- The rules for every route only say what can't be saved. That a route saves what was asked, and leaves other drafts, pieces, games and solved puzzles alone, is only tested.
+- The rules for every route only say what can't be saved. That a route saves what was asked, and leaves other drafts, pieces, games and solved puzzles alone, is only tested. The step that closes a game is proved to end it, add one result and drop only a full room's oldest. That a request saves all of that or none rests on the store, and is tested.
 - They end at the values that a handler is given and gets back. Reading a request, putting those values in the reply, and the wording of problems are only tested. So is which fault a problem has, apart from loops and unreachable puzzles.
 
-**Checked on every write,** which is refused otherwise: each kind of data is changed only by its role, and the quotas hold. Those aren't proved. The rules about ready rooms and ciphers are checked as well as proved.
+**Checked on every write,** which is refused otherwise: each kind of data is changed only by its role, the quotas hold, and no game has two results. Those aren't proved. The rules about ready rooms, ciphers and kept results are checked as well as proved.
 
 **Checked by the compiler:** apart from `/healthz`, only the routes for accounts can take a caller who's anonymous or merely signed in, and they can't read the tables outside a write. Which role each route asks for, and that no reply to an outsider shows a room, are only tested.
 
 **Only tested:**
 
-- Against slow models, on generated rooms and drafts: all of a room's flow, and that each group of pieces which wait for each other has one loop reported.
-- On a simulated server: that valid requests are accepted, who may use each route, who's an owner after a restart, a game's `finished` and `within_reach`, requests that race, and crashes and disk faults.
+- Against slow models, on generated rooms and drafts: all of a room's flow, and that each group of pieces which wait for each other has one loop reported. On generated games: a clock's `remaining`, and the order of offers.
+- On a simulated server: that valid requests are accepted, who may use each route, who's an owner after a restart, a game's `finished` and `within_reach`, the rest of what's in a result, when an edition goes up, `usual`, requests that race, and crashes and disk faults.
 - On two simulated servers, one with a room and one without: that a guest or a stranger gets the same replies from both.
-- On the built server, by test/run.py: the largest rooms and bodies, a server that's full of rooms, that saved data outlasts a kill, and that an earlier release's data opens.
+- On the built server, by test/run.py: the largest rooms and bodies, the most results, a server that's full of rooms, that saved data outlasts a kill, and that an earlier release's data opens.
 
 NOTES.md has the rules that must always hold, and the smaller rules and limits.
