@@ -1,8 +1,7 @@
 # Notes
 
 ## Open questions about the spec
-- Should the list of a room's games show their clocks? It still has just `id`, `team` and `started`. Every reply that shows one game has its clock.
-- Should a change to a puzzle type start a new edition? It doesn't, since the ticket only names pieces.
+- What should happen when `ago` reaches back before the game's start, or before a solve that the puzzle waits for? The ticket's reading would make the puzzle's `seconds` negative, against rule 17, so it gets 409 `too_early`. Moving the reading up instead would put a time that nobody gave into the statistics.
 
 ## Rules that must always hold
 1. A room is ready only if players can reach every puzzle in it.
@@ -23,6 +22,8 @@
 16. Paused time never counts.
 17. No puzzle's `seconds` are negative or more than `elapsed`, even if the machine's clock is set back.
 18. Statistics never mix editions or rooms.
+19. Recording one puzzle late never changes another solve's reading.
+20. A request that's refused changes nothing.
 
 ## Other rules
 - A server holds one business, whose staff all see every room.
@@ -44,16 +45,20 @@
 - A type that an earlier release saved may have a mark that stands for part of a symbol. It still decodes that way, but saving it again gets 400 until it's mended, even if only its description is new.
 - If an earlier release left a room ready that now has a problem, marking it ready again gets 409 `has_problems`, and it stays ready.
 - A ready room has to be made a draft before it's deleted.
-- Saving a piece leads to a new edition even if the piece is as it was. A save that's refused doesn't.
+- Saving a piece leads to a new edition even if the piece is as it was. A save that's refused doesn't, nor does a change to a puzzle type.
+- The list of a room's games has just `id`, `team` and `started`. Every reply that shows one game has its clock.
 - A game lasts until a host closes or deletes it, even once it's finished or out of time. Any host may act on any game.
 - A clock keeps parts of a second across pauses, and only its reading is rounded down.
 - A finished game can be paused and resumed, and a take-back doesn't count that pause. A paused game can be closed.
-- A clock follows the machine's, so it gains any step forward. If that's set back, it loses time, but never reads less than at its last solve or pause, and it runs on from the next solve or resume.
+- A clock follows the machine's, so it gains any step forward. If that's set back, it loses time, but never reads less than when a solve or a pause was last recorded, and it runs on from the next solve or resume.
 - A game that's finished just as `elapsed` reaches `time_limit` is `overtime`.
 - A room's 2,000 results are counted over all of its editions. Closing one more game drops the one that was closed first.
 - A draft's current edition is the one that it last had. `?edition=0` has no results, and a negative one gets 400.
 - The offers of a game with no clock still have `usual`.
 - A code that's guessed early can't be recorded. A host has to wait until the team can have the puzzle's inputs.
+- An empty `?ago=` gets 400.
+- In a game with no clock, a valid `ago` gets 409 `untimed` whatever the puzzle is, even one that's already solved.
+- A game's `solved` list is in the order that the puzzles were recorded, whatever their readings are.
 - A solved puzzle can't be taken back while another solved puzzle waits for it. Hints that were given stay given.
 - Only OWNER_NAME and OWNER_PASSWORD make an owner, and each name works once. Accounts can't be deleted, so the owner makes a leaver a guest.
 - If the server can't save that a former owner is a guest, it doesn't start.
