@@ -4,7 +4,7 @@ import json { Json }
 import server/store
 import ./dependence { Chain, depends_on }
 import ./design { Design }
-import ./game_clock { GameClock, TimeLimit }
+import ./game_clock { Ago, GameClock, TimeLimit }
 import ./names { Name, Prose }
 import ./play { Playthrough }
 import ./progress
@@ -151,24 +151,28 @@ pub fn Game.set_paused(edit self, is_paused: Bool, now: Moment) {
 }
 
 // Recording a puzzle again changes nothing, since two hosts may both see it solved.
-pub fn Game.solve(edit self, pieces: Design, puzzle: Name, now: Moment) {
-  claim succeeds == ((old @solved).has(puzzle) or (old self).is_at(pieces, puzzle))
-  claim @solved
-    == if (old self).is_at(pieces, puzzle) { old @solved + [puzzle] } else { old @solved }
+pub fn Game.solve(edit self, pieces: Design, puzzle: Name, now: Moment, ago: Ago? = none) {
+  spec is_repeat = (old @solved).has(puzzle) and (ago is none or old @clock is not none)
+  spec is_recorded = (old self).is_at(pieces, puzzle)
+    and if ago is some(seconds) { (old self).has_spent(pieces, puzzle, seconds, now) }
+  claim succeeds == (is_repeat or is_recorded)
+  claim @solved == if is_recorded { old @solved + [puzzle] } else { old @solved }
   claim identical(self, Game { ..old self, solved: @solved, clock: @clock })
-  claim if not (old self).is_at(pieces, puzzle) { identical(self, old self) }
+  claim if not is_recorded { identical(self, old self) }
   claim if (old self).is_possible(pieces) { @is_possible(pieces) }
   claim @keeps_time(old self, pieces)
 
+  if ago is not none { _ = @required_clock() }
   if @solved.has(puzzle) { return }
   @check_is_available(pieces, puzzle)
+  if ago is some(seconds) { @check_has_spent(pieces, puzzle, seconds, now) }
   proof all_before_are_solved(pieces, @solved, puzzle)
   prove if @is_possible(pieces) {
     every other in @solved { not depends_on(pieces, other, puzzle) }
   }
 
   @solved.push(puzzle)
-  if edit @clock is some(clock) { clock.record_solve(puzzle, now) }
+  if edit @clock is some(clock) { clock.record_solve(puzzle, now, ago else 0) }
 }
 
 // Takes back a puzzle that was recorded by mistake.
@@ -299,6 +303,16 @@ spec fn Game.is_at(self, pieces: Design, puzzle: Name) -> Bool {
   progress.is_at(pieces, @solved, puzzle)
 }
 
+// Whether, that many seconds ago, the game had begun and all that the puzzle waits for was solved.
+spec fn Game.has_spent(self, pieces: Design, puzzle: Name, seconds: Int, now: Moment) -> Bool {
+  @clock is some(clock) and {
+    reading = clock.elapsed(false, now) - seconds
+    reading >= 0 and every other, at in clock.solves {
+      if depends_on(pieces, puzzle, other) { at <= reading }
+    }
+  }
+}
+
 spec fn hints_for(pieces: Design, name: Name) -> [Prose] {
   if pieces.get(name) is some(:puzzle(puzzle)) { puzzle.hints } else { [] }
 }
@@ -315,5 +329,19 @@ fn Game.check_is_available(self, pieces: Design, puzzle: Name) {
   if pieces.get(puzzle) is not some(:puzzle(_)) { fail error.not_found() }
   if not progress.available(pieces, @solved).has(puzzle) {
     fail error.conflict("the team can't work on that puzzle now", code: "not_available")
+  }
+}
+
+// A solve from before the team could work on the puzzle would give it negative seconds.
+fn Game.check_has_spent(self, pieces: Design, puzzle: Name, seconds: Ago, now: Moment) {
+  claim succeeds == @has_spent(pieces, puzzle, seconds, now)
+
+  clock = @required_clock()
+  spent = clock.elapsed(false, now) - timing.starts(pieces, clock.solves)[puzzle]
+  if seconds > spent {
+    fail error.conflict(
+      "the team couldn't work on that puzzle then, so ago can be at most {spent}",
+      code: "too_early",
+    )
   }
 }

@@ -1,6 +1,6 @@
 import ./samples { Id, Sketch, ancestors }
 
-type Step = solve(Id) | unsolve(Id) | wait(u8)
+type Step = solve(Id, u8?) | unsolve(Id) | wait(u8)
 
 test "a game agrees with a plain model" (sketches: List<Sketch>, steps: List<Step>) {
   pieces = samples.without_loops(sketches)
@@ -25,14 +25,14 @@ test "a game agrees with a plain model" (sketches: List<Sketch>, steps: List<Ste
 
     match step {
       :wait(count) => now += Duration.from_seconds(count)
-      :solve(id) => {
-        name = Name(id.name)
-        if available.has(name) or solved.has(name) {
-          game.solve(pieces, name, now)
-          if not solved.has(name) { solved_at[name] = now.seconds() }
+      :solve(id, late) => {
+        (name, ago) = (Name(id.name), late.map(count => Ago(count)))
+        if solved.has(name) or (available.has(name) and (ago else 0) <= seconds[name]) {
+          game.solve(pieces, name, now, ago)
+          if not solved.has(name) { solved_at[name] = now.seconds() - (ago else 0) }
           solved.add(name)
         } else {
-          expect game.solve(pieces, name, now) fails error.Error { .. }
+          expect game.solve(pieces, name, now, ago) fails error.Error { .. }
         }
       }
       :unsolve(id) => {
@@ -40,6 +40,7 @@ test "a game agrees with a plain model" (sketches: List<Sketch>, steps: List<Ste
         if solved.has(name) and not solved.any(other => before[other].has(name)) {
           game.unsolve(pieces, name)
           solved.swap_remove(name)
+          solved_at.swap_remove(name)
         } else {
           expect game.unsolve(pieces, name) fails error.Error { .. }
         }
@@ -47,6 +48,11 @@ test "a game agrees with a plain model" (sketches: List<Sketch>, steps: List<Ste
     }
 
     expect Set.of(game.solved) == solved and game.solved.size == solved.size
+
+    clock = game.required_clock()
+    expect clock.solves == solved_at
+    expect clock.elapsed(game.is_finished(pieces), now)
+      == if solved == puzzles { solved_at.values().max() else 0 } else { now.seconds() }
   }
 }
 
@@ -67,6 +73,39 @@ test "a puzzle's time runs from the latest solve that it waits for, through any 
   }
 
   expect game.seconds_on(pieces, ["door"], Moment.from_seconds(10))["door"] == 8
+}
+
+test "a late solve can go back to when its puzzle became available, and no further" {
+  pieces = samples.room([
+    ("door", samples.lock(["brass"])),
+    ("brass", samples.key("chest")),
+    ("chest", samples.box()),
+    ("left", samples.lock([], ["chest"])),
+    ("right", samples.lock([], ["chest"])),
+    ("side", samples.lock()),
+  ])
+
+  now = Moment.from_ms(100_999)
+  var game = Game("Owls", 3_600, Moment.epoch())
+  game.solve(pieces, "left", now, 30)
+  game.solve(pieces, "right", now, 60)
+
+  (puzzle, most) = each((Name("door"), 30), (Name("side"), 100))
+  earlier = game
+  expect game.solve(pieces, puzzle, now, most + 1) fails error.Error { status: 409, .. }
+  expect game == earlier
+  game.solve(pieces, puzzle, now, most)
+  expect game.seconds_on(pieces, ["left", "right", puzzle], now).values() == [70, 40, 0]
+}
+
+test "a game with no clock refuses any late solve, even of a solved puzzle" {
+  pieces = samples.room([("done", samples.lock()), ("side", samples.lock())])
+  now = Moment.epoch()
+  var game = Game { ..Game("Owls", 3_600, now), clock: none }
+  game.solve(pieces, "done", now)
+  puzzle = each(Name("done"), Name("side"))
+  expect game.solve(pieces, puzzle, now, 0) fails error.Error { status: 409, .. }
+  expect game.solved == ["done"]
 }
 
 test "a game with no clock keeps its offers in the room's order, whatever is usual" {

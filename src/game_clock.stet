@@ -5,9 +5,12 @@ import ./timing { Solves }
 
 pub type TimeLimit = Int where 1 <= it <= 86_400, "must be 1 to 86,400 seconds"
 
+// How long before it was recorded a puzzle was solved, in seconds of the game's clock.
+pub type Ago = Int where 0 <= it <= 86_400, "must be 0 to 86,400 seconds"
+
 pub type GameClock {
   pub readonly limit: TimeLimit,
-  counted: Duration,       // The time played up to the last solve or pause.
+  counted: Duration,       // The time played when a solve or a pause was last recorded.
   running_since: Moment?,  // When the rest began. It's none while the clock is paused.
   pub readonly solves: Solves,
 }
@@ -45,7 +48,7 @@ spec fn GameClock.goes_on_from(self, earlier: GameClock, now: Moment) -> Bool {
 
 pub fn GameClock.is_paused(self) -> Bool { @running_since is none }
 
-// A finished game shows its last solve. The clock runs on unseen, in case that's taken back.
+// A finished game shows its greatest reading. The clock runs on unseen, in case of a take-back.
 pub fn GameClock.elapsed(self, is_finished: Bool, now: Moment) -> Int {
   claim result >= 0 and every _, at in @solves { at <= result }
   claim if is_finished {
@@ -74,14 +77,15 @@ pub fn GameClock.set_paused(edit self, is_paused: Bool, now: Moment) {
   @running_since = if is_paused { none } else { now }
 }
 
-// This also saves the time played, so that no later reading is less, whatever `now` is then.
-pub fn GameClock.record_solve(edit self, puzzle: Name, now: Moment) {
+// This also saves the time played, so that the clock never reads less, whatever `now` is later.
+pub fn GameClock.record_solve(edit self, puzzle: Name, now: Moment, ago: Ago = 0) {
+  require ago <= @elapsed(false, now)
   claim @is_paused() == (old self).is_paused() and @goes_on_from(old self, now)
-  claim @solves.get(puzzle) is some(reading) and every _, at in @solves { at <= reading }
+  claim @solves.get(puzzle) is some(reading) and every _, at in @solves { at <= reading + ago }
 
   @counted = @played(now)
   if not @is_paused() { @running_since = now }
-  @solves[puzzle] = @counted.seconds()
+  @solves[puzzle] = @counted.seconds() - ago
 }
 
 pub fn GameClock.forget_solve(edit self, puzzle: Name) { @solves.swap_remove(puzzle) }

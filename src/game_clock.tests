@@ -1,4 +1,4 @@
-type Step = wait(u16) | set_back(u16) | pause | resume | solve
+type Step = wait(u16) | set_back(u16) | pause | resume | solve(u8)
 
 test "a clock agrees with a stopwatch, and only falls behind it if the machine's is set back" (
   steps: List<Step>,
@@ -19,7 +19,12 @@ test "a clock agrees with a stopwatch, and only falls behind it if the machine's
         is_paused = step is :pause
         clock.set_paused(is_paused, now)
       }
-      :solve => clock.record_solve("a", now)
+      :solve(late) => {
+        reading = clock.elapsed(false, now)
+        ago = Int(late) % (reading + 1)
+        clock.record_solve("a", now, ago)
+        expect clock.solves["a"] == reading - ago
+      }
     }
 
     elapsed = clock.elapsed(false, now)
