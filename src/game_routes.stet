@@ -6,7 +6,7 @@ import server/verbs { Verbs }
 import ./access { Host }
 import ./design { Design }
 import ./game { Game, Offer, Team }
-import ./game_clock { TimeLimit }
+import ./game_clock { Ago, TimeLimit }
 import ./names { Name }
 import ./paging { Listing, Wanted }
 import ./progress
@@ -119,11 +119,21 @@ fn set_paused(host: Host, request: Request, room: Name, id: Str, is_paused: Bool
   })
 }
 
-fn solve(host: Host, request: Request, room: Name, id: Str, puzzle: Name) -> Response {
+data Lateness { ago: Ago? }
+Lateness is http.Query { null_is_none = false }  // So an empty `?ago=` gets 400.
+
+fn solve(
+  host: Host,
+  request: Request,
+  room: Name,
+  id: Str,
+  puzzle: Name,
+  late: Lateness,
+) -> Response {
   database.write(request, host.caller, (state, tx) => {
     var game = state.game(room, id)
     pieces = state.room(room).design
-    game.solve(pieces, puzzle, tx.now)
+    game.solve(pieces, puzzle, tx.now, late.ago)
     state.games.put((room, id), game)
     http.json_of(200, view(id, game, pieces, tx.now))
   })

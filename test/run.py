@@ -98,7 +98,8 @@ def play_the_widest_room():
     assert len(call("GET", f"{game}/hints")["hints"]) == 200
     call("POST", f"{game}/hints/{PUZZLES[2]}")
     call("PUT", f"{game}/solved/{PUZZLES[0]}")
-    call("PUT", f"{game}/solved/{PUZZLES[1]}")
+    assert call("PUT", f"{game}/solved/{PUZZLES[1]}?ago=86400", status=409)["error"] == "too_early"
+    call("PUT", f"{game}/solved/{PUZZLES[1]}?ago=0")
     call("DELETE", f"{game}/solved/{PUZZLES[0]}")
     return game
 
@@ -319,8 +320,9 @@ def play_a_game_that_has_no_clock():
     assert [shown[name] for name in ["time_limit", "elapsed", "remaining", "paused"]] == [None, None, None, False]
     offers = call("GET", f"{game}/hints")["hints"]
     assert [(offer["puzzle"], offer["seconds"]) for offer in offers] == [("b", None), ("side", None)]
-    for method, rest in [("PUT", "paused"), ("DELETE", "paused"), ("POST", "close")]:
+    for method, rest in [("PUT", "paused"), ("DELETE", "paused"), ("POST", "close"), ("PUT", "solved/side?ago=0")]:
         assert call(method, f"{game}/{rest}", status=409)["error"] == "untimed"
+    assert call("GET", game) == shown
 
     assert call("POST", f"{game}/hints/b")["hint"] == "b1"
     call("PUT", f"{game}/solved/b")
