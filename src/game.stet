@@ -159,6 +159,10 @@ pub fn Game.solve(edit self, pieces: Design, puzzle: Name, now: Moment, ago: Ago
   claim @solved == if is_recorded { old @solved + [puzzle] } else { old @solved }
   claim identical(self, Game { ..old self, solved: @solved, clock: @clock })
   claim if not is_recorded { identical(self, old self) }
+  claim if is_recorded and old @clock is some(was) {
+    @clock is some(clock) and clock.adds_solve_to(was, puzzle, now, ago else 0)
+  }
+
   claim if (old self).is_possible(pieces) { @is_possible(pieces) }
   claim @keeps_time(old self, pieces)
 

@@ -46,13 +46,29 @@ spec fn GameClock.goes_on_from(self, earlier: GameClock, now: Moment) -> Bool {
   }
 }
 
+// It runs as `earlier` did, and only this puzzle's reading is new.
+pub spec fn GameClock.adds_solve_to(
+  self,
+  earlier: GameClock,
+  puzzle: Name,
+  now: Moment,
+  ago: Int,
+) -> Bool {
+  @is_paused() == earlier.is_paused()
+    and @goes_on_from(earlier, now)
+    and @solves.get(puzzle) == earlier.elapsed(false, now) - ago
+    and every other: Name {
+      other == puzzle or @solves.get(other) == earlier.solves.get(other)
+    }
+}
+
 pub fn GameClock.is_paused(self) -> Bool { @running_since is none }
 
 // A finished game shows its greatest reading. The clock runs on unseen, in case of a take-back.
 pub fn GameClock.elapsed(self, is_finished: Bool, now: Moment) -> Int {
   claim result >= 0 and every _, at in @solves { at <= result }
   claim if is_finished {
-    result <= @played(now).seconds()
+    result <= @played(now).seconds() and (result == 0 or any _, at in @solves { at == result })
   } else {
     result == @played(now).seconds()
   }
@@ -79,8 +95,8 @@ pub fn GameClock.set_paused(edit self, is_paused: Bool, now: Moment) {
 
 // This also saves the time played, so that the clock never reads less, whatever `now` is later.
 pub fn GameClock.record_solve(edit self, puzzle: Name, now: Moment, ago: Ago = 0) {
-  require ago <= @elapsed(false, now)
-  claim @is_paused() == (old self).is_paused() and @goes_on_from(old self, now)
+  proved require ago <= @elapsed(false, now)
+  claim @adds_solve_to(old self, puzzle, now, ago)
   claim @solves.get(puzzle) is some(reading) and every _, at in @solves { at <= reading + ago }
 
   @counted = @played(now)
