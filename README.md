@@ -68,13 +68,15 @@ Earlier releases counted code points, so `⬆️` was two symbols. All that they
 ## Clocks, results and statistics
 
 - A game has a `time_limit` of 1 to 86,400 seconds, or 3,600 by default, and shows `elapsed`, `remaining` and `paused`. Its **clock** reads whole seconds, and runs while the server is down. It stops when the game is finished, but after a take-back it reads as though it hadn't. Hosts can record puzzles and give hints while it's paused or out of time.
+- A solve keeps the clock's **reading**. A host who noticed it late adds `?ago=N`, as in `PUT /rooms/study/games/$GAME/solved/dial?ago=30`, and it keeps the reading less N. N is 0 to 86,400 whole seconds of the game's clock, so pauses don't count. If that's before the game's start or a solve that the puzzle waits for, it gets 409 `too_early`. Recording a solved puzzle again changes nothing, so to correct a reading, take the puzzle back first.
+- A finished game's `elapsed` is the greatest of its solves' readings. An unfinished game's isn't affected by `ago`.
 - A puzzle's **seconds** run from the latest solve that it waits for, however indirectly, or from 0. They run to its own solve, or else to `elapsed`. They're null if it's neither solved nor available.
 - Closing a game keeps a **result**, with the game's `id`, `team`, `started`, `time_limit` and `elapsed`, and the room's `edition`. Its `outcome` is `escaped` if it was finished with time remaining, `overtime` if with none, and otherwise `unfinished`. Its `puzzles` say whether each was `solved`, and give its `seconds` and `hints`. A room keeps its newest 2,000 until it's deleted. With 200 puzzles, those take about 60 MB of memory.
 - A room's **edition** is 0 until it's first marked ready. It goes up then, and whenever it's marked ready after a piece was saved or removed.
 - **Statistics** cover one edition's results. They count its `games` and how many `escaped`. For each puzzle they count the teams that `reached` and `solved` it and the `hints` given. Its `usual` is the median `seconds` of those who solved it, or the lower of two middle ones.
 - **Offers** of hints come most overdue first, by `seconds` minus `usual`, where null counts as 0. Ties keep the room's order.
 
-A room that an earlier release left ready is edition 1, and a draft is 0. A game that it started has no clock, so its times are null, its offers keep the room's order, and pausing, resuming or closing it gets 409 `untimed`. Those releases can't open what this one saves, so back up data/ first if you may go back.
+A room that an earlier release left ready is edition 1, and a draft is 0. A game that it started has no clock, so its times are null, its offers keep the room's order, and pausing, resuming or closing it, or recording a solve with `ago`, gets 409 `untimed`. Those releases can't open what this one saves, so back up data/ first if you may go back.
 
 ## Routes
 
@@ -92,7 +94,7 @@ Each role may also do all that's above it. A new member is a guest, who can see 
 | | `POST`, `GET /rooms/:room/games` | Starts a game for a `team`, with any `time_limit`, or lists games |
 | | `GET`, `DELETE /rooms/:room/games/:id` | Shows a game's progress and clock, or ends it and keeps nothing |
 | | `PUT`, `DELETE /rooms/:room/games/:id/paused` | Pauses its clock, or resumes it |
-| | `PUT`, `DELETE /rooms/:room/games/:id/solved/:puzzle` | Records a puzzle as solved, or takes that back |
+| | `PUT`, `DELETE /rooms/:room/games/:id/solved/:puzzle` | Records a puzzle as solved, now or `?ago=N` seconds ago, or takes that back |
 | | `GET /rooms/:room/games/:id/hints` | For each available puzzle, the hints `given`, the `next` one, its `seconds` and its `usual` |
 | | `POST /rooms/:room/games/:id/hints/:puzzle` | Gives the next hint |
 | | `POST /rooms/:room/games/:id/close` | Ends a game, and keeps its result |
@@ -123,7 +125,9 @@ A room is **sound** if it has a puzzle, every piece that it names exists, it has
 - A team is offered just the unsolved puzzles whose place and inputs it can get to with what it has solved. So no unsolved puzzle stands in the way of one, and in a ready room there's always one until all are solved.
 - No puzzle is listed twice among a game's offers, or among its `available` puzzles.
 - An offer has the hints that the team has had for that puzzle, and the next one. Giving a hint gives that next one, and works whenever the puzzle is on offer and has one left.
-- A puzzle is newly recorded as solved if and only if it's on offer. It can be taken back if and only if the team could have solved the others without it. Either way, only the game's solved puzzles and its clock change.
+- A puzzle is newly recorded as solved if and only if it's on offer and, with `ago`, the game has a clock and the reading isn't before 0 or a solve that the puzzle waits for. It can be taken back if and only if the team could have solved the others without it. Either way, only the game's solved puzzles and its clock change.
+- A new solve's reading is the clock's less any `ago`. Recording it changes no other reading, nor the time played, nor whether the clock is paused. A solve that's refused or repeated leaves the game as it was.
+- A finished game's `elapsed` is the greatest of its readings.
 - A paused clock keeps the time that it had, and a resumed one goes on from there. Pausing or resuming again changes nothing.
 - In an offer or a new result, no puzzle's `seconds` are negative or more than `elapsed`, whatever the machine's clock says.
 - The results that statistics are worked out from are just those kept for that room and edition. The counting, and which edition a request means, are only tested.
