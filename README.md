@@ -117,7 +117,7 @@ Each problem has a `message`, usually a `piece`, and a `problem`, which is one o
 
 A room is **sound** if it has a puzzle, every piece that it names exists, it has no loop, and some order of play solves every puzzle. Each puzzle's slots also have to be filled as its type asks, each answer has to have its type's length and symbols, and each lock's fragments, decoded by any cipher, have to spell its answer exactly.
 
-**Proved,** for every room and every team's progress:
+**Proved of the code that checks rooms and plays games,** for every room and every team's progress:
 
 - A room's check finds no problems, and a draft is marked ready, if and only if it's sound.
 - A circular lock is reported if the room has a loop, and each one comes with a real loop. That separate loops are each reported is only tested.
@@ -125,11 +125,12 @@ A room is **sound** if it has a puzzle, every piece that it names exists, it has
 - A team is offered just the unsolved puzzles whose place and inputs it can get to with what it has solved. So no unsolved puzzle stands in the way of one, and in a ready room there's always one until all are solved.
 - No puzzle is listed twice among a game's offers, or among its `available` puzzles.
 - An offer has the hints that the team has had for that puzzle, and the next one. Giving a hint gives that next one, and works whenever the puzzle is on offer and has one left.
-- A puzzle is newly recorded as solved if and only if it's on offer and, with `ago`, the game has a clock and the reading isn't before 0 or a solve that the puzzle waits for. It can be taken back if and only if the team could have solved the others without it. Either way, only the game's solved puzzles and its clock change.
+- A puzzle can be newly recorded as solved if and only if it's on offer. With `ago`, the game also needs a clock, and the reading can't be before the game's start or a solve that the puzzle waits for.
+- A solved puzzle can be taken back if and only if the team could have solved the others without it. Recording one or taking it back changes only the game's solved puzzles and its clock. That a take-back leaves the clock running as it was is only tested.
 - A new solve's reading is the clock's less any `ago`. Recording it changes no other reading, nor the time played, nor whether the clock is paused. A solve that's refused or repeated leaves the game as it was.
-- A finished game's `elapsed` is the greatest of its readings.
+- Once a game counts as finished, its clock reads the greatest of its solves' readings. Whether it's finished is only tested.
 - A paused clock keeps the time that it had, and a resumed one goes on from there. Pausing or resuming again changes nothing.
-- In an offer or a new result, no puzzle's `seconds` are negative or more than `elapsed`, whatever the machine's clock says.
+- In an offer or a new result, no puzzle's `seconds` are negative or more than `elapsed`, whatever the machine's clock says. The exact `seconds` that they show are only tested.
 - The results that statistics are worked out from are just those kept for that room and edition. The counting, and which edition a request means, are only tested.
 
 **Proved for every route,** including any that's added later:
@@ -139,17 +140,19 @@ A room is **sound** if it has a puzzle, every piece that it names exists, it has
 - A ready room keeps its pieces, its types keep all but their descriptions, and a room that has games is ready.
 - A game starts with nothing solved and no hints. After that, a hint or a solved puzzle is only recorded for a puzzle that's on offer in that game's own room, and a puzzle's hints are recorded one at a time.
 - A game never lists a solved puzzle twice, nor one without the puzzles that it waits for.
-- A solve keeps its reading, which is never before that of one it waits for. The time that a clock has saved never goes down, and doesn't go up while it's paused.
-- A result is only added by a write that ends its game, under that game's room and edition. It never changes, and a deleted room leaves none.
+- A solve keeps its reading until it's taken back, and that's never before the reading of a puzzle that it waits for.
+- The time played up to a game's latest solve or pause is never lost, and none is added while it's paused.
+- A result is only added by a write that ends its game, under that game's room and edition. It's never edited, and a deleted room leaves none.
 - Until a room is deleted, its edition never goes down, and it's never ready with two sets of pieces under one edition.
 
 **Where the proofs stop:**
 
-- They cover calls that return, so they don't rule out a panic or a slow request. They take the word of Stet's libraries, such as the store.
-- That only ready rooms have games, that no game repeats or skips a solved puzzle, and all that's said of readings and `seconds`, is proved of data that this server built up from an empty store. A room that an earlier release marked ready may have an answer of the wrong shape.
-- Splitting text into symbols is only tested.
-- The rules for every route only say what can't be saved. That a route saves what was asked, and leaves other drafts, pieces, games and solved puzzles alone, is only tested. The step that closes a game is proved to end it, add one result and drop only a full room's oldest. That a request saves all of that or none rests on the store, and is tested.
-- They end at the values that a handler is given and gets back. Reading a request, putting those values in the reply, and the wording of problems are only tested. So is which fault a problem has, apart from loops and unreachable puzzles.
+- That a route does what was asked is only tested. That covers reading the request, handing the proved code the right room, types, time and `ago`, and saving and showing its answer. So the `elapsed` in a reply or a result is only tested, as is a result's `outcome`.
+- The rules for every route only say what can't be saved. That a route leaves other drafts, pieces, games, solved puzzles and results alone is only tested.
+- The code that closes a game is proved to end it, add one result and drop only a full room's oldest. That a request saves all of that or none rests on the store, and is tested.
+- Some proofs assume that this release saved all of the data: that only ready rooms have games, that no game repeats or skips a solved puzzle, and those about readings and `seconds`. A room that an earlier release marked ready may have an answer of the wrong shape.
+- Splitting text into symbols is only tested. So is a problem's wording, and which fault it has, apart from loops and unreachable puzzles.
+- The proofs cover calls that return, so they don't rule out a panic or a slow request. They take the word of Stet's libraries, such as the store.
 
 **Checked on every write,** which is refused otherwise: each kind of data is changed only by its role, the quotas hold, and no game has two results. Those aren't proved. The rules about ready rooms, ciphers and kept results are checked as well as proved.
 
@@ -158,7 +161,7 @@ A room is **sound** if it has a puzzle, every piece that it names exists, it has
 **Only tested:**
 
 - Against slow models, on generated rooms and drafts: all of a room's flow, and that each group of pieces which wait for each other has one loop reported. On generated games: a clock's `remaining`, and the order of offers.
-- On a simulated server: that valid requests are accepted, who may use each route, who's an owner after a restart, a game's `finished` and `within_reach`, the rest of what's in a result, when an edition goes up, `usual`, requests that race, and crashes and disk faults.
+- On a simulated server: that valid requests are accepted, who may use each route, who's an owner after a restart, a game's `within_reach`, what a result says of its game, when an edition goes up, `usual`, requests that race, and crashes and disk faults.
 - On two simulated servers, one with a room and one without: that a guest or a stranger gets the same replies from both.
 - On the built server, by test/run.py: the largest rooms and bodies, the most results, a server that's full of rooms, that saved data outlasts a kill, and that an earlier release's data opens.
 
