@@ -31,3 +31,38 @@ README.md or NOTES.md allows each of these. Each was seen, and could hurt a user
 - At 256M: the largest room, a room with 200 of the largest types, two rooms of 2,000 results, and restarts and steady writes with half of memory full.
 
 Changes to the machine's clock and disk faults weren't tried.
+
+## 2027-01-08, at 90a129a
+
+This looked where the review above didn't. The code is the same, so that review's bug and questions still stand. One minor bug was found, which takes a change to the machine's clock.
+
+### Bug: after the machine's clock is set back a little, a game's clock doesn't run on from the next solve
+
+- **Input.** On the simulated server, start a game with a limit of 600 in TICKET.md's `study`. At 100 real seconds, record `a`, and then set the machine's clock back 30 seconds with `move_clock(-30s)`. Record `side` at 101, look at the game at 121 and 141, record `b` at 615, and close it.
+- **Right answer.** `elapsed` is 120, then 140, and the result is `overtime` at 614. NOTES.md says that a clock which was set back "runs on from the next solve or resume". Those are the answers that it gives when the step is an hour.
+- **What it did.** `elapsed` was 100, then 111, and the result was `escaped` at 585. The clock stood still for 29 seconds after the solve.
+
+### For the owner to decide
+
+README.md or NOTES.md allows each of these. Each was seen, and could hurt a user. The first two were on the simulated server.
+
+1. **Setting the machine's clock back can turn a loss into a record.** A game's last solve was at 100, and it read 500 when the machine's clock went back an hour. It then read 100, and stayed there. The team finished at 900, with a limit of 600, and was kept as `escaped` in 100. Nothing in the result says that the clock had changed.
+2. **A step forward stays in a game after the machine's clock is put right,** if a solve was recorded meanwhile. The machine was an hour fast for ten seconds, and a team that finished at 130 was kept as `overtime` at 3,720.
+3. **Idempotency keys count as stored data, and can stop games from closing.** At 256M, with `largest_room()` and one small room, a host sent a new key with each write. The seventh game, after 1,400 solves, got 507 `no_space` at its close, and was told to delete a room. Without keys, all of 12 such games closed.
+4. **Correcting one reading can cost others.** To take `a` back, a host first has to take back each solve that waits for it. No reply lists an open game's readings, so the host has to remember those, or they're recorded again as of now.
+5. **Two hosts who both give a hint use up two,** as does one who sends it twice with no key. The team gets the more direct hint early, and a hint can't be taken back.
+
+### What was tried
+
+On the built server, unless it says otherwise. Nothing else went wrong.
+
+- 12,500 random edits to 250 drafts and their types, with 47 kills, against a separate model. After each, it compared every problem and loop, the stages, `final_puzzles`, `unused_clues`, the order of pieces, readiness and the edition. The symbols included joined emoji, Hangul, Devanagari, quotes and a space.
+- Races, 300 times each: making a room a draft, marking it ready, starting a game and changing its type; and a take-back, a solve, a hint and a close.
+- The data folder: opened twice, reached through a link, copied and replaced while in use, and with writes failing at a limit on file size. No write that had been acknowledged was lost by the server.
+- Each of the store's files cut short, altered or removed. A journal cut in half is refused after a clean stop. After a kill it opens with what's left (19 of 50 results), and only the log says so.
+- Data from the builds at a56dbaa and cd5b535, filled until they refused more at 256M, opened at the same limit.
+- The largest room built a piece at a time, memory filled and emptied five times, and 1,000 types, rooms and games listed in pages.
+- Malformed JSON and paths, rooms whose names begin alike, a deleted room's name used again, another room's cursor, an owner demoting themselves, and README.md's example as written.
+- On the simulated server, a restart 100 years ahead and then back, with one game paused and one running.
+
+Failures of the disk itself, such as a power cut, weren't tried.
