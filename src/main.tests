@@ -919,6 +919,73 @@ test "a puzzle's seconds stay within the game's when the machine's clock is set 
   })
 }
 
+test "a small step back of the machine's clock doesn't turn overtime into an escape" {
+  with_server(() => {
+    (_, hal) = open_forked_study()
+    game = host_game(hal, "Owls")
+    game.at(100).solve("a")
+    move_clock(-30s)
+    game.at(101).solve("side")
+    expect game.at(121).shows("elapsed") == "121"
+    expect game.at(141).shows("elapsed") == "141"
+    game.at(615).solve("b")
+    expect fields(game.close(), "outcome elapsed") == "overtime 615"
+  })
+}
+
+test "a game loses no time when the machine's clock goes back an hour" {
+  with_server(() => {
+    (_, hal) = open_forked_study()
+    game = host_game(hal, "Owls")
+    game.at(100).solve("a")
+    _ = game.at(500)
+    move_clock(-1h)
+    expect game.at(510).shows("elapsed") == "510"
+    game.at(900).solve("side")
+    game.solve("b")
+    expect fields(game.close(), "outcome elapsed") == "overtime 900"
+  })
+}
+
+test "a game gains no time when the machine's clock is an hour fast for a while" {
+  with_server(() => {
+    (_, hal) = open_forked_study()
+    game = host_game(hal, "Owls").at(100)
+    move_clock(1h)
+    game.at(105).solve("a")
+    _ = game.at(110)
+    move_clock(-1h)
+    game.at(120).solve("side")
+    game.at(130).solve("b")
+    closed = game.close()
+    expect fields(closed, "outcome elapsed") == "escaped 130"
+    expect puzzles_in(closed) == ["a true 105 0", "b true 25 0", "side true 120 0"]
+  })
+}
+
+// Kills the server at `from`, moves the machine's clock by `step`, and starts the server at `to`.
+fn Hosted.outage(self, from: Int, to: Int, step: Duration = 0s) {
+  _ = @at(from)
+  kill()
+  move_clock(step)
+  _ = @at(to)
+  start([])
+}
+
+test "across a restart a game goes by the machine's clock, but never back past its last solve" {
+  with_server(() => {
+    (_, hal) = open_forked_study()
+    move_clock(1h)
+    game = host_game(hal, "Owls")
+    game.at(100).solve("a")
+    game.outage(150, 200)
+    expect game.at(250).shows("elapsed") == "250"
+    game.outage(260, 270, step: -1h)
+    expect hal.put("{game.at(280).path}/solved/side", "").int_at("elapsed") == 110
+    expect game.at(300).shows("elapsed") == "130"
+  })
+}
+
 test "a game stays if there's no space for its result, but a repeat still gets its first reply" {
   with_server(() => {
     (_, hal) = open_forked_study()
