@@ -986,6 +986,56 @@ test "across a restart a game goes by the machine's clock, but never back past i
   })
 }
 
+type Move = wait(u8) | pause | resume | solve | take_back
+
+test "whatever is done to the machine's clock, every time that's shown is a stopwatch's" (
+  moves: [(Move, i16); 16],
+  began_before_restart: Bool,
+) {
+  set_time_limit(5m)
+  with_server(() => {
+    (_, hal) = open_forked_study()
+    var game = host_game(hal, "Owls")
+    game.began += 500  // Acting on the half second keeps a request's own time out of the readings.
+    if began_before_restart { game.outage(1, 2) }
+
+    var real = 10, played = 10, is_paused = false
+    var solved_at: Int? = none
+    for (move, step) in moves {
+      _ = game.at(real)
+      match move {
+        :wait(_) => {}
+        :pause | :resume => {
+          is_paused = move is :pause
+          method = if is_paused { "PUT" } else { "DELETE" }
+          expect hal.call(method, "{game.path}/paused", "").int_at("elapsed") == played
+        }
+        :solve => {
+          expect hal.put("{game.path}/solved/a", "").int_at("elapsed") == played
+          solved_at = solved_at else played
+        }
+        :take_back => if solved_at.take() is not none {
+          expect hal.delete("{game.path}/solved/a").int_at("elapsed") == played
+        }
+      }
+
+      move_clock(Duration.from_seconds(step))
+      expect game.shows("elapsed remaining") == "{played} {max(600 - played, 0)}"
+      expect game.offers().sorted() == [
+        if solved_at is some(at) { "b {played - at} null" } else { "a {played} null" },
+        "side {played} null",
+      ]
+
+      passed = 1 + if move is :wait(seconds) { Int(seconds) } else { 0 }
+      real += passed
+      if not is_paused { played += passed }
+    }
+
+    closed = game.at(real).close()
+    expect fields(closed, "elapsed puzzles.0.seconds") == "{played} {solved_at else played}"
+  })
+}
+
 test "a game stays if there's no space for its result, but a repeat still gets its first reply" {
   with_server(() => {
     (_, hal) = open_forked_study()
