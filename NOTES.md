@@ -24,6 +24,7 @@
 18. Statistics never mix editions or rooms.
 19. Recording one puzzle late never changes another solve's reading.
 20. A request that's refused changes nothing.
+21. While the server stays up, changing the machine's clock changes no game's time.
 
 ## Other rules
 - A server holds one business, whose staff all see every room.
@@ -50,7 +51,7 @@
 - A game lasts until a host closes or deletes it, even once it's finished or out of time. Any host may act on any game.
 - A clock keeps parts of a second across pauses, and only its reading is rounded down.
 - A finished game can be paused and resumed, and a take-back doesn't count that pause. A paused game can be closed.
-- A clock follows the machine's, so it gains any step forward. If that's set back, it loses time, but never reads less than when a solve or a pause was last recorded, and it runs on from the next solve or resume.
+- A game's `started` is what the machine's clock said then, even if that was wrong.
 - A game that's finished just as `elapsed` reaches `time_limit` is `overtime`.
 - A room's 2,000 results are counted over all of its editions. Closing one more game drops the one that was closed first.
 - A draft's current edition is the one that it last had. `?edition=0` has no results, and a negative one gets 400.

@@ -8,6 +8,7 @@ import ./game_clock { Ago, GameClock, TimeLimit }
 import ./names { Name, Prose }
 import ./play { Playthrough }
 import ./progress
+import ./real_time { Now }
 import ./timing
 
 pub type Team = Text where 1 <= it.size <= 200, "must be 1 to 200 bytes"
@@ -23,10 +24,10 @@ pub type Game {
 pub Game is store.Row
 pub Game is Equal
 
-pub fn Game.new(team: Team, time_limit: TimeLimit, started: Moment) -> Game {
+pub fn Game.new(team: Team, time_limit: TimeLimit, started: Moment, now: Now) -> Game {
   claim result.is_new()
 
-  Game { team, started, clock: GameClock(time_limit, started) }
+  Game { team, started, clock: GameClock(time_limit, now) }
 }
 
 pub spec fn Game.is_new(self) -> Bool {
@@ -72,7 +73,7 @@ pub proof fn new_game_is_in_order(game: Game, pieces: Design) {
 }
 
 // Whether these seconds are neither negative nor more than the game's `elapsed`.
-pub spec fn Game.has_lasted(self, pieces: Design, seconds: Int, now: Moment) -> Bool {
+pub spec fn Game.has_lasted(self, pieces: Design, seconds: Int, now: Now) -> Bool {
   @clock is some(clock) and 0 <= seconds <= clock.elapsed(@is_finished(pieces), now)
 }
 
@@ -144,14 +145,14 @@ pub fn Game.required_clock(self) -> GameClock {
   @clock else fail error.conflict("the game was started without a clock", code: "untimed")
 }
 
-pub fn Game.set_paused(edit self, is_paused: Bool, now: Moment) {
+pub fn Game.set_paused(edit self, is_paused: Bool, now: Now) {
   var clock = @required_clock()
   clock.set_paused(is_paused, now)
   @clock = clock
 }
 
 // Recording a puzzle again changes nothing, since two hosts may both see it solved.
-pub fn Game.solve(edit self, pieces: Design, puzzle: Name, now: Moment, ago: Ago? = none) {
+pub fn Game.solve(edit self, pieces: Design, puzzle: Name, now: Now, ago: Ago? = none) {
   spec is_repeat = (old @solved).has(puzzle) and (ago is none or old @clock is not none)
   spec is_recorded = (old self).is_at(pieces, puzzle)
     and if ago is some(seconds) { (old self).has_spent(pieces, puzzle, seconds, now) }
@@ -208,7 +209,7 @@ pub fn Game.unsolve(edit self, pieces: Design, puzzle: Name) {
 }
 
 // How long the team has spent on each of these puzzles. It's empty if the game has no clock.
-pub fn Game.seconds_on(self, pieces: Design, puzzles: [Name], now: Moment) -> Map<Name, Int> {
+pub fn Game.seconds_on(self, pieces: Design, puzzles: [Name], now: Now) -> Map<Name, Int> {
   claim if @is_in_order(pieces) {
     every _, seconds in result { @has_lasted(pieces, seconds, now) }
   }
@@ -238,7 +239,7 @@ pub data Offer {
 pub Offer is Json { writes_null = true }
 
 // One for each puzzle that the team can work on now, with the most overdue first if it's timed.
-pub fn Game.offers(self, pieces: Design, usual: Map<Name, Int>, now: Moment) -> List<Offer> {
+pub fn Game.offers(self, pieces: Design, usual: Map<Name, Int>, now: Now) -> List<Offer> {
   claim @is_offered(pieces, result)
   claim every offer in result {
     if @is_in_order(pieces) and offer.seconds is some(seconds) { @has_lasted(pieces, seconds, now) }
@@ -308,7 +309,7 @@ spec fn Game.is_at(self, pieces: Design, puzzle: Name) -> Bool {
 }
 
 // Whether, that many seconds ago, the game had begun and all that the puzzle waits for was solved.
-spec fn Game.has_spent(self, pieces: Design, puzzle: Name, seconds: Int, now: Moment) -> Bool {
+spec fn Game.has_spent(self, pieces: Design, puzzle: Name, seconds: Int, now: Now) -> Bool {
   @clock is some(clock) and {
     reading = clock.elapsed(false, now) - seconds
     reading >= 0 and every other, at in clock.solves {
@@ -337,7 +338,7 @@ fn Game.check_is_available(self, pieces: Design, puzzle: Name) {
 }
 
 // A solve from before the team could work on the puzzle would give it negative seconds.
-fn Game.check_has_spent(self, pieces: Design, puzzle: Name, seconds: Ago, now: Moment) {
+fn Game.check_has_spent(self, pieces: Design, puzzle: Name, seconds: Ago, now: Now) {
   claim succeeds == @has_spent(pieces, puzzle, seconds, now)
 
   clock = @required_clock()

@@ -1,4 +1,4 @@
-import ./samples { Id, Sketch, ancestors }
+import ./samples { Id, Sketch, after, ancestors, new_game }
 
 type Step = solve(Id, u8?) | unsolve(Id) | wait(u8)
 
@@ -6,8 +6,8 @@ test "a game agrees with a plain model" (sketches: List<Sketch>, steps: List<Ste
   pieces = samples.without_loops(sketches)
   puzzles = Set.of(pieces.keys().filter(name => pieces[name] is :puzzle(_)))
   before = Map.of(puzzles.keys(), name => (name, ancestors(pieces, name).intersection(puzzles)))
-  var game = Game("Owls", 3_600, Moment.epoch()), solved = Set<Name>()
-  var now = Moment.epoch(), solved_at = Map<Name, Int>()
+  var game = new_game(), solved = Set<Name>()
+  var now = after(0s), solved_at = Map<Name, Int>()
   for step in steps {
     available = puzzles.filter(name => not solved.has(name) and solved.has_all(before[name]))
     expect Set.of(progress.available(pieces, game.solved)) == available
@@ -15,7 +15,7 @@ test "a game agrees with a plain model" (sketches: List<Sketch>, steps: List<Ste
     expect Set.of(offers.map(offer => offer.puzzle)) == available
 
     seconds = Map.of(solved.union(available).keys(), name => {
-      end = if solved.has(name) { solved_at[name] } else { now.seconds() }
+      end = if solved.has(name) { solved_at[name] } else { now.uptime.seconds() }
       (name, end - (before[name].map(other => solved_at[other]).max() else 0))
     })
 
@@ -24,12 +24,12 @@ test "a game agrees with a plain model" (sketches: List<Sketch>, steps: List<Ste
     expect offers.map(offer => offer.puzzle) == available.keys().sorted_by(name => -seconds[name])
 
     match step {
-      :wait(count) => now += Duration.from_seconds(count)
+      :wait(count) => now = after(now.uptime + Duration.from_seconds(count))
       :solve(id, late) => {
         (name, ago) = (Name(id.name), late.map(count => Ago(count)))
         if solved.has(name) or (available.has(name) and (ago else 0) <= seconds[name]) {
           game.solve(pieces, name, now, ago)
-          if not solved.has(name) { solved_at[name] = now.seconds() - (ago else 0) }
+          if not solved.has(name) { solved_at[name] = now.uptime.seconds() - (ago else 0) }
           solved.add(name)
         } else {
           expect game.solve(pieces, name, now, ago) fails error.Error { .. }
@@ -52,7 +52,7 @@ test "a game agrees with a plain model" (sketches: List<Sketch>, steps: List<Ste
     clock = game.required_clock()
     expect clock.solves == solved_at
     expect clock.elapsed(game.is_finished(pieces), now)
-      == if solved == puzzles { solved_at.values().max() else 0 } else { now.seconds() }
+      == if solved == puzzles { solved_at.values().max() else 0 } else { now.uptime.seconds() }
   }
 }
 
@@ -67,12 +67,12 @@ test "a puzzle's time runs from the latest solve that it waits for, through any 
   ])
 
   (first, second) = each((Name("left"), Name("right")), (Name("right"), Name("left")))
-  var game = Game("Owls", 3_600, Moment.epoch())
+  var game = new_game()
   for i, puzzle in [first, second, "side"] {
-    game.solve(pieces, puzzle, Moment.from_seconds(i + 1))
+    game.solve(pieces, puzzle, after(Duration.from_seconds(i + 1)))
   }
 
-  expect game.seconds_on(pieces, ["door"], Moment.from_seconds(10))["door"] == 8
+  expect game.seconds_on(pieces, ["door"], after(10s))["door"] == 8
 }
 
 test "a late solve can go back to when its puzzle became available, and no further" {
@@ -85,8 +85,8 @@ test "a late solve can go back to when its puzzle became available, and no furth
     ("side", samples.lock()),
   ])
 
-  now = Moment.from_ms(100_999)
-  var game = Game("Owls", 3_600, Moment.epoch())
+  now = after(100_999ms)
+  var game = new_game()
   game.solve(pieces, "left", now, 30)
   game.solve(pieces, "right", now, 60)
 
@@ -100,8 +100,8 @@ test "a late solve can go back to when its puzzle became available, and no furth
 
 test "a game with no clock refuses any late solve, even of a solved puzzle" {
   pieces = samples.room([("done", samples.lock()), ("side", samples.lock())])
-  now = Moment.epoch()
-  var game = Game { ..Game("Owls", 3_600, now), clock: none }
+  now = after(0s)
+  var game = Game { ..new_game(), clock: none }
   game.solve(pieces, "done", now)
   puzzle = each(Name("done"), Name("side"))
   expect game.solve(pieces, puzzle, now, 0) fails error.Error { status: 409, .. }
@@ -110,8 +110,8 @@ test "a game with no clock refuses any late solve, even of a solved puzzle" {
 
 test "a game with no clock keeps its offers in the room's order, whatever is usual" {
   pieces = samples.room([("hard", samples.lock()), ("new", samples.lock())])
-  (usual, now) = (Map.of_pairs([(Name("hard"), 500)]), Moment.epoch())
-  timed = Game("Owls", 3_600, now)
+  (usual, now) = (Map.of_pairs([(Name("hard"), 500)]), after(0s))
+  timed = new_game()
   expect timed.offers(pieces, usual, now).map(offer => offer.puzzle) == ["new", "hard"]
   expect Game { ..timed, clock: none }.offers(pieces, usual, now) == [
     Offer { puzzle: "hard", given: [], next: none, seconds: none, usual: 500 },

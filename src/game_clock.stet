@@ -1,6 +1,7 @@
-// A game's clock. It goes by the machine's, so it runs while the server is down.
+// A game's clock. It counts the time that really passes, even while the server is down.
 import server/store
 import ./names { Name }
+import ./real_time { Now, Stamp }
 import ./timing { Solves }
 
 pub type TimeLimit = Int where 1 <= it <= 86_400, "must be 1 to 86,400 seconds"
@@ -10,8 +11,8 @@ pub type Ago = Int where 0 <= it <= 86_400, "must be 0 to 86,400 seconds"
 
 pub type GameClock {
   pub readonly limit: TimeLimit,
-  counted: Duration,       // The time played when a solve or a pause was last recorded.
-  running_since: Moment?,  // When the rest began. It's none while the clock is paused.
+  counted: Duration,      // The time played when a solve or a pause was last recorded.
+  running_since: Stamp?,  // When the rest began. It's none while the clock is paused.
   pub readonly solves: Solves,
 }
   claim @counted >= 0s and every _, at in @solves { 0 <= at <= @counted.seconds() }
@@ -19,12 +20,10 @@ pub type GameClock {
 pub GameClock is store.Row
 pub GameClock is Equal
 
-pub fn GameClock.new(limit: TimeLimit, now: Moment) -> GameClock {
-  claim every later: Moment {
-    result.played(later) == if later < now { 0s } else { later - now }
-  }
+pub fn GameClock.new(limit: TimeLimit, now: Now) -> GameClock {
+  claim every later: Now { result.played(later) == later.since(now.stamp()) }
 
-  GameClock { limit, counted: 0s, running_since: now, solves: Map() }
+  GameClock { limit, counted: 0s, running_since: now.stamp(), solves: Map() }
 }
 
 // Since `earlier`, no time was lost or counted during a pause, and no solve's reading has changed.
@@ -39,10 +38,9 @@ pub spec fn GameClock.follows(self, earlier: GameClock) -> Bool {
 }
 
 // It goes on from what `earlier` had at `now`, or stays at that if it's paused.
-spec fn GameClock.goes_on_from(self, earlier: GameClock, now: Moment) -> Bool {
-  every later: Moment {
-    @played(later)
-      == earlier.played(now) + if @is_paused() or later < now { 0s } else { later - now }
+spec fn GameClock.goes_on_from(self, earlier: GameClock, now: Now) -> Bool {
+  every later: Now {
+    @played(later) == earlier.played(now) + if @is_paused() { 0s } else { later.since(now.stamp()) }
   }
 }
 
@@ -51,7 +49,7 @@ pub spec fn GameClock.adds_solve_to(
   self,
   earlier: GameClock,
   puzzle: Name,
-  now: Moment,
+  now: Now,
   ago: Int,
 ) -> Bool {
   @is_paused() == earlier.is_paused()
@@ -65,7 +63,7 @@ pub spec fn GameClock.adds_solve_to(
 pub fn GameClock.is_paused(self) -> Bool { @running_since is none }
 
 // A finished game shows its greatest reading. The clock runs on unseen, in case of a take-back.
-pub fn GameClock.elapsed(self, is_finished: Bool, now: Moment) -> Int {
+pub fn GameClock.elapsed(self, is_finished: Bool, now: Now) -> Int {
   claim result >= 0 and every _, at in @solves { at <= result }
   claim if is_finished {
     result <= @played(now).seconds() and (result == 0 or any _, at in @solves { at == result })
@@ -76,11 +74,11 @@ pub fn GameClock.elapsed(self, is_finished: Bool, now: Moment) -> Int {
   if is_finished { @solves.values().max() else 0 } else { @played(now).seconds() }
 }
 
-pub fn GameClock.remaining(self, is_finished: Bool, now: Moment) -> Int {
+pub fn GameClock.remaining(self, is_finished: Bool, now: Now) -> Int {
   max(@limit - @elapsed(is_finished, now), 0)
 }
 
-pub fn GameClock.set_paused(edit self, is_paused: Bool, now: Moment) {
+pub fn GameClock.set_paused(edit self, is_paused: Bool, now: Now) {
   claim @is_paused() == is_paused and identical(@solves, old @solves)
   claim if is_paused == (old self).is_paused() {
     identical(self, old self)
@@ -90,25 +88,31 @@ pub fn GameClock.set_paused(edit self, is_paused: Bool, now: Moment) {
 
   if is_paused == @is_paused() { return }
   @counted = @played(now)
-  @running_since = if is_paused { none } else { now }
+  @running_since = if is_paused { none } else { now.stamp() }
 }
 
 // This also saves the time played, so that the clock never reads less, whatever `now` is later.
-pub fn GameClock.record_solve(edit self, puzzle: Name, now: Moment, ago: Ago = 0) {
+pub fn GameClock.record_solve(edit self, puzzle: Name, now: Now, ago: Ago = 0) {
   proved require ago <= @elapsed(false, now)
   claim @adds_solve_to(old self, puzzle, now, ago)
   claim @solves.get(puzzle) is some(reading) and every _, at in @solves { at <= reading + ago }
 
   @counted = @played(now)
-  if not @is_paused() { @running_since = now }
+  if not @is_paused() { @running_since = now.stamp() }
   @solves[puzzle] = @counted.seconds() - ago
 }
 
 pub fn GameClock.forget_solve(edit self, puzzle: Name) { @solves.swap_remove(puzzle) }
 
-fn GameClock.played(self, now: Moment) -> Duration {
-  since = @running_since else return @counted
+fn GameClock.played(self, now: Now) -> Duration {
+  stamp = @running_since else return @counted
+  @counted + now.since(stamp)
+}
 
-  // `now` is the earlier of the two if the machine's clock was set back.
-  @counted + max(now - since, 0s)
+// This goes for any clock, even one that an earlier run or release saved.
+pub proof fn machine_time_changes_no_reading(clock: GameClock, now: Now, set_to: Moment) {
+  claim every is_finished: Bool {
+    clock.elapsed(is_finished, Now { ..now, machine_time: set_to })
+      == clock.elapsed(is_finished, now)
+  }
 }

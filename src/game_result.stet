@@ -4,6 +4,7 @@ import ./design { Design }
 import ./game { Game }
 import ./names { Name }
 import ./progress
+import ./real_time { Now }
 import ./room { Edition, Room }
 
 pub data GameResult {
@@ -26,7 +27,7 @@ pub data PuzzleResult { puzzle: Name, solved: Bool, seconds: Int?, hints: Size }
 pub PuzzleResult is Json { writes_null = true }
 
 // Fails with 409 if the game has no clock.
-pub fn of(id: Str, game: Game, room: Room, now: Moment) -> GameResult {
+pub fn of(id: Str, game: Game, room: Room, now: Now) -> GameResult {
   claim fails == (game.clock is none)
   claim if succeeds and game.is_in_order(room.design) {
     every entry in result.puzzles {
@@ -54,7 +55,7 @@ table outcome(is_finished: Bool, remaining: Int) -> Outcome {
   true  | _ => :escaped
 }
 
-fn puzzle_results(game: Game, pieces: Design, now: Moment) -> List<PuzzleResult> {
+fn puzzle_results(game: Game, pieces: Design, now: Now) -> List<PuzzleResult> {
   seconds = game.seconds_on(pieces, game.solved + progress.available(pieces, game.solved), now)
   puzzles = pieces.keys().filter(name => pieces[name] is :puzzle(_))
   puzzles.map(puzzle => PuzzleResult {

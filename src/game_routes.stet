@@ -10,6 +10,7 @@ import ./game_clock { Ago, TimeLimit }
 import ./names { Name }
 import ./paging { Listing, Wanted }
 import ./progress
+import ./real_time { Now }
 import ./state { database, State }
 
 pub fn add_routes(edit router: http.Router<Text>) {
@@ -44,7 +45,7 @@ data GameView {
 
 GameView is Json { writes_null = true }
 
-fn view(id: Str, game: Game, pieces: Design, now: Moment) -> GameView {
+fn view(id: Str, game: Game, pieces: Design, now: Now) -> GameView {
   claim result.solved == game.solved and result.available.all_distinct(name => name)
 
   reached = progress.reached(pieces, game.solved)
@@ -72,9 +73,10 @@ fn start(host: Host, request: Request, room: Name, new: NewGame) -> Response {
       fail error.conflict("the room is a draft", code: "room_not_ready")
     }
 
-    (id, game) = (tx.new_id(), Game(new.team, new.time_limit, tx.now))
+    now = real_time.now()
+    (id, game) = (tx.new_id(), Game(new.team, new.time_limit, tx.now, now))
     state.games.insert((room, id), game)
-    Created(view(id, game, played.design, tx.now)).respond()
+    Created(view(id, game, played.design, now)).respond()
   })
 }
 
@@ -90,7 +92,7 @@ fn list(_: Host, request: Request, room: Name, wanted: Wanted) -> Listing<GameSu
 }
 
 fn show(_: Host, request: Request, room: Name, id: Str) -> GameView {
-  now = Clock.now()
+  now = real_time.now()
   database.read(request, state => view(id, state.game(room, id), state.room(room).design, now))
 }
 
@@ -111,11 +113,12 @@ fn resume(host: Host, request: Request, room: Name, id: Str) -> Response {
 }
 
 fn set_paused(host: Host, request: Request, room: Name, id: Str, is_paused: Bool) -> Response {
-  database.write(request, host.caller, (state, tx) => {
+  database.write(request, host.caller, (state, _) => {
+    now = real_time.now()
     var game = state.game(room, id)
-    game.set_paused(is_paused, tx.now)
+    game.set_paused(is_paused, now)
     state.games.put((room, id), game)
-    http.json_of(200, view(id, game, state.room(room).design, tx.now))
+    http.json_of(200, view(id, game, state.room(room).design, now))
   })
 }
 
@@ -130,33 +133,35 @@ fn solve(
   puzzle: Name,
   late: Lateness,
 ) -> Response {
-  database.write(request, host.caller, (state, tx) => {
+  database.write(request, host.caller, (state, _) => {
+    now = real_time.now()
     var game = state.game(room, id)
     pieces = state.room(room).design
-    game.solve(pieces, puzzle, tx.now, late.ago)
+    game.solve(pieces, puzzle, now, late.ago)
     state.games.put((room, id), game)
-    http.json_of(200, view(id, game, pieces, tx.now))
+    http.json_of(200, view(id, game, pieces, now))
   })
 }
 
 fn unsolve(host: Host, request: Request, room: Name, id: Str, puzzle: Name) -> Response {
-  database.write(request, host.caller, (state, tx) => {
+  database.write(request, host.caller, (state, _) => {
+    now = real_time.now()
     var game = state.game(room, id)
     pieces = state.room(room).design
     game.unsolve(pieces, puzzle)
     state.games.put((room, id), game)
-    http.json_of(200, view(id, game, pieces, tx.now))
+    http.json_of(200, view(id, game, pieces, now))
   })
 }
 
 data Offers is Json { hints: List<Offer> }
 
 fn offer_hints(_: Host, request: Request, room: Name, id: Str) -> Offers {
-  now = Clock.now()
+  now = real_time.now()
   database.read(request, state => offers_in(state, room, id, now))
 }
 
-fn offers_in(state: State, room: Name, id: Str, now: Moment) -> Offers {
+fn offers_in(state: State, room: Name, id: Str, now: Now) -> Offers {
   claim succeeds == (state.games.has((room, id)) and state.rooms.has(room))
   claim if succeeds {
     state.games.row((room, id)) is some(game)

@@ -13,6 +13,7 @@ import ./access { Role }
 import ./accounts
 import ./game_routes
 import ./ownership
+import ./real_time
 import ./result_routes
 import ./room_routes
 import ./state { database }
@@ -44,7 +45,7 @@ fn main() {
 
   // Check the settings first, since opening the data may upgrade it, and that can't be undone.
   http_config.validate(host)
-  with saved_state.Store = database.open() {
+  with saved_state.Store = database.open(), settings.Given = settings.give(real_time.begin_run()) {
     ownership.set_from_env()
     cores.each(config.core_count(port), _ => {
       http.serve(

@@ -6,6 +6,7 @@ import ./access { Builder, Host }
 import ./game_result { GameResult }
 import ./names { Name }
 import ./paging { Listing, Wanted }
+import ./real_time
 import ./room { Edition }
 import ./space { has_spare_memory, no_space }
 import ./state { database }
@@ -21,7 +22,7 @@ pub fn add_routes(edit router: http.Router<Text>) {
 fn close(host: Host, request: Request, room: Name, id: Str) -> Response {
   has_space = has_spare_memory()
   database.write(request, host.caller, (state, tx) => {
-    kept = game_result.of(id, state.game(room, id), state.room(room), tx.now)
+    kept = game_result.of(id, state.game(room, id), state.room(room), real_time.now())
     if not has_space { fail no_space() }
     state.close_game(room, tx.new_id(), kept)
     Created(kept).respond()

@@ -1,6 +1,9 @@
-// Short ways to build rooms, for the other tests.
+// Short ways to build rooms and games, for the other tests.
 import ./design { Clue, Container, Design, Filling, Piece, Puzzle }
+import ./game { Game }
+import ./game_clock { TimeLimit }
 import ./names { Name }
+import ./real_time { Now, Uptime }
 
 pub fn box(inside: Name? = none) -> Piece { :container(Container { kind: "box", inside }) }
 
@@ -20,6 +23,16 @@ fn slot(name: Name, names: List<Name>) -> Filling {
 }
 
 pub fn room(pieces: List<(Name, Piece)>) -> Design { Map.of_pairs(pieces) }
+
+// The time in a server that has been up for this long.
+pub fn after(uptime: Uptime) -> Now {
+  Now { run_id: 0, run_began: Moment.epoch(), uptime, machine_time: Moment.epoch() + uptime }
+}
+
+// A game that starts as that server does.
+pub fn new_game(time_limit: TimeLimit = 3_600) -> Game {
+  Game("Owls", time_limit, Moment.epoch(), after(0s))
+}
 
 // A generated room has so few names that its pieces often refer to each other.
 pub type Id = a | b | c | d | e | f | g | h

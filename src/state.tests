@@ -4,6 +4,7 @@ import json
 import ./design { Clue, Piece, Puzzle }
 import ./names { Name }
 import ./puzzle_type { Slot }
+import ./samples { new_game }
 
 // A room with one puzzle, which was ready when its type asked for nothing.
 fn ready_room(type_name: Name) -> Room {
@@ -13,11 +14,11 @@ fn ready_room(type_name: Name) -> Room {
 }
 
 fn add_game(edit state: State, room: Str, number: Int) {
-  state.games.put((room, "{number}"), Game("Owls", 3_600, Moment.epoch()))
+  state.games.put((room, "{number}"), new_game())
 }
 
 fn result_of(id: Str) -> GameResult {
-  game_result.of(id, Game("Owls", 3_600, Moment.epoch()), ready_room("lock"), Moment.epoch())
+  game_result.of(id, new_game(), ready_room("lock"), samples.after(0s))
 }
 
 fn sample_state() -> State {

@@ -9,6 +9,7 @@ import os
 import shutil
 import subprocess
 import time
+from datetime import datetime
 
 OWNER = {"name": "olga", "password": "a long password"}
 headers = {"content-type": "application/json"}
@@ -337,6 +338,23 @@ def check_the_editions_of_old_rooms():
         assert call("PUT", f"/rooms/{room}/ready")["edition"] == 1
 
 
+def unpack_timed_data(folder):
+    """This was saved by the last release that timed games by the machine's clock alone.
+
+    Its room `study` has two games where `a` was solved at 2. The second was paused at 3.
+    """
+    return unpack("timed-data.zip", folder)
+
+
+def close_games_that_were_timed_by_the_machine():
+    games = call("GET", "/rooms/study/games")["items"]
+    started = datetime.strptime(games[0]["started"], "%Y-%m-%dT%H:%M:%S.%f%z").timestamp()
+    least = max(time.time() - started - 1, 2)
+    running, paused = [call("POST", f"/rooms/study/games/{game['id']}/close", status=201) for game in games]
+    assert least <= running["elapsed"] <= least + 60 and paused["elapsed"] == 3
+    assert [result["puzzles"][0]["seconds"] for result in [running, paused]] == [2, 2]
+
+
 server = start()
 try:
     log_in()
@@ -378,6 +396,12 @@ try:
     log_in()
     play_a_game_that_has_no_clock()
     check_the_editions_of_old_rooms()
+    server.kill()
+    server.wait()
+
+    server = start(DATA=unpack_timed_data("timed"))
+    log_in()
+    close_games_that_were_timed_by_the_machine()
     server.kill()
     server.wait()
 
