@@ -1,7 +1,8 @@
 #!/usr/bin/env python3
 """Fills the built server's memory, and checks what staff can still do."""
 import json
-from contextlib import contextmanager
+from concurrent.futures import ThreadPoolExecutor
+from contextlib import contextmanager, suppress
 
 from harness import PUZZLES, build_the_widest_room, call, largest_room, log_in, send, start, start_game
 
@@ -67,4 +68,43 @@ def games_go_on_once_rooms_are_refused():
         assert call("GET", "/rooms/small/stats")["games"] == 101
 
 
+def builders_who_save_at_once_leave_space_for_games():
+    """Twelve rooms arrive when there's space for about two."""
+    def save(number):
+        with suppress(ConnectionError):  # A busy server may refuse a body without reading it.
+            send("POST", "/rooms", {"name": f"rushed{number}", "pieces": largest_room()})
+
+    with full_server("rush") as server, ThreadPoolExecutor(12) as builders:
+        for room in ["draft0", "draft1"]:
+            call("DELETE", f"/rooms/{room}", status=204)
+        list(builders.map(save, range(12)))
+        start_game("small")
+        call("POST", f"{server.small_game}/close", status=201)
+
+
+def new_games(rooms):
+    return (("POST", f"/rooms/{room}/games", {"team": "t" * 200}) for room in rooms for _ in range(1000))
+
+
+def games_stop_starting_before_they_stop_closing():
+    with full_server("results", {"big0": 200, "big1": 200}) as server:
+        games = [start_game(room) for room in ["big0", "big1"] for _ in range(900)]
+        closes = (("POST", f"{game}/close") for game in games)
+        in_turn = (request for pair in zip(closes, new_games(["small"])) for request in pair)
+        message = send_until_refused(in_turn)
+        assert "new game" in message and "builder" in message, message
+
+        for _ in range(20):
+            call(*next(closes), status=201)
+        message = send_until_refused(closes)
+        assert "game's result" in message and "builder" in message, message
+
+        # The game that was refused is still in play, and has no result.
+        kept = len(games) - len(list(closes)) - 1
+        call("GET", games[kept])
+        assert sum(call("GET", f"/rooms/{room}/stats")["games"] for room in ["big0", "big1"]) == kept
+
+
 games_go_on_once_rooms_are_refused()
+builders_who_save_at_once_leave_space_for_games()
+games_stop_starting_before_they_stop_closing()
