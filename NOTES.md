@@ -65,5 +65,5 @@
 - If the server can't save that a former owner is a guest, it doesn't start.
 - A name, apart from a member's or a team's, is 1 to 64 lower-case letters, digits, `-` or `_`. A description, a hint or a set of symbols has up to 1,000 bytes, an answer or a fragment 400, a team's name 200 and a cipher's mark 32.
 - There can be 1,000 types and 1,000 rooms. A room can have 1,000 games and 1,000 pieces, of which 200 can be puzzles.
-- Once stored data takes half of the memory limit, saving a room or a piece, or closing a game, gets 507 `no_space`. The rest is kept so that staff can still log in, play rooms and delete them.
+- New rooms are saved one at a time, and one that has waited 20 seconds for its turn gets 503.
 - A type has up to 16 slots on each side, 256 marks in its cipher and 100 symbols in an answer. A puzzle has up to 64 inputs, 64 rewards and 10 hints.

@@ -53,6 +53,20 @@ Whenever OWNER_NAME names an owner, new or existing, every other owner becomes a
 
 Nobody's role changes if OWNER_NAME isn't set, if it names a member who isn't an owner (even a former one), or if the new owner can't be added, as with too short a password. The server still starts, so log in as the new owner and look over `GET /members`.
 
+### When space runs out
+
+A write gets 507 `no_space` once stored data takes this much of the memory limit:
+
+| From | What's refused |
+|-|-|
+| 50% | Saving a room or a piece |
+| 57% | Starting a game |
+| 62% | Closing a game, which then stays in play |
+
+The rest is kept so that staff can still log in, play rooms and delete them. A builder frees space by deleting rooms or results, a lead by deleting types, and a host by deleting games. Or restart with a higher `STET_MEMORY`.
+
+The measure includes about 20 MB of the server's own, and wavers by a few MB, so near a limit one write may be refused and the next saved. **Idempotency keys can count toward these limits** too, since each is kept for a day with its reply. In the largest room, that's about 65 KB for each solve.
+
 ## How a room works
 
 A room is made of named **pieces**. Any piece can be `inside` a container and have a `description`.

@@ -12,6 +12,7 @@ import ./paging { Listing, Wanted }
 import ./progress
 import ./real_time { Now }
 import ./state { database, State }
+import ./space
 
 pub fn add_routes(edit router: http.Router<Text>) {
   router.write("POST /rooms/:room/games", start)
@@ -67,12 +68,14 @@ fn view(id: Str, game: Game, pieces: Design, now: Now) -> GameView {
 }
 
 fn start(host: Host, request: Request, room: Name, new: NewGame) -> Response {
+  usage = space.usage()
   database.write(request, host.caller, (state, tx) => {
     played = state.room(room)
     if not played.is_ready {
       fail error.conflict("the room is a draft", code: "room_not_ready")
     }
 
+    usage.check_allows(:game)
     now = real_time.now()
     (id, game) = (tx.new_id(), Game(new.team, new.time_limit, tx.now, now))
     state.games.insert((room, id), game)

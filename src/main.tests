@@ -1036,6 +1036,19 @@ test "whatever is done to the machine's clock, every time that's shown is a stop
   })
 }
 
+test "no game starts while memory is short, but a repeat still gets its first reply" {
+  with_server(() => {
+    (_, hal) = open_forked_study()
+    repeater = hal.with_header("idempotency-key", "k")
+    started = repeater.post("/rooms/study/games", owls)
+
+    runtime.simulate_memory_shortage(true)
+    expect repeater.post("/rooms/study/games", owls).body == started.body
+    expect refusal_in(hal.post("/rooms/study/games", owls)) == "507 no_space"
+    expect hal.get("/rooms/study/games").int_at("items.size") == 1
+  })
+}
+
 test "a game stays if there's no space for its result, but a repeat still gets its first reply" {
   with_server(() => {
     (_, hal) = open_forked_study()
@@ -1046,6 +1059,7 @@ test "a game stays if there's no space for its result, but a repeat still gets i
     expect first.close().body == closed.body
     refusal = hal.post("{second.path}/close", "")
     expect refusal.status() == 507 and refusal.text_at("error") == "no_space"
+    expect refusal.contains("game's result") and refusal.contains("builder")
     expect second.shows("team") == "Bats" and teams_with_results(hal) == ["Owls"]
 
     runtime.simulate_memory_shortage(false)

@@ -8,7 +8,7 @@ import ./names { Name }
 import ./paging { Listing, Wanted }
 import ./real_time
 import ./room { Edition }
-import ./space { has_spare_memory, no_space }
+import ./space
 import ./state { database }
 import ./statistics { Statistics }
 
@@ -20,10 +20,10 @@ pub fn add_routes(edit router: http.Router<Text>) {
 }
 
 fn close(host: Host, request: Request, room: Name, id: Str) -> Response {
-  has_space = has_spare_memory()
+  usage = space.usage()
   database.write(request, host.caller, (state, tx) => {
     kept = game_result.of(id, state.game(room, id), state.room(room), real_time.now())
-    if not has_space { fail no_space() }
+    usage.check_allows(:result)
     state.close_game(room, tx.new_id(), kept)
     Created(kept).respond()
   })

@@ -11,7 +11,7 @@ import ./names { Name }
 import ./paging { Listing, Wanted }
 import ./problem { Problem }
 import ./room { Edition, Room }
-import ./space { has_spare_memory, no_space }
+import ./space
 import ./state { database }
 
 pub fn add_routes(edit router: http.Router<Text>) {
@@ -52,14 +52,13 @@ fn summary(name: Str, room: Room) -> RoomSummary {
 }
 
 fn create(builder: Builder, request: Request, new: NewRoom) -> Response {
-  has_space = has_spare_memory()
-  database.write(request, builder.caller, (state, _) => {
+  space.in_turn(usage => database.write(request, builder.caller, (state, _) => {
     if state.rooms.has(new.name) { fail error.conflict("a room has that name", code: "taken") }
-    if not has_space { fail no_space() }
+    usage.check_allows(:room)
     room = Room(new.pieces)
     state.rooms.insert(new.name, room)
     Created(summary(new.name, room)).respond()
-  })
+  }))
 }
 
 fn list(_: Host, request: Request, wanted: Wanted) -> Listing<RoomSummary> {
@@ -86,12 +85,12 @@ fn delete(builder: Builder, request: Request, room: Name) -> Response {
 }
 
 fn put_piece(builder: Builder, request: Request, room: Name, name: Name, piece: Piece) -> Response {
-  has_space = has_spare_memory()
+  usage = space.usage()
   database.write(request, builder.caller, (state, _) => {
     var draft = state.room(room)
     status: u16 = if draft.design.has(name) { 200 } else { 201 }
     draft.put_piece(name, piece)
-    if not has_space { fail no_space() }
+    usage.check_allows(:piece)
     state.rooms.put(room, draft)
     http.json_of(status, piece)
   })

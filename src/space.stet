@@ -1,19 +1,47 @@
 // Whether there's space to store more.
 import error
 import runtime
+import server/http { Response }
+import server/slots
 
-// Rooms and results stop growing once stored data takes half of memory. The store would go on to
-// three quarters, which leaves too little to play or delete a large room, since those copy it.
+// Each is refused once stored data takes this much of memory. The store would go on to 75%, but
+// from about 69% of 256M there's too little left to play the largest room, since that copies it.
 //
-// A change can't ask this, so a route asks first. It refuses inside the change, so that the repeat
-// of a request that was saved still gets its first reply.
-pub fn has_spare_memory() -> Bool {
-  limit = runtime.read(:memory_limit) else return true
-  stored = runtime.read(:memory_long_lived) else panic("a runtime with a limit counts its memory")
-  stored < limit / 2
+// The gaps are wide because that room takes 2.5%, and the measure wavers by about as much.
+pub table Addition | percent: Int {
+  room             | 50
+  piece            | 50
+  game             | 57
+  result           | 62
 }
 
-pub fn no_space() -> error.Error {
-  refusal = error.new(507, "stored data takes half of the memory limit", code: "no_space")
-  error.with_client_message(refusal, "there's no space for more pieces, so delete a room first")
+table refusal_message(addition: Addition) -> Literal {
+  :room   => "there's no space for a new room, so a builder has to delete a room"
+  :piece  => "there's no space for this piece, so a builder has to delete a room"
+  :game   => "there's no space for a new game, so a builder has to delete a room"
+  :result => "there's no space for this game's result, so a builder has to delete a room"
+}
+
+pub type Usage { percent: Int }
+
+// A change can't ask this, so a route asks first. It refuses inside the change, so that the repeat
+// of a request that was saved still gets its first reply.
+pub fn usage() -> Usage {
+  limit = runtime.read(:memory_limit) else return Usage { percent: 0 }
+  stored = runtime.read(:memory_long_lived) else panic("a runtime with a limit counts its memory")
+  Usage { percent: stored * 100 / limit }
+}
+
+// Fails with 507 if there's no space for it.
+pub fn Usage.check_allows(self, addition: Addition) {
+  if @percent < addition.percent { return }
+  refusal = error.new(507, "stored data takes {@percent}% of the memory limit", code: "no_space")
+  fail error.with_client_message(refusal, refusal_message(addition))
+}
+
+// Large additions take turns to measure and save. Otherwise several could each find the same space
+// free, and together use what's kept for games.
+pub inline fn in_turn(save: fn(Usage) -> Response fails error.Error) -> Response {
+  slots.run_when_free("large additions", () => 1, 20s, () => save(usage()))
+    else fail error.unavailable("too many large additions are waiting")
 }

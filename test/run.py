@@ -155,15 +155,14 @@ def add_pieces_until_refused(rooms):
                 return
 
 
-def close_games_until_refused(room):
+def play_games_until_refused(room):
     for kept in range(2000):
-        game = start_game(room)
-        status, text = send("POST", f"{game}/close")
+        status, text = send("POST", f"/rooms/{room}/games", {"team": "t" * 200})
         if status != 201:
             break
+        call("POST", f"/rooms/{room}/games/{json.loads(text)['id']}/close", status=201)
     assert status == 507 and json.loads(text)["error"] == "no_space"
     assert call("GET", f"/rooms/{room}/stats")["games"] == kept
-    call("DELETE", game, status=204)
 
 
 def use_a_server_that_is_full_of_rooms():
@@ -181,7 +180,7 @@ def use_a_server_that_is_full_of_rooms():
     log_in()
     game = play_the_widest_room()
     call("DELETE", game, status=204)
-    close_games_until_refused("wide")
+    play_games_until_refused("wide")
     call("DELETE", "/rooms/wide/ready")
     call("DELETE", "/rooms/wide", status=204)
 
