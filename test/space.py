@@ -1,6 +1,7 @@
 #!/usr/bin/env python3
 """Fills the built server's memory, and checks what staff can still do."""
 import json
+import time
 from concurrent.futures import ThreadPoolExecutor
 from contextlib import contextmanager, suppress
 
@@ -34,6 +35,10 @@ class FullServer:
     def start(self):
         self.process = start(DATA=self.folder, STET_MEMORY="256M")
 
+    def stop(self):
+        self.process.kill()
+        self.process.wait()
+
     def fill(self, rooms):
         log_in()
         build_the_widest_room()
@@ -53,8 +58,7 @@ def full_server(folder, rooms={}):
         server.fill(rooms)
         yield server
     finally:
-        server.process.kill()
-        server.process.wait()
+        server.stop()
 
 
 def games_go_on_once_rooms_are_refused():
@@ -105,6 +109,48 @@ def games_stop_starting_before_they_stop_closing():
         assert sum(call("GET", f"/rooms/{room}/stats")["games"] for room in ["big0", "big1"]) == kept
 
 
+SYMBOL = "é" + "\u0301" * 498
+LARGE_TYPE = {
+    "needs": {"cards": {"kind": "card"}},
+    "answer": {
+        "symbols": SYMBOL, "min_length": 1, "max_length": 1, "spelled_by": "cards",
+        "cipher": {f"{i:032}": SYMBOL for i in range(256)},
+    },
+}
+
+
+def a_type_is_refused_once_rooms_are():
+    with full_server("type") as server:
+        # The server frees some memory once it's idle, which mustn't let the type in.
+        for delay in [0, 2]:
+            time.sleep(delay)
+            message = send_until_refused([("PUT", "/puzzle-types/large", LARGE_TYPE)])
+            assert "type" in message and "builder" in message, message
+
+        assert [found["name"] for found in call("GET", "/puzzle-types")["items"]] == ["bare", "vault"]
+        call("GET", f"{server.wide_game}/hints")
+        call("POST", f"{server.wide_game}/hints/{PUZZLES[0]}")
+        call("PUT", f"{server.wide_game}/solved/{PUZZLES[0]}")
+        call("DELETE", "/rooms/draft0", status=204)
+
+
+def games_are_refused_while_the_largest_room_can_be_played():
+    rooms = {f"tiny{i}": 1 for i in range(200)}
+    with full_server("games", rooms) as server:
+        assert "game" in send_until_refused(new_games(rooms))
+        call("POST", f"{server.small_game}/close", status=201)
+        call("GET", f"{server.wide_game}/hints")
+        call("PUT", f"{server.wide_game}/solved/{PUZZLES[0]}")
+
+        server.stop()
+        server.start()
+        log_in()
+        call("GET", f"{server.wide_game}/hints")
+        call("DELETE", "/rooms/draft0", status=204)
+
+
 games_go_on_once_rooms_are_refused()
 builders_who_save_at_once_leave_space_for_games()
 games_stop_starting_before_they_stop_closing()
+a_type_is_refused_once_rooms_are()
+games_are_refused_while_the_largest_room_can_be_played()
