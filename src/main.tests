@@ -1067,6 +1067,64 @@ test "a game stays if there's no space for its result, but a repeat still gets i
   })
 }
 
+// What each write gets while memory is short, in an order in which all of them are valid. Any that
+// can be repeated to store more has to get 507.
+const writes_when_short: List<(Text, Text, Int)> = [
+  ("PUT /puzzle-types/:name", `{"description":"A plain lock"}`, 507),
+  ("POST /rooms", `{"name":"attic"}`, 507),
+  ("POST /rooms/:room/games", owls, 507),
+  ("PUT /rooms/:room/games/:id/solved/:puzzle", "", 200),  // It's already solved.
+  ("DELETE /rooms/:room/games/:id/solved/:puzzle", "", 200),
+  ("PUT /rooms/:room/games/:id/solved/:puzzle", "", 507),
+  ("POST /rooms/:room/games/:id/hints/:puzzle", "", 507),
+  ("PUT /rooms/:room/games/:id/paused", "", 200),
+  ("DELETE /rooms/:room/games/:id/paused", "", 200),
+  ("POST /rooms/:room/games/:id/close", "", 507),
+  ("DELETE /rooms/:room/games/:id", "", 204),
+  ("DELETE /rooms/:room/results/:id", "", 204),
+  ("PUT /rooms/:room/ready", "", 200),
+  ("DELETE /rooms/:room/ready", "", 200),
+  ("PUT /rooms/:room/pieces/:name", card, 507),
+  ("DELETE /rooms/:room/pieces/:name", "", 204),
+  ("DELETE /rooms/:room", "", 204),
+  ("DELETE /puzzle-types/:name", "", 204),
+]
+
+test "while memory is short, every route that adds data is refused, and all the others work" {
+  with_server(() => {
+    (_, hal) = open_forked_study()
+    (olga, game) = (owner(), host_game(hal, "Owls"))
+    game.solve("a")
+    kept = host_game(hal, "Bats").close().text_at("id")
+
+    // So a new route has to be added to the list.
+    for (method, pattern) in scenarios.served_routes() {
+      if method == "GET" or pattern is "/join" | "/login" | "/logout" | "/members/:id/role" {
+        continue
+      }
+
+      expect writes_when_short.any(((route, _, _)) => route == "{method} {pattern}")
+    }
+
+    runtime.simulate_memory_shortage(true)
+    for (route, body, status) in writes_when_short {
+      [method, pattern] = route.words().list() else panic("a route has a method and a path")
+      path = pattern
+        .replace("/rooms/:room/games/:id", game.path)
+        .replace("types/:name", "types/plain")
+        .replace(":room", "study")
+        .replace(":name", "box")
+        .replace(":puzzle", "a")
+        .replace(":id", kept)
+      reply = olga.call(method, path, body)
+      expect (route, reply.status()) == (route, status)
+      if status == 507 {
+        expect reply.text_at("error") == "no_space" and reply.contains("builder")
+      }
+    }
+  })
+}
+
 test "whatever fails as hosts close a game at once, it has one result or is still in play" {
   with_server(() => {
     (_, hal) = open_forked_study()

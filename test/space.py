@@ -2,10 +2,11 @@
 """Fills the built server's memory, and checks what staff can still do."""
 import json
 import time
+import uuid
 from concurrent.futures import ThreadPoolExecutor
 from contextlib import contextmanager, suppress
 
-from harness import PUZZLES, build_the_widest_room, call, largest_room, log_in, send, start, start_game
+from harness import PUZZLES, build_the_widest_room, call, headers, largest_room, log_in, send, start, start_game
 
 
 def ready_room(name, size):
@@ -149,8 +150,41 @@ def games_are_refused_while_the_largest_room_can_be_played():
         call("DELETE", "/rooms/draft0", status=204)
 
 
+def with_new_keys(requests):
+    """A key is stored with its reply, so this fills memory in far fewer requests."""
+    for request in requests:
+        headers["idempotency-key"] = uuid.uuid4().hex
+        yield request
+
+
+def staff_can_free_space_after_everything_is_refused():
+    with full_server("everything", {"big0": 200, "big1": 200}) as server:
+        played = [start_game("small") for _ in range(900)]
+        closed = [start_game(room) for room in ["big0", "big1"] for _ in range(900)]
+        send_until_refused(("PUT", f"/puzzle-types/large{i}", LARGE_TYPE) for i in range(900))
+        send_until_refused(("POST", f"{game}/close") for game in closed)
+        steps = [("POST", "hints"), ("PUT", "solved")]
+        send_until_refused(with_new_keys(
+            (method, f"{game}/{step}/{puzzle}")
+            for game in played for puzzle in PUZZLES[:15] for method, step in steps
+        ))
+        del headers["idempotency-key"]
+
+        log_in()
+        call("GET", f"{server.wide_game}/hints")
+        call("DELETE", server.wide_game, status=204)
+        call("DELETE", "/rooms/wide/ready")
+        call("DELETE", "/rooms/wide", status=204)
+
+        server.stop()
+        server.start()
+        log_in()
+        call("DELETE", "/rooms/draft0", status=204)
+
+
 games_go_on_once_rooms_are_refused()
 builders_who_save_at_once_leave_space_for_games()
 games_stop_starting_before_they_stop_closing()
 a_type_is_refused_once_rooms_are()
 games_are_refused_while_the_largest_room_can_be_played()
+staff_can_free_space_after_everything_is_refused()
