@@ -59,11 +59,13 @@ A write gets 507 `no_space` once stored data takes this much of the memory limit
 
 | From | What's refused |
 |-|-|
+| 45% | Saving a puzzle type |
 | 50% | Saving a room or a piece |
-| 57% | Starting a game |
-| 62% | Closing a game, which then stays in play |
+| 56% | Starting a game |
+| 60% | Closing a game, which then stays in play |
+| 64% | Recording a solve or giving a hint, since those make a game larger |
 
-The rest is kept so that staff can still log in, play rooms and delete them. A builder frees space by deleting rooms or results, a lead by deleting types, and a host by deleting games. Or restart with a higher `STET_MEMORY`.
+So a type is refused whenever a room is, and games go on after both. The rest is kept so that staff can still log in and delete drafts. A builder frees space by deleting rooms or results, a lead by deleting types, and a host by deleting games. Or restart with a higher `STET_MEMORY`.
 
 The measure includes about 20 MB of the server's own, and wavers by a few MB, so near a limit one write may be refused and the next saved. **Idempotency keys can count toward these limits** too, since each is kept for a day with its reply. In the largest room, that's about 65 KB for each solve.
 
@@ -181,5 +183,6 @@ A room is **sound** if it has a puzzle, every piece that it names exists, it has
 - On a simulated server: that valid requests are accepted, who may use each route, who's an owner after a restart, the times that a game shows while the machine's clock is moved, its `within_reach`, what a result says of its game, when an edition goes up, `usual`, requests that race, and crashes and disk faults.
 - On two simulated servers, one with a room and one without: that a guest or a stranger gets the same replies from both.
 - On the built server, by test/run.py: the largest rooms and bodies, the most results, a server that's full of rooms, that saved data outlasts a kill, and that an earlier release's data opens.
+- On the built server with 256M, by test/space.py: the order in which writes are refused as memory fills, and that staff can then still log in and delete rooms.
 
 NOTES.md has the rules that must always hold, and the smaller rules and limits.

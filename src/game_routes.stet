@@ -136,11 +136,14 @@ fn solve(
   puzzle: Name,
   late: Lateness,
 ) -> Response {
+  usage = space.usage()
   database.write(request, host.caller, (state, _) => {
     now = real_time.now()
     var game = state.game(room, id)
     pieces = state.room(room).design
+    is_new = not game.solved.has(puzzle)
     game.solve(pieces, puzzle, now, late.ago)
+    if is_new { usage.check_allows(:solve) }
     state.games.put((room, id), game)
     http.json_of(200, view(id, game, pieces, now))
   })
@@ -180,9 +183,11 @@ fn offers_in(state: State, room: Name, id: Str, now: Now) -> Offers {
 data GivenHint is Json { puzzle: Name, hint: Text }
 
 fn give_hint(host: Host, request: Request, room: Name, id: Str, puzzle: Name) -> Response {
+  usage = space.usage()
   database.write(request, host.caller, (state, _) => {
     var game = state.game(room, id)
     hint = game.give_hint(state.room(room).design, puzzle)
+    usage.check_allows(:hint)
     state.games.put((room, id), game)
     http.json_of(200, GivenHint { puzzle, hint })
   })

@@ -5,21 +5,28 @@ import server/http { Response }
 import server/slots
 
 // Each is refused once stored data takes this much of memory. The store would go on to 75%, but
-// from about 69% of 256M there's too little left to play the largest room, since that copies it.
+// with 256M, the largest room can't be reopened from about 65%, nor played from about 67%.
 //
 // The gaps are wide because that room takes 2.5%, and the measure wavers by about as much.
+// That's also why types stop first, or one could be saved just after a room had been refused.
 pub table Addition | percent: Int {
+  puzzle_type      | 45
   room             | 50
   piece            | 50
-  game             | 57
-  result           | 62
+  game             | 56
+  result           | 60
+  solve            | 64
+  hint             | 64
 }
 
 table refusal_message(addition: Addition) -> Literal {
-  :room   => "there's no space for a new room, so a builder has to delete a room"
-  :piece  => "there's no space for this piece, so a builder has to delete a room"
-  :game   => "there's no space for a new game, so a builder has to delete a room"
-  :result => "there's no space for this game's result, so a builder has to delete a room"
+  :puzzle_type => "there's no space for this puzzle type, so a builder has to delete a room"
+  :room        => "there's no space for a new room, so a builder has to delete a room"
+  :piece       => "there's no space for this piece, so a builder has to delete a room"
+  :game        => "there's no space for a new game, so a builder has to delete a room"
+  :result      => "there's no space for this game's result, so a builder has to delete a room"
+  :solve       => "there's no space for this game's solve, so a builder has to delete a room"
+  :hint        => "there's no space for this game's hint, so a builder has to delete a room"
 }
 
 pub type Usage { percent: Int }

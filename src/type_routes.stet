@@ -8,6 +8,7 @@ import ./names { Name }
 import ./paging { Listing, Wanted }
 import ./puzzle_type { PuzzleType }
 import ./state { database, State }
+import ./space
 
 pub fn add_routes(edit router: http.Router<Text>) {
   // allow(mass-assignment): a lead designer writes every field of a type.
@@ -18,7 +19,7 @@ pub fn add_routes(edit router: http.Router<Text>) {
 }
 
 fn define(lead: Lead, request: Request, name: Name, definition: PuzzleType) -> Response {
-  database.write(request, lead.caller, (state, _) => {
+  space.in_turn(usage => database.write(request, lead.caller, (state, _) => {
     if not definition.has_whole_symbols() {
       refusal = error.bad_request("each of the cipher's marks must stand for a whole symbol")
       fail error.with_field(refusal, "answer")
@@ -29,9 +30,10 @@ fn define(lead: Lead, request: Request, name: Name, definition: PuzzleType) -> R
       check_is_free(state, name)
     }
 
+    usage.check_allows(:puzzle_type)
     state.types.put(name, definition)
     http.json_of(if earlier is none { 201 } else { 200 }, definition)
-  })
+  }))
 }
 
 data TypeSummary is Json { name: Text, description: Text }

@@ -50,6 +50,11 @@ class FullServer:
         self.small_game, self.wide_game = start_game("small"), start_game("wide")
         send_until_refused(("POST", "/rooms", {"name": f"draft{i}", "pieces": largest_room()}) for i in range(100))
 
+    def delete_the_largest_room(self):
+        call("DELETE", self.wide_game, status=204)
+        call("DELETE", "/rooms/wide/ready")
+        call("DELETE", "/rooms/wide", status=204)
+
 
 @contextmanager
 def full_server(folder, rooms={}):
@@ -92,10 +97,10 @@ def new_games(rooms):
 
 
 def games_stop_starting_before_they_stop_closing():
-    with full_server("results", {"big0": 200, "big1": 200}) as server:
+    with full_server("results", {"big0": 200, "big1": 200, "tiny": 1}) as server:
         games = [start_game(room) for room in ["big0", "big1"] for _ in range(900)]
         closes = (("POST", f"{game}/close") for game in games)
-        in_turn = (request for pair in zip(closes, new_games(["small"])) for request in pair)
+        in_turn = (request for pair in zip(closes, new_games(["small", "tiny"])) for request in pair)
         message = send_until_refused(in_turn)
         assert "new game" in message and "builder" in message, message
 
@@ -108,6 +113,10 @@ def games_stop_starting_before_they_stop_closing():
         kept = len(games) - len(list(closes)) - 1
         call("GET", games[kept])
         assert sum(call("GET", f"/rooms/{room}/stats")["games"] for room in ["big0", "big1"]) == kept
+
+        call("GET", f"{server.wide_game}/hints")
+        call("PUT", f"{server.wide_game}/solved/{PUZZLES[0]}")
+        server.delete_the_largest_room()
 
 
 SYMBOL = "é" + "\u0301" * 498
@@ -137,8 +146,9 @@ def a_type_is_refused_once_rooms_are():
 
 def games_are_refused_while_the_largest_room_can_be_played():
     rooms = {f"tiny{i}": 1 for i in range(200)}
-    with full_server("games", rooms) as server:
-        assert "game" in send_until_refused(new_games(rooms))
+    with full_server("games", rooms) as server, ThreadPoolExecutor(8) as hosts:
+        for message in hosts.map(send_until_refused, [new_games(list(rooms)[i::8]) for i in range(8)]):
+            assert "game" in message, message
         call("POST", f"{server.small_game}/close", status=201)
         call("GET", f"{server.wide_game}/hints")
         call("PUT", f"{server.wide_game}/solved/{PUZZLES[0]}")
@@ -172,14 +182,13 @@ def staff_can_free_space_after_everything_is_refused():
 
         log_in()
         call("GET", f"{server.wide_game}/hints")
-        call("DELETE", server.wide_game, status=204)
-        call("DELETE", "/rooms/wide/ready")
-        call("DELETE", "/rooms/wide", status=204)
+        call("DELETE", "/rooms/draft0", status=204)
 
         server.stop()
         server.start()
         log_in()
-        call("DELETE", "/rooms/draft0", status=204)
+        call("DELETE", "/rooms/draft1", status=204)
+        server.delete_the_largest_room()
 
 
 games_go_on_once_rooms_are_refused()
