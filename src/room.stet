@@ -12,7 +12,8 @@ import ./puzzle_type { Catalog }
 pub type Edition = Int where it >= 0, "can't be negative"
 
 pub type Room {
-  pub readonly design: Design,
+  // Copies of a room share this. The store copies a row to delete it, even when it's full.
+  pub readonly design: Frozen<Design>,
   pub readonly is_ready: Bool = false,
   pub readonly edition: Edition = 0,
   is_revised: Bool = true,  // Whether marking it ready starts a new edition.
@@ -27,9 +28,25 @@ pub type Room {
 pub Room is Equal
 
 pub Room is store.Row {
+  version = 3
+  fn upgrade(take old: RoomV2) -> Room {
+    RoomV2 { design, is_ready, edition, is_revised } = take old
+    Room { design: Frozen.of(design), is_ready, edition, is_revised }
+  }
+}
+
+// A room as it was saved before its pieces were shared.
+data RoomV2 {
+  design: Design,
+  is_ready: Bool = false,
+  edition: Edition = 0,
+  is_revised: Bool = true,
+} where not (is_ready and is_revised)
+
+pub RoomV2 is store.Row {
   version = 2
-  fn upgrade(take old: RoomV1) -> Room {
-    Room {
+  fn upgrade(take old: RoomV1) -> RoomV2 {
+    RoomV2 {
       design: old.design,
       is_ready: old.is_ready,
       edition: if old.is_ready { 1 } else { 0 },
@@ -45,7 +62,7 @@ pub RoomV1 is store.Row
 pub fn Room.new(take design: Design) -> Room {
   claim not result.is_ready
 
-  Room { design }
+  Room { design: Frozen.of(design) }
 }
 
 // An edition's number is never used again, nor for other pieces, since a revised room isn't ready.
@@ -57,14 +74,14 @@ pub spec fn Room.follows(self, earlier: Room) -> Bool {
 
 pub fn Room.put_piece(edit self, name: Name, take piece: Piece) {
   @check_is_draft()
-  @design[name] = piece
+  @design.edit_value(pieces => pieces[name] = piece)
   @is_revised = true
 }
 
 pub fn Room.remove_piece(edit self, name: Str) {
   @check_is_draft()
   if not @design.has(name) { fail error.not_found() }
-  @design.retain((other, _) => other != name)
+  @design.edit_value(pieces => pieces.retain((other, _) => other != name))
   @is_revised = true
 }
 

@@ -55,7 +55,7 @@ fn create(builder: Builder, request: Request, new: NewRoom) -> Response {
   space.in_turn(usage => database.write(request, builder.caller, (state, _) => {
     if state.rooms.has(new.name) { fail error.conflict("a room has that name", code: "taken") }
     usage.check_allows(:room)
-    room = Room(new.pieces)
+    room = Room(copy new.pieces)
     state.rooms.insert(new.name, room)
     Created(summary(new.name, room)).respond()
   }))

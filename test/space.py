@@ -29,12 +29,12 @@ def send_until_refused(requests):
 class FullServer:
     """It has a game in a room of 15 puzzles and one in the largest room, and no space for a draft."""
 
-    def __init__(self, folder):
+    def __init__(self, folder, memory):
         self.folder = folder
-        self.start()
+        self.start(memory)
 
-    def start(self):
-        self.process = start(DATA=self.folder, STET_MEMORY="256M")
+    def start(self, memory="256M"):
+        self.process = start(DATA=self.folder, STET_MEMORY=memory)
 
     def stop(self):
         self.process.kill()
@@ -57,9 +57,9 @@ class FullServer:
 
 
 @contextmanager
-def full_server(folder, rooms={}):
+def full_server(folder, rooms={}, memory="256M"):
     """`rooms` has the name and size of any other ready rooms, which are saved before the drafts."""
-    server = FullServer(folder)
+    server = FullServer(folder, memory)
     try:
         server.fill(rooms)
         yield server
@@ -191,9 +191,19 @@ def staff_can_free_space_after_everything_is_refused():
         server.delete_the_largest_room()
 
 
+def a_draft_can_be_deleted_past_every_limit():
+    """An earlier release could fill memory that far, and so can idempotency keys."""
+    with full_server("overfull", memory="412M") as server:
+        server.stop()
+        server.start("256M")
+        log_in()
+        call("DELETE", "/rooms/draft0", status=204)
+
+
 games_go_on_once_rooms_are_refused()
 builders_who_save_at_once_leave_space_for_games()
 games_stop_starting_before_they_stop_closing()
 a_type_is_refused_once_rooms_are()
 games_are_refused_while_the_largest_room_can_be_played()
 staff_can_free_space_after_everything_is_refused()
+a_draft_can_be_deleted_past_every_limit()
