@@ -116,6 +116,18 @@ fn restart_for(name: Str) {
   start(["OWNER_NAME={name}", "OWNER_PASSWORD={name} password"])
 }
 
+// Stops the server, and checks that it doesn't start with this owner. Returns its last words.
+fn refused_start(name: Str, password: Str) -> Text {
+  if scenarios.program_is_running() { kill() }
+  server = scenarios.start_command("OWNER_NAME='{name}' OWNER_PASSWORD='{password}'")
+  expect server.wait_for_exit(1m) == 2
+  expect server.stdout() == "" and not server.stderr().contains("listening")
+
+  message = server.stderr().lines().last() else ""
+  expect message.contains("a new name") and message.contains("no OWNER_NAME")
+  message
+}
+
 // Each member's name and role, in the order that they joined.
 fn roles_seen(by: TestClient) -> List<Text> {
   listed = by.get("/members")
@@ -141,6 +153,24 @@ test "a new owner replaces the old one, who becomes a member like any other" {
       restart_for(name)
       expect roles_seen(pia) == ["olga builder", "hal host", "pia owner"]
     }
+  })
+}
+
+test "the server doesn't start if it can't replace the owner" {
+  with_server(() => {
+    olga = owner()
+    _ = enter("/join", "pia")
+    expect refused_start("pia", "a good password").contains("isn't an owner")
+    expect refused_start("quinn", "short").contains("8 to 4096 characters")
+    restart_for("")
+    expect roles_seen(olga) == ["olga owner", "pia guest"]
+
+    restart_for("quinn")
+    quinn = enter("/login", "quinn")
+    expect roles_seen(quinn) == ["olga guest", "pia guest", "quinn owner"]
+    expect refused_start("olga", "olga password").contains("isn't an owner")
+    restart_for("quinn")
+    expect roles_seen(quinn) == ["olga guest", "pia guest", "quinn owner"]
   })
 }
 
