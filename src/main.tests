@@ -150,7 +150,8 @@ test "a new owner replaces the old one, who becomes a member like any other" {
     expect set_role(pia, pia.get("/members").text_at("items.0.id"), :builder) == 204
 
     for name in ["olga", "hal", ""] {
-      restart_for(name)
+      if name != "" { _ = refused_start(name, "{name} password") }
+      restart_for("")
       expect roles_seen(pia) == ["olga builder", "hal host", "pia owner"]
     }
   })
@@ -174,10 +175,18 @@ test "the server doesn't start if it can't replace the owner" {
   })
 }
 
-type Person = olga | hal | pia | quin
-type Attempt = usual | in_capitals | with_bad_password
+test "a server with no members doesn't start if it can't add its first owner" {
+  scenarios.run(main, () => {
+    expect refused_start("olga", "short").contains("8 to 4096 characters")
+    expect refused_start("olga", "").contains("OWNER_PASSWORD isn't set")
+    expect refused_start("olga!", "olga password").contains("isn't a valid name")
+  })
+}
 
-test "after any two restarts, only the last owner to be added has an owner's rights" {
+type Person = olga | hal | pia | quin
+type Attempt = usual | in_capitals | with_bad_name | with_bad_password | with_no_password
+
+test "after any two restarts, the server only runs if OWNER_NAME is empty or the sole owner" {
   set_time_limit(5m)
   names: List<Person?> = [none, :olga, :hal, :pia, :quin]
   restarts = [(each(names), each(Attempt.all)), (each(names), each(Attempt.all))]
@@ -186,10 +195,24 @@ test "after any two restarts, only the last owner to be added has an owner's rig
     var latest = Person.olga
     for (named, attempt) in restarts {
       name = if named is some(person) { person.name } else { "" }
-      spelling = if attempt is :in_capitals { name.upper_ascii() } else { Text(name) }
-      password = if attempt is :with_bad_password { "short" } else { "{name} password" }
-      start(["OWNER_NAME={spelling}", "OWNER_PASSWORD={password}"])
-      if named is some(person) and not clients.has(person) and attempt is not :with_bad_password {
+      (spelling, password): (Text, Text) = match attempt {
+        :usual => (name, "{name} password")
+        :in_capitals => (name.upper_ascii(), "{name} password")
+        :with_bad_name => ("{name}!", "{name} password")
+        :with_bad_password => (name, "short")
+        :with_no_password => (name, "")
+      }
+
+      is_new =
+        named is some(person) and not clients.has(person) and attempt is :usual | :in_capitals
+      if is_new or spelling == "" or spelling.lower_ascii() == latest.name {
+        start(["OWNER_NAME={spelling}", "OWNER_PASSWORD={password}"])
+      } else {
+        _ = refused_start(spelling, password)
+        restart_for("")
+      }
+
+      if is_new and named is some(person) {
         clients[person] = enter("/login", name)
         latest = person
       }
@@ -222,15 +245,10 @@ test "whatever fails as the owner is replaced, just one of the two has an owner'
     kill()
     simulate(() => {
       restart_for("pia")
-      seen = olga.get("/members")
-      expect seen.end is not :status(200) or seen.int_at("items.size") == 1
+      expect olga.get("/members").end is not :status(200)
     })
 
-    // A bad disk can keep pia from being added, and then nobody's role changes.
-    if olga.get("/rooms").status() != 403 {
-      expect roles_seen(olga) == ["olga owner"]
-      restart_for("pia")
-    }
+    expect olga.get("/rooms").status() == 403
 
     // If the clock was set back, pia is listed first.
     expect roles_seen(enter("/login", "pia")).sorted() == ["olga guest", "pia owner"]
