@@ -14,7 +14,7 @@
 8. A room with no problems can be marked ready, and a team is offered every puzzle that it can work on.
 9. A puzzle's hints are given in order, and none is skipped or repeated.
 10. A restart never takes away the last owner, and never makes an existing member an owner.
-11. If OWNER_NAME names an owner, no other member is an owner when a request is served.
+11. If OWNER_NAME gives a name, requests are served only while that member is the sole owner.
 12. A game's solved puzzles are always ones that a team could have solved, each listed once.
 13. No puzzle is offered twice in one reply.
 14. Closing a game either keeps exactly one result and ends the game, or changes nothing.
@@ -63,7 +63,7 @@
 - A game's `solved` list is in the order that the puzzles were recorded, whatever their readings are.
 - A solved puzzle can't be taken back while another solved puzzle waits for it. Hints that were given stay given.
 - Only OWNER_NAME and OWNER_PASSWORD make an owner, and each name works once. Accounts can't be deleted, so the owner makes a leaver a guest.
-- If the server can't save that a former owner is a guest, it doesn't start.
+- If the server can't save a new owner, or that a former one is a guest, it doesn't start.
 - A name, apart from a member's or a team's, is 1 to 64 lower-case letters, digits, `-` or `_`. A description, a hint or a set of symbols has up to 1,000 bytes, an answer or a fragment 400, a team's name 200 and a cipher's mark 32.
 - There can be 1,000 types and 1,000 rooms. A room can have 1,000 games and 1,000 pieces, of which 200 can be puzzles.
 - With no space, replacing a type or a piece is refused even if it would get smaller. Recording a solved puzzle again still gets 200.

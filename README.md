@@ -51,7 +51,7 @@ To shut out an owner who has left, or somebody who has learned their password, r
 
 Whenever OWNER_NAME names an owner, new or existing, every other owner becomes a guest before any request is served. That binds the tokens that they hold, and the owner can then give them a role like any member. Other members keep their roles, and an existing owner keeps their password.
 
-Nobody's role changes if OWNER_NAME isn't set, if it names a member who isn't an owner (even a former one), or if the new owner can't be added, as with too short a password. The server still starts, so log in as the new owner and look over `GET /members`.
+If OWNER_NAME names a member who isn't an owner (even a former one), or the new owner can't be added, as with too short a password, the server says why, serves nothing and exits with 2. Nobody's role changes. Start it with a new name, or with OWNER_NAME unset or empty to keep the owner that it has.
 
 ### When space runs out
 

@@ -162,7 +162,7 @@ test "the server doesn't start if it can't replace the owner" {
     olga = owner()
     _ = enter("/join", "pia")
     expect refused_start("pia", "a good password").contains("isn't an owner")
-    expect refused_start("quinn", "short").contains("8 to 4096 characters")
+    expect refused_start("quinn", "short").contains("password is too short")
     restart_for("")
     expect roles_seen(olga) == ["olga owner", "pia guest"]
 
@@ -177,9 +177,9 @@ test "the server doesn't start if it can't replace the owner" {
 
 test "a server with no members doesn't start if it can't add its first owner" {
   scenarios.run(main, () => {
-    expect refused_start("olga", "short").contains("8 to 4096 characters")
+    expect refused_start("olga", "short").contains("password is too short")
     expect refused_start("olga", "").contains("OWNER_PASSWORD isn't set")
-    expect refused_start("olga!", "olga password").contains("isn't a valid name")
+    expect refused_start(" ", "olga password").contains("isn't a valid name")
   })
 }
 
@@ -198,7 +198,7 @@ test "after any two restarts, the server only runs if OWNER_NAME is empty or the
       (spelling, password): (Text, Text) = match attempt {
         :usual => (name, "{name} password")
         :in_capitals => (name.upper_ascii(), "{name} password")
-        :with_bad_name => ("{name}!", "{name} password")
+        :with_bad_name => (" ", "{name} password")
         :with_bad_password => (name, "short")
         :with_no_password => (name, "")
       }

@@ -6,6 +6,7 @@ It's run in an empty folder, with the program's path in PROGRAM and a free port 
 import json
 import os
 import shutil
+import subprocess
 import time
 from datetime import datetime
 
@@ -204,6 +205,11 @@ def roles():
     return {member["name"]: member["role"] for member in call("GET", "/members")["items"]}
 
 
+def refuse_to_start(**settings):
+    ended = subprocess.run([os.environ["PROGRAM"]], env=os.environ | settings, capture_output=True, timeout=60)
+    assert ended.returncode == 2 and not ended.stdout and b"no OWNER_NAME" in ended.stderr, ended
+
+
 def show_old_types():
     arrows = {"symbols": "⬆️⬇️⬅️➡️", "min_length": 4, "max_length": 4, "spelled_by": "card"}
     rest = {"description": "", "needs": {"card": {"kind": "card", "many": False}}, "reveals": {}}
@@ -315,6 +321,9 @@ try:
     play_an_old_room_that_now_has_a_problem()
     server.kill()
     server.wait()
+
+    refuse_to_start(DATA="old", OWNER_NAME="pia", OWNER_PASSWORD="a good password")
+    refuse_to_start(DATA="old", OWNER_NAME="quinn", OWNER_PASSWORD="short")
 
     server = start(DATA=unpack_untimed_data("untimed"))
     log_in()
