@@ -1283,6 +1283,29 @@ test "a late solve that's refused changes nothing" {
   })
 }
 
+test "a late solve that's too early is told what's in the way, so the host can put it right" {
+  with_server(() => {
+    (_, hal) = open_forked_study()
+    game = host_game(hal, "Owls")
+    game.at(100).solve("side")
+    game.at(610).solve("a")
+    refusals = [25, 700].map(ago => game.at(620).solve_late("b", ago))
+    expect refusals.all(refusal => refusal_in(refusal) == "409 too_early")
+    expect refusals.map(refusal => refusal.text_at("message")) == [
+      "that puzzle waits for a, which was solved at 610, so ago can be at most 10. "
+        + "If a was solved earlier, take it back and record it with ago",
+      "that's before the game's start, and ago can be at most 10",
+    ]
+
+    game.at(630).take_back("a")
+    expect game.solve_late("a", 130).status() == 200
+    expect game.at(640).solve_late("b", 45).status() == 200
+    closed = game.close()
+    expect fields(closed, "outcome elapsed") == "escaped 595"
+    expect puzzles_in(closed) == ["a true 500 0", "b true 95 0", "side true 100 0"]
+  })
+}
+
 test "whatever fails as hosts record late solves at once, each keeps a reading that it was given" {
   with_server(() => {
     (_, hal) = open_forked_study()
