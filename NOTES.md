@@ -1,7 +1,7 @@
 # Notes
 
 ## Open questions about the spec
-- What should happen when `ago` reaches back before the game's start, or before a solve that the puzzle waits for? The ticket's reading would make the puzzle's `seconds` negative, against rule 17, so it gets 409 `too_early`. Moving the reading up instead would put a time that nobody gave into the statistics.
+None.
 
 ## Rules that must always hold
 1. A room is ready only if players can reach every puzzle in it.

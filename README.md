@@ -86,7 +86,7 @@ Earlier releases counted code points, so `⬆️` was two symbols. All that they
 - A game has a `time_limit` of 1 to 86,400 seconds, or 3,600 by default, and shows `elapsed`, `remaining` and `paused`. Its **clock** reads whole seconds, and runs while the server is down. It stops when the game is finished, but after a take-back it reads as though it hadn't. Hosts can record puzzles and give hints while it's paused or out of time.
 - While the server stays up, a clock counts the seconds that really pass, whatever is done to the machine's. **Across a restart** only the machine's clock can tell, so it gives the time from the game's start, or its last solve, pause or resume, to the server's start. A running game gains or loses any step that was made in between, but never reads less than it did at that solve, pause or resume. So put the machine's clock right before you start the server.
 - **If the machine sleeps,** clocks stand still until it wakes, as they do in a pause. But a restart before a game's next solve or pause counts the sleep after all. A virtual machine that's suspended may count it either way.
-- A solve keeps the clock's **reading**. A host who noticed it late adds `?ago=N`, as in `PUT /rooms/study/games/$GAME/solved/dial?ago=30`, and it keeps the reading less N. N is 0 to 86,400 whole seconds of the game's clock, so pauses don't count. If that's before the game's start or a solve that the puzzle waits for, it gets 409 `too_early`. Recording a solved puzzle again changes nothing, so to correct a reading, take the puzzle back first.
+- A solve keeps the clock's **reading**. A host who noticed it late adds `?ago=N`, as in `PUT /rooms/study/games/$GAME/solved/dial?ago=30`, and it keeps the reading less N. N is 0 to 86,400 whole seconds of the game's clock, so pauses don't count. If that's before the game's start or a solve that the puzzle waits for, it gets 409 `too_early`. The message says which, and gives the most that `ago` can be. Of several solves, it names the one with the greatest reading, or on a tie the last recorded. Recording a solved puzzle again changes nothing, so to correct a reading, take the puzzle back first.
 - A finished game's `elapsed` is the greatest of its solves' readings. An unfinished game's isn't affected by `ago`.
 - A puzzle's **seconds** run from the latest solve that it waits for, however indirectly, or from 0. They run to its own solve, or else to `elapsed`. They're null if it's neither solved nor available.
 - Closing a game keeps a **result**, with the game's `id`, `team`, `started`, `time_limit` and `elapsed`, and the room's `edition`. Its `outcome` is `escaped` if it was finished with time remaining, `overtime` if with none, and otherwise `unfinished`. Its `puzzles` say whether each was `solved`, and give its `seconds` and `hints`. A room keeps its newest 2,000 until it's deleted. With 200 puzzles, those take about 60 MB of memory.
@@ -179,7 +179,7 @@ A room is **sound** if it has a puzzle, every piece that it names exists, it has
 
 **Only tested:**
 
-- Against slow models, on generated rooms and drafts: all of a room's flow, and that each group of pieces which wait for each other has one loop reported. On generated games: a clock's `remaining`, what it reads after a restart if the machine's clock has moved, and the order of offers.
+- Against slow models, on generated rooms and drafts: all of a room's flow, and that each group of pieces which wait for each other has one loop reported. On generated games: a clock's `remaining`, what it reads after a restart if the machine's clock has moved, the order of offers, and what `too_early` says.
 - On a simulated server: that valid requests are accepted, who may use each route, who's an owner after a restart, the times that a game shows while the machine's clock is moved, its `within_reach`, what a result says of its game, when an edition goes up, `usual`, requests that race, and crashes and disk faults.
 - On two simulated servers, one with a room and one without: that a guest or a stranger gets the same replies from both.
 - On the built server, by test/run.py: the largest rooms and bodies, the most results, a server that's full of rooms, that saved data outlasts a kill, and that an earlier release's data opens.

@@ -342,11 +342,23 @@ fn Game.check_has_spent(self, pieces: Design, puzzle: Name, seconds: Ago, now: N
   claim succeeds == @has_spent(pieces, puzzle, seconds, now)
 
   clock = @required_clock()
-  spent = clock.elapsed(false, now) - timing.starts(pieces, clock.solves)[puzzle]
-  if seconds > spent {
-    fail error.conflict(
-      "the team couldn't work on that puzzle then, so ago can be at most {spent}",
-      code: "too_early",
-    )
+  elapsed = clock.elapsed(false, now)
+  start = timing.starts(pieces, clock.solves)[puzzle]
+  spent = elapsed - start
+  if seconds <= spent { return }
+  if seconds > elapsed {
+    fail too_early("that's before the game's start, and ago can be at most {spent}")
   }
+
+  awaited = timing.latest_awaited(pieces, clock.solves, @solved, puzzle)
+    else panic("a start after 0 comes from a solve")
+
+  // A Name has only letters, digits, - and _, so it's safe in a reply or a log.
+  cause = error.any_text("that puzzle waits for {awaited}, which was solved at {start}")
+  advice = error.any_text("If {awaited} was solved earlier, take it back and record it with ago")
+  fail too_early("{cause}, so ago can be at most {spent}. {advice}")
+}
+
+fn too_early(take message: error.Sentence) -> error.Error {
+  error.conflict(message, code: "too_early")
 }

@@ -33,6 +33,16 @@ pub fn starts(pieces: Design, solves: Solves) -> Map<Name, Int> {
   found
 }
 
+// Of the solves that the piece depends on, the one with the greatest reading, or on a tie the last
+// in `solved`.
+pub fn latest_awaited(pieces: Design, solves: Solves, solved: [Name], name: Name) -> Name? {
+  ordered = solved.sorted_by(puzzle => solves[puzzle])
+
+  // With each solve's place in that order as its reading, the piece's start is the place to look.
+  places = Map.of_pairs(List.filled_by(ordered.size, i => (ordered[i], i + 1)))
+  ordered.get(starts(pieces, places)[name] - 1)
+}
+
 spec fn is_latest(needed: [Name], solves: Solves, found: Map<Name, Int>, latest: Int) -> Bool {
   latest >= 0
     and (every other in needed {
