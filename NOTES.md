@@ -67,5 +67,6 @@ None.
 - A name, apart from a member's or a team's, is 1 to 64 lower-case letters, digits, `-` or `_`. A description, a hint or a set of symbols has up to 1,000 bytes, an answer or a fragment 400, a team's name 200 and a cipher's mark 32.
 - There can be 1,000 types and 1,000 rooms. A room can have 1,000 games and 1,000 pieces, of which 200 can be puzzles.
 - With no space, replacing a type or a piece is refused even if it would get smaller. Recording a solved puzzle again still gets 200.
+- If stored data took half of memory when a write was saved, and its reply was over 2,000 bytes, a repeat with its idempotency key gets 409 `already_done`.
 - Types and new rooms are saved one at a time, and one that has waited 20 seconds for its turn gets 503.
 - A type has up to 16 slots on each side, 256 marks in its cipher and 100 symbols in an answer. A puzzle has up to 64 inputs, 64 rewards and 10 hints.

@@ -94,7 +94,7 @@ Earlier releases counted code points, so `⬆️` was two symbols. All that they
 - **Statistics** cover one edition's results. They count its `games` and how many `escaped`. For each puzzle they count the teams that `reached` and `solved` it and the `hints` given. Its `usual` is the median `seconds` of those who solved it, or the lower of two middle ones.
 - **Offers** of hints come most overdue first, by `seconds` minus `usual`, where null counts as 0. Ties keep the room's order.
 
-A room that an earlier release left ready is edition 1, and a draft is 0. A game that it started has no clock, so its times are null, its offers keep the room's order, and pausing, resuming or closing it, or recording a solve with `ago`, gets 409 `untimed`. Those releases can't open what this one saves, so back up data/ first if you may go back.
+A room that an earlier release left ready is edition 1, and a draft is 0. A game that it started has no clock, so its times are null, its offers keep the room's order, and pausing, resuming or closing it, or recording a solve with `ago`, gets 409 `untimed`. No earlier release can open what this one saves, so back up data/ first if you may go back.
 
 ## Routes
 
@@ -147,7 +147,7 @@ A room is **sound** if it has a puzzle, every piece that it names exists, it has
 - A solved puzzle can be taken back if and only if the team could have solved the others without it. Recording one or taking it back changes only the game's solved puzzles and its clock. That a take-back leaves the clock running as it was is only tested.
 - A new solve's reading is the clock's less any `ago`. Recording it changes no other reading, nor the time played, nor whether the clock is paused. A solve that's refused or repeated leaves the game as it was.
 - Once a game counts as finished, its clock reads the greatest of its solves' readings. Whether it's finished is only tested.
-- Within one run of the server, a running clock goes on by the server's uptime, and what the machine's clock says now changes no reading.
+- From a game's start, a solve or a resume until the server stops, a running clock goes on by the server's uptime. Given when the server started and its uptime, the machine's clock changes no reading, even in a game from before a restart.
 - A paused clock keeps the time that it had, and a resumed one goes on from there. Pausing or resuming again changes nothing.
 - In an offer or a new result, no puzzle's `seconds` are negative or more than `elapsed`, whatever the machine's clock says. The exact `seconds` that they show are only tested.
 - The results that statistics are worked out from are just those kept for that room and edition. The counting, and which edition a request means, are only tested.
@@ -180,7 +180,7 @@ A room is **sound** if it has a puzzle, every piece that it names exists, it has
 **Only tested:**
 
 - Against slow models, on generated rooms and drafts: all of a room's flow, and that each group of pieces which wait for each other has one loop reported. On generated games: a clock's `remaining`, what it reads after a restart if the machine's clock has moved, the order of offers, and what `too_early` says.
-- On a simulated server: that valid requests are accepted, who may use each route, who's an owner after a restart, the times that a game shows while the machine's clock is moved, its `within_reach`, what a result says of its game, when an edition goes up, `usual`, requests that race, and crashes and disk faults.
+- On a simulated server: that valid requests are accepted, who may use each route, who's an owner after a restart, when the server refuses to start, which writes need space, the times that a game shows while the machine's clock is moved, its `within_reach`, what a result says of its game, when an edition goes up, `usual`, requests that race, and crashes and disk faults.
 - On two simulated servers, one with a room and one without: that a guest or a stranger gets the same replies from both.
 - On the built server, by test/run.py: the largest rooms and bodies, the most results, a server that's full of rooms, that saved data outlasts a kill, and that an earlier release's data opens.
 - On the built server with 256M, by test/space.py: the order in which writes are refused as memory fills, and that staff can then still log in and delete rooms.
