@@ -59,11 +59,11 @@ A write gets 507 `no_space` once stored data takes this much of the memory limit
 
 | From | What's refused |
 |-|-|
-| 45% | Saving a puzzle type |
-| 50% | Saving a room or a piece |
-| 56% | Starting a game |
-| 60% | Closing a game, which then stays in play |
-| 64% | Recording a solve or giving a hint, since those make a game larger |
+| 46% | Saving a puzzle type |
+| 52% | Saving a room or a piece |
+| 57% | Starting a game |
+| 61% | Closing a game, which then stays in play |
+| 65% | Recording a solve or giving a hint, since those make a game larger |
 
 So a type is refused whenever a room is, and games go on after both. The rest is kept so that staff can still log in and delete drafts. A builder frees space by deleting rooms or results, a lead by deleting types, and a host by deleting games. Or restart with a higher `STET_MEMORY`.
 

@@ -5,18 +5,18 @@ import server/http { Response }
 import server/slots
 
 // Each is refused once stored data takes this much of memory. The store would go on to 75%, but
-// with 256M, the largest room can't be reopened from about 65%, nor played from about 67%.
+// with 256M, the largest room can't be reopened past about 65%, nor played past about 67%.
 //
 // The gaps are wide because that room takes 2.5%, and the measure wavers by about as much.
 // That's also why types stop first, or one could be saved just after a room had been refused.
 pub table Addition | percent: Int {
-  puzzle_type      | 45
-  room             | 50
-  piece            | 50
-  game             | 56
-  result           | 60
-  solve            | 64
-  hint             | 64
+  puzzle_type      | 46
+  room             | 52
+  piece            | 52
+  game             | 57
+  result           | 61
+  solve            | 65
+  hint             | 65
 }
 
 table refusal_message(addition: Addition) -> Literal {

@@ -193,7 +193,7 @@ def staff_can_free_space_after_everything_is_refused():
 
 def a_draft_can_be_deleted_past_every_limit():
     """An earlier release could fill memory that far, and so can idempotency keys."""
-    with full_server("overfull", memory="412M") as server:
+    with full_server("overfull", memory="396M") as server:
         server.stop()
         server.start("256M")
         log_in()
