@@ -183,6 +183,6 @@ A room is **sound** if it has a puzzle, every piece that it names exists, it has
 - On a simulated server: that valid requests are accepted, who may use each route, who's an owner after a restart, when the server refuses to start, which writes need space, the times that a game shows while the machine's clock is moved, its `within_reach`, what a result says of its game, when an edition goes up, `usual`, requests that race, and crashes and disk faults.
 - On two simulated servers, one with a room and one without: that a guest or a stranger gets the same replies from both.
 - On the built server, by test/run.py: the largest rooms and bodies, the most results, a server that's full of rooms, that saved data outlasts a kill, and that an earlier release's data opens.
-- On the built server with 256M, by test/space.py: the order in which writes are refused as memory fills, and that staff can then still log in and delete rooms.
+- On the built server with 256M, by test/space.py and test/many_games.py: the order in which writes are refused as memory fills, and that staff can then still log in and delete rooms.
 
 NOTES.md has the rules that must always hold, and the smaller rules and limits.
