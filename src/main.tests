@@ -38,8 +38,8 @@ const padlock = `
 const keyhole = `{"needs":{"key":{"kind":"key"}}}`
 
 // Two cards open a chest, which has the key to the door.
-const study = `
-  {"name":"study","pieces":{
+const parlor = `
+  {"name":"parlor","pieces":{
     "desk":{"piece":"container","kind":"drawer"},
     "red":{"piece":"clue","kind":"card","inside":"desk","fragment":"47"},
     "blue":{"piece":"clue","kind":"card","fragment":"1"},
@@ -50,12 +50,12 @@ const study = `
     "door":{"piece":"puzzle","type":"keyhole","inputs":{"key":["brass"]},"hints":["Try the key."]}}}
   `
 
-// Saves the study and its types, and returns its builder.
-fn build_study() -> TestClient {
+// Saves the parlor and its types, and returns its builder.
+fn build_parlor() -> TestClient {
   (lea, bea) = (hire("lea", :lead), hire("bea", :builder))
   expect lea.put("/puzzle-types/padlock", padlock).status() == 201
   expect lea.put("/puzzle-types/keyhole", keyhole).status() == 201
-  expect bea.post("/rooms", study).status() == 201
+  expect bea.post("/rooms", parlor).status() == 201
   bea
 }
 
@@ -277,44 +277,44 @@ test "puzzle types are listed in pages, shown and deleted" {
 test "a room is assembled a piece at a time" {
   with_server(() => {
     bea = hire("bea", :builder)
-    expect bea.post("/rooms", study).int_at("puzzles") == 2
-    expect bea.post("/rooms", study).text_at("error") == "taken"
+    expect bea.post("/rooms", parlor).int_at("puzzles") == 2
+    expect bea.post("/rooms", parlor).text_at("error") == "taken"
 
-    expect bea.put("/rooms/study/pieces/green", card).status() == 201
-    expect bea.put("/rooms/study/pieces/red", card).status() == 200
+    expect bea.put("/rooms/parlor/pieces/green", card).status() == 201
+    expect bea.put("/rooms/parlor/pieces/red", card).status() == 200
     expect bea.put("/rooms/attic/pieces/red", card).status() == 404
-    expect bea.delete("/rooms/study/pieces/blue").status() == 204
-    expect bea.delete("/rooms/study/pieces/blue").status() == 404
+    expect bea.delete("/rooms/parlor/pieces/blue").status() == 204
+    expect bea.delete("/rooms/parlor/pieces/blue").status() == 404
 
-    shown = bea.get("/rooms/study")
+    shown = bea.get("/rooms/parlor")
     expect shown.text_at("pieces.green.kind") == "card"
     expect not shown.body.contains(`"fragment"`)
-    expect bea.get("/rooms").text_at("items.0.name") == "study"
+    expect bea.get("/rooms").text_at("items.0.name") == "parlor"
 
-    expect bea.delete("/rooms/study").status() == 204
-    expect bea.get("/rooms/study").status() == 404
+    expect bea.delete("/rooms/parlor").status() == 204
+    expect bea.get("/rooms/parlor").status() == 404
   })
 }
 
 test "removing a piece or a room leaves the others as they were, through a crash" {
   with_server(() => {
-    bea = build_study()
-    before = bea.get("/rooms/study").body
+    bea = build_parlor()
+    before = bea.get("/rooms/parlor").body
 
     // These names are nearly those of a piece and a room that have to stay.
     for name in ["re", "red-2"] {
-      expect bea.put("/rooms/study/pieces/{name}", card).status() == 201
-      expect bea.delete("/rooms/study/pieces/{name}").status() == 204
+      expect bea.put("/rooms/parlor/pieces/{name}", card).status() == 201
+      expect bea.delete("/rooms/parlor/pieces/{name}").status() == 204
     }
 
-    for name in ["stud", "study-2"] {
-      expect bea.post("/rooms", study.replace("study", name)).status() == 201
+    for name in ["parlo", "parlor-2"] {
+      expect bea.post("/rooms", parlor.replace("parlor", name)).status() == 201
       expect bea.delete("/rooms/{name}").status() == 204
     }
 
     kill()
     start([])
-    expect bea.get("/rooms/study").body == before
+    expect bea.get("/rooms/parlor").body == before
     expect bea.get("/rooms").int_at("items.size") == 1
   })
 }
@@ -323,13 +323,13 @@ test "rooms don't grow while memory is short, but a repeat still gets its first 
   with_server(() => {
     bea = hire("bea", :builder)
     repeater = bea.with_header("idempotency-key", "k")
-    expect repeater.post("/rooms", study).status() == 201
+    expect repeater.post("/rooms", parlor).status() == 201
 
     runtime.simulate_memory_shortage(true)
-    expect repeater.post("/rooms", study).status() == 201
+    expect repeater.post("/rooms", parlor).status() == 201
     for refusal in [
       bea.post("/rooms", `{"name":"attic"}`),
-      bea.put("/rooms/study/pieces/green", card),
+      bea.put("/rooms/parlor/pieces/green", card),
     ] {
       expect refusal.status() == 507 and refusal.text_at("error") == "no_space"
       expect refusal.contains("delete a room")
@@ -337,7 +337,7 @@ test "rooms don't grow while memory is short, but a repeat still gets its first 
 
     runtime.simulate_memory_shortage(false)
     expect bea.post("/rooms", `{"name":"attic"}`).status() == 201
-    expect bea.put("/rooms/study/pieces/green", card).status() == 201
+    expect bea.put("/rooms/parlor/pieces/green", card).status() == 201
   })
 }
 
@@ -352,7 +352,7 @@ test "a piece that makes no sense is refused" {
       (`"inside"`, `"within"`),
       (`"blue":`, `"red":`),
     ] {
-      expect bea.post("/rooms", study.replace(good, bad)).status() == 400
+      expect bea.post("/rooms", parlor.replace(good, bad)).status() == 400
     }
   })
 }
@@ -361,11 +361,11 @@ const card_in_chest = `{"piece":"clue","kind":"card","inside":"chest","fragment"
 
 test "a room's check reports a circular lock with its loop" {
   with_server(() => {
-    bea = build_study()
-    expect bea.get("/rooms/study/check").json_at("problems") == "[]"
+    bea = build_parlor()
+    expect bea.get("/rooms/parlor/check").json_at("problems") == "[]"
 
-    expect bea.put("/rooms/study/pieces/blue", card_in_chest).status() == 200
-    found = bea.get("/rooms/study/check")
+    expect bea.put("/rooms/parlor/pieces/blue", card_in_chest).status() == 200
+    found = bea.get("/rooms/parlor/check")
     expect found.text_at("problems.0.problem") == "circular_lock"
     expect found.json_at("problems.0.loop") == `["blue","chest","dial","blue"]`
     expect found.text_at("problems.2.problem") == "unreachable"
@@ -375,19 +375,19 @@ test "a room's check reports a circular lock with its loop" {
 
 test "a room's check compares its puzzles with their types" {
   with_server(() => {
-    bea = build_study()
-    expect bea.put("/rooms/study/pieces/brass", card).status() == 200
-    expect bea.get("/rooms/study/check").text_at("problems.0.message")
+    bea = build_parlor()
+    expect bea.put("/rooms/parlor/pieces/brass", card).status() == 200
+    expect bea.get("/rooms/parlor/check").text_at("problems.0.message")
       == "door has brass for the input key, which takes the kind key"
 
-    expect bea.put("/rooms/study/pieces/blue", wrong_card).status() == 200
-    expect bea.get("/rooms/study/check").text_at("problems.1.problem") == "mismatched_code"
+    expect bea.put("/rooms/parlor/pieces/blue", wrong_card).status() == 200
+    expect bea.get("/rooms/parlor/check").text_at("problems.1.problem") == "mismatched_code"
   })
 }
 
 test "a room's flow says what opens when" {
   with_server(() => {
-    found = build_study().get("/rooms/study/flow")
+    found = build_parlor().get("/rooms/parlor/flow")
     expect found.json_at("stages.1")
       == `{"puzzles":["dial"],"containers":["chest"],"clues":["brass"]}`
     expect found.int_at("most_at_once") == 1 and found.json_at("longest_chain") == `["dial","door"]`
@@ -396,12 +396,12 @@ test "a room's flow says what opens when" {
 
 test "a room with a problem isn't marked ready" {
   with_server(() => {
-    bea = build_study()
+    bea = build_parlor()
     for (blue, fault) in [(card_in_chest, "circular_lock"), (wrong_card, "mismatched_code")] {
-      expect bea.put("/rooms/study/pieces/blue", blue).status() == 200
-      refusal = bea.put("/rooms/study/ready", "")
+      expect bea.put("/rooms/parlor/pieces/blue", blue).status() == 200
+      refusal = bea.put("/rooms/parlor/ready", "")
       expect refusal.status() == 409 and refusal.text_at("problems.0.problem") == fault
-      expect bea.get("/rooms/study").json_at("ready") == "false"
+      expect bea.get("/rooms/parlor").json_at("ready") == "false"
     }
   })
 }
@@ -470,62 +470,62 @@ test "a flag is one symbol, and the halves of two don't make a third" {
 
 test "a ready room and its types can't change until it's a draft again" {
   with_server(() => {
-    (bea, lea) = (build_study(), enter("/login", "lea"))
-    expect bea.put("/rooms/study/ready", "").json_at("ready") == "true"
+    (bea, lea) = (build_parlor(), enter("/login", "lea"))
+    expect bea.put("/rooms/parlor/ready", "").json_at("ready") == "true"
     kill()
     start([])
 
-    expect bea.put("/rooms/study/pieces/blue", wrong_card).text_at("error") == "room_is_ready"
-    expect bea.delete("/rooms/study/pieces/blue").text_at("error") == "room_is_ready"
-    expect bea.delete("/rooms/study").text_at("error") == "room_is_ready"
+    expect bea.put("/rooms/parlor/pieces/blue", wrong_card).text_at("error") == "room_is_ready"
+    expect bea.delete("/rooms/parlor/pieces/blue").text_at("error") == "room_is_ready"
+    expect bea.delete("/rooms/parlor").text_at("error") == "room_is_ready"
     expect lea.put("/puzzle-types/padlock", keyhole).text_at("error") == "type_in_use"
     expect lea.delete("/puzzle-types/padlock").text_at("error") == "type_in_use"
     described = padlock.replace(`"needs"`, `"description":"A dial","needs"`)
     expect lea.put("/puzzle-types/padlock", described).status() == 200
     expect lea.get("/puzzle-types/padlock").text_at("description") == "A dial"
 
-    expect bea.delete("/rooms/study/ready").json_at("ready") == "false"
+    expect bea.delete("/rooms/parlor/ready").json_at("ready") == "false"
     expect lea.put("/puzzle-types/padlock", keyhole).status() == 200
-    expect bea.put("/rooms/study/ready", "").status() == 409
+    expect bea.put("/rooms/parlor/ready", "").status() == 409
   })
 }
 
 test "a room has a new edition when it's marked ready after a piece was saved or removed" {
   with_server(() => {
-    bea = build_study()
+    bea = build_parlor()
     expect bea.post("/rooms", `{"name":"vault"}`).int_at("edition") == 0
     for _ in 0..2 {
-      expect bea.put("/rooms/study/ready", "").int_at("edition") == 1
+      expect bea.put("/rooms/parlor/ready", "").int_at("edition") == 1
     }
 
     // Edits that are refused don't count.
-    expect bea.put("/rooms/study/pieces/spare", card).status() == 409
-    expect bea.delete("/rooms/study/ready").int_at("edition") == 1
-    expect bea.delete("/rooms/study/pieces/spare").status() == 404
-    expect bea.put("/rooms/study/ready", "").int_at("edition") == 1
+    expect bea.put("/rooms/parlor/pieces/spare", card).status() == 409
+    expect bea.delete("/rooms/parlor/ready").int_at("edition") == 1
+    expect bea.delete("/rooms/parlor/pieces/spare").status() == 404
+    expect bea.put("/rooms/parlor/ready", "").int_at("edition") == 1
 
     for (method, body, edition) in [("PUT", card, 2), ("PUT", card, 3), ("DELETE", "", 4)] {
-      expect bea.delete("/rooms/study/ready").status() == 200
-      expect bea.call(method, "/rooms/study/pieces/spare", body).status() < 300
+      expect bea.delete("/rooms/parlor/ready").status() == 200
+      expect bea.call(method, "/rooms/parlor/pieces/spare", body).status() < 300
       kill()
       start([])
-      expect bea.get("/rooms/study").int_at("edition") == edition - 1
-      expect bea.put("/rooms/study/ready", "").int_at("edition") == edition
+      expect bea.get("/rooms/parlor").int_at("edition") == edition - 1
+      expect bea.put("/rooms/parlor/ready", "").int_at("edition") == edition
     }
 
-    expect bea.delete("/rooms/study/ready").status() == 200
-    expect bea.put("/rooms/study/pieces/blue", wrong_card).status() == 200
-    expect bea.put("/rooms/study/ready", "").status() == 409
+    expect bea.delete("/rooms/parlor/ready").status() == 200
+    expect bea.put("/rooms/parlor/pieces/blue", wrong_card).status() == 200
+    expect bea.put("/rooms/parlor/ready", "").status() == 409
     expect bea.get("/rooms").int_at("items.0.edition") == 4
   })
 }
 
 test "a room isn't left ready by an edit that's made at the same time" {
   with_server(() => {
-    (bea, lea) = (build_study(), enter("/login", "lea"))
+    (bea, lea) = (build_parlor(), enter("/login", "lea"))
     statuses = simulate(only: [], () => tasks.map_index(3, i => match i {
-      0 => bea.put("/rooms/study/ready", "").status()
-      1 => bea.put("/rooms/study/pieces/blue", wrong_card).status()
+      0 => bea.put("/rooms/parlor/ready", "").status()
+      1 => bea.put("/rooms/parlor/pieces/blue", wrong_card).status()
       else => lea.put("/puzzle-types/keyhole", padlock).status()
     }))
 
@@ -548,17 +548,17 @@ test "builders who work on one room at once keep each other's pieces, whatever f
 
 const owls = `{"team":"Owls"}`
 
-// Starts a game in the study, and returns its host and its path.
+// Starts a game in the parlor, and returns its host and its path.
 fn start_game() -> (TestClient, Text) {
-  expect build_study().put("/rooms/study/ready", "").status() == 200
+  expect build_parlor().put("/rooms/parlor/ready", "").status() == 200
   hal = hire("hal", :host)
-  (hal, "/rooms/study/games/{hal.post("/rooms/study/games", owls).text_at("id")}")
+  (hal, "/rooms/parlor/games/{hal.post("/rooms/parlor/games", owls).text_at("id")}")
 }
 
 test "a host follows a game from its start to its finish, through a crash" {
   with_server(() => {
     (hal, game) = start_game()
-    expect hal.get("/rooms/study/games").text_at("items.0.team") == "Owls"
+    expect hal.get("/rooms/parlor/games").text_at("items.0.team") == "Owls"
     expect hal.get(game).json_at("available") == `["dial"]`
     expect hal.get(game).json_at("within_reach") == `["desk","red","blue"]`
     expect hal.put("{game}/solved/door", "").text_at("error") == "not_available"
@@ -592,15 +592,15 @@ test "a room is only played while it's ready, and stays ready until its games en
   with_server(() => {
     (hal, game) = start_game()
     bea = enter("/login", "bea")
-    expect bea.delete("/rooms/study/ready").text_at("error") == "room_in_play"
+    expect bea.delete("/rooms/parlor/ready").text_at("error") == "room_in_play"
     expect hal.delete(game).status() == 204
     expect hal.get(game).status() == 404
 
     statuses = simulate(only: [], () => tasks.map_index(2, i => {
       if i == 0 {
-        bea.delete("/rooms/study/ready").status()
+        bea.delete("/rooms/parlor/ready").status()
       } else {
-        hal.post("/rooms/study/games", owls).status()
+        hal.post("/rooms/parlor/games", owls).status()
       }
     }))
 
@@ -612,14 +612,14 @@ test "a game belongs to its own room, and ending it leaves the others" {
   with_server(() => {
     (hal, first) = start_game()
     bea = enter("/login", "bea")
-    expect bea.post("/rooms", study.replace("study", "study-2")).status() == 201
-    expect bea.put("/rooms/study-2/ready", "").status() == 200
-    second = hal.post("/rooms/study/games", owls).text_at("id")
-    elsewhere = hal.post("/rooms/study-2/games", owls).text_at("id")
-    expect hal.get("/rooms/study/games/{elsewhere}").status() == 404
+    expect bea.post("/rooms", parlor.replace("parlor", "parlor-2")).status() == 201
+    expect bea.put("/rooms/parlor-2/ready", "").status() == 200
+    second = hal.post("/rooms/parlor/games", owls).text_at("id")
+    elsewhere = hal.post("/rooms/parlor-2/games", owls).text_at("id")
+    expect hal.get("/rooms/parlor/games/{elsewhere}").status() == 404
 
     expect hal.delete(first).status() == 204
-    for (room, id) in [("study", second), ("study-2", elsewhere)] {
+    for (room, id) in [("parlor", second), ("parlor-2", elsewhere)] {
       listed = hal.get("/rooms/{room}/games")
       expect listed.int_at("items.size") == 1 and listed.text_at("items.0.id") == id
     }
@@ -644,8 +644,8 @@ test "hints fit a team's progress, and come in order" {
     expect hal.post("{game}/hints/dial", "").text_at("error") == "not_available"
 
     // Another team's progress is its own, and a puzzle that's taken back takes its hints with it.
-    other = hal.post("/rooms/study/games", owls).text_at("id")
-    expect hal.get("/rooms/study/games/{other}/hints").text_at("hints.0.next")
+    other = hal.post("/rooms/parlor/games", owls).text_at("id")
+    expect hal.get("/rooms/parlor/games/{other}/hints").text_at("hints.0.next")
       == "Look in the desk."
     expect hal.delete("{game}/solved/dial").status() == 200
     expect not hal.get("{game}/hints").contains("Try the key.")
@@ -665,7 +665,7 @@ test "whatever fails, hosts who give hints at once and retry don't skip or repea
 }
 
 // `a` opens the box that has `b` in it, and `side` waits for nothing.
-const forked_study = `
+const study = `
   {"name":"study","pieces":{
     "box":{"piece":"container","kind":"box"},
     "a":{"piece":"puzzle","type":"opener","rewards":{"opens":["box"]},"hints":["a1","a2"]},
@@ -673,12 +673,12 @@ const forked_study = `
     "side":{"piece":"puzzle","type":"plain","hints":["s1","s2"]}}}
   `
 
-// Makes that study ready, and returns its builder and a host.
-fn open_forked_study() -> (TestClient, TestClient) {
+// Makes the study ready, and returns its builder and a host.
+fn open_study() -> (TestClient, TestClient) {
   (olga, bea) = (owner(), hire("bea", :builder))
   expect olga.put("/puzzle-types/opener", `{"reveals":{"opens":{"kind":"box"}}}`).status() == 201
   expect olga.put("/puzzle-types/plain", `{}`).status() == 201
-  expect bea.post("/rooms", forked_study).status() == 201
+  expect bea.post("/rooms", study).status() == 201
   expect bea.put("/rooms/study/ready", "").status() == 200
   (bea, hire("hal", :host))
 }
@@ -731,7 +731,7 @@ fn rows(reply: scenarios.Reply, list: Str, names: Str) -> List<Text> {
 
 test "a game has an hour unless it's given a time limit" {
   with_server(() => {
-    (_, hal) = open_forked_study()
+    (_, hal) = open_study()
     started = hal.post("/rooms/study/games", owls)
     expect fields(started, "time_limit elapsed remaining paused") == "3600 0 3600 false"
     for (limit, status) in [(0, 400), (1, 201), (86_400, 201), (86_401, 400)] {
@@ -743,7 +743,7 @@ test "a game has an hour unless it's given a time limit" {
 
 test "a paused game can be played, and no pause counts, even one after the finish" {
   with_server(() => {
-    (_, hal) = open_forked_study()
+    (_, hal) = open_study()
     game = host_game(hal, "Owls")
     expect fields(hal.put("{game.at(10).path}/paused", ""), "elapsed paused") == "10 true"
     game.at(20).hint("a")
@@ -765,7 +765,7 @@ test "a paused game can be played, and no pause counts, even one after the finis
 
 test "offers come most overdue first, and ties keep the room's order" {
   with_server(() => {
-    (_, hal) = open_forked_study()
+    (_, hal) = open_study()
     game = host_game(hal, "Owls")
     expect game.offers() == ["a 0 null", "side 0 null"]
     game.at(10).solve("a")
@@ -775,7 +775,7 @@ test "offers come most overdue first, and ties keep the room's order" {
 
 test "an offer is overdue by how far it's past what's usual in this edition" {
   with_server(() => {
-    (bea, hal) = open_forked_study()
+    (bea, hal) = open_study()
     _ = owls_escape(hal)
     bats_run_over(hal)
     cats_give_up(hal)
@@ -855,7 +855,7 @@ fn cats_give_up(hal: TestClient) {
 
 test "results are kept through a restart and a new edition, until they or their room are deleted" {
   with_server(() => {
-    (bea, hal) = open_forked_study()
+    (bea, hal) = open_study()
     first = owls_escape(hal)
     bats_run_over(hal)
     cats_give_up(hal)
@@ -882,7 +882,7 @@ test "results are kept through a restart and a new edition, until they or their 
     expect bea.delete("/rooms/study/ready").status() == 200
     expect bea.delete("/rooms/study").status() == 204
     expect hal.get("/rooms/study/results").status() == 404
-    expect bea.post("/rooms", forked_study).int_at("edition") == 0
+    expect bea.post("/rooms", study).int_at("edition") == 0
     expect teams_with_results(hal) == []
   })
 }
@@ -896,8 +896,8 @@ fn statistics_seen(host: TestClient, query: Str = "") -> List<Text> {
 
 test "statistics cover the results that are kept for one edition of one room" {
   with_server(() => {
-    (bea, hal) = open_forked_study()
-    expect bea.post("/rooms", forked_study.replace("study", "study-2")).status() == 201
+    (bea, hal) = open_study()
+    expect bea.post("/rooms", study.replace("study", "study-2")).status() == 201
     expect bea.put("/rooms/study-2/ready", "").status() == 200
     _ = host_game(hal, "Foxes", "study-2").close()
     expect hal.delete(host_game(hal, "Moles").path).status() == 204
@@ -929,7 +929,7 @@ test "statistics cover the results that are kept for one edition of one room" {
     expect bea.delete("/rooms/study/ready").status() == 200
     expect bea.delete("/rooms/study").status() == 204
     expect hal.get("/rooms/study/stats").status() == 404
-    expect bea.post("/rooms", forked_study).status() == 201
+    expect bea.post("/rooms", study).status() == 201
     expect statistics_seen(hal) == ["0 0 0"]
     expect bea.put("/rooms/study/ready", "").status() == 200
     expect statistics_seen(hal) == ["1 0 0"]
@@ -938,7 +938,7 @@ test "statistics cover the results that are kept for one edition of one room" {
 
 test "results are paged last closed first, even if the machine's clock is set back" {
   with_server(() => {
-    (_, hal) = open_forked_study()
+    (_, hal) = open_study()
     games = ["Owls", "Bats", "Cats"].map(team => host_game(hal, team))
     for i in [1, 2, 0] {
       _ = games[i].close()
@@ -957,7 +957,7 @@ test "results are paged last closed first, even if the machine's clock is set ba
 test "a puzzle's seconds stay within the game's when the machine's clock is set back" {
   step = each(30s, 1h)
   with_server(() => {
-    (_, hal) = open_forked_study()
+    (_, hal) = open_study()
     game = host_game(hal, "Owls")
     game.at(100).solve("a")
     move_clock(-step)
@@ -969,7 +969,7 @@ test "a puzzle's seconds stay within the game's when the machine's clock is set 
 
 test "a small step back of the machine's clock doesn't turn overtime into an escape" {
   with_server(() => {
-    (_, hal) = open_forked_study()
+    (_, hal) = open_study()
     game = host_game(hal, "Owls")
     game.at(100).solve("a")
     move_clock(-30s)
@@ -983,7 +983,7 @@ test "a small step back of the machine's clock doesn't turn overtime into an esc
 
 test "a game loses no time when the machine's clock goes back an hour" {
   with_server(() => {
-    (_, hal) = open_forked_study()
+    (_, hal) = open_study()
     game = host_game(hal, "Owls")
     game.at(100).solve("a")
     _ = game.at(500)
@@ -997,7 +997,7 @@ test "a game loses no time when the machine's clock goes back an hour" {
 
 test "a game gains no time when the machine's clock is an hour fast for a while" {
   with_server(() => {
-    (_, hal) = open_forked_study()
+    (_, hal) = open_study()
     game = host_game(hal, "Owls").at(100)
     move_clock(1h)
     game.at(105).solve("a")
@@ -1022,7 +1022,7 @@ fn Hosted.outage(self, from: Int, to: Int, step: Duration = 0s) {
 
 test "across a restart a game goes by the machine's clock, but never back past its last solve" {
   with_server(() => {
-    (_, hal) = open_forked_study()
+    (_, hal) = open_study()
     move_clock(1h)
     game = host_game(hal, "Owls")
     game.at(100).solve("a")
@@ -1042,7 +1042,7 @@ test "whatever is done to the machine's clock, every time that's shown is a stop
 ) {
   set_time_limit(5m)
   with_server(() => {
-    (_, hal) = open_forked_study()
+    (_, hal) = open_study()
     var game = host_game(hal, "Owls")
     game.began += 500  // Acting on the half second keeps a request's own time out of the readings.
     if began_before_restart { game.outage(1, 2) }
@@ -1086,7 +1086,7 @@ test "whatever is done to the machine's clock, every time that's shown is a stop
 
 test "no game starts while memory is short, but a repeat still gets its first reply" {
   with_server(() => {
-    (_, hal) = open_forked_study()
+    (_, hal) = open_study()
     repeater = hal.with_header("idempotency-key", "k")
     started = repeater.post("/rooms/study/games", owls)
 
@@ -1099,7 +1099,7 @@ test "no game starts while memory is short, but a repeat still gets its first re
 
 test "a game stays if there's no space for its result, but a repeat still gets its first reply" {
   with_server(() => {
-    (_, hal) = open_forked_study()
+    (_, hal) = open_study()
     first = Hosted { ..host_game(hal, "Owls"), host: hal.with_header("idempotency-key", "k") }
     (closed, second) = (first.close(), host_game(hal, "Bats"))
 
@@ -1140,7 +1140,7 @@ const writes_when_short: List<(Text, Text, Int)> = [
 
 test "while memory is short, every route that adds data is refused, and all the others work" {
   with_server(() => {
-    (_, hal) = open_forked_study()
+    (_, hal) = open_study()
     (olga, game) = (owner(), host_game(hal, "Owls"))
     game.solve("a")
     kept = host_game(hal, "Bats").close().text_at("id")
@@ -1175,7 +1175,7 @@ test "while memory is short, every route that adds data is refused, and all the 
 
 test "whatever fails as hosts close a game at once, it has one result or is still in play" {
   with_server(() => {
-    (_, hal) = open_forked_study()
+    (_, hal) = open_study()
     game = host_game(hal, "Owls").path
     replies = simulate(() => tasks.map_index(3, i => {
       if i == 0 { hal.put("{game}/solved/a", "") } else { hal.post("{game}/close", "") }
@@ -1199,7 +1199,7 @@ fn refusal_in(reply: scenarios.Reply) -> Text { "{reply.status()} {reply.text_at
 
 test "offers, the result and the statistics go by when a late solve happened" {
   with_server(() => {
-    (_, hal) = open_forked_study()
+    (_, hal) = open_study()
     game = host_game(hal, "Owls")
     expect fields(game.at(150).solve_late("a", 30), "elapsed remaining") == "150 450"
     expect game.at(160).offers() == ["side 160 null", "b 40 null"]
@@ -1218,7 +1218,7 @@ test "offers, the result and the statistics go by when a late solve happened" {
 
 test "a late solve goes back by the game's clock, and outlasts a restart" {
   with_server(() => {
-    (_, hal) = open_forked_study()
+    (_, hal) = open_study()
     game = host_game(hal, "Bats")
     game.at(100).pause()
     expect fields(game.at(250).solve_late("a", 20), "paused elapsed") == "true 100"
@@ -1236,7 +1236,7 @@ test "a late solve goes back by the game's clock, and outlasts a restart" {
 
 test "a reading is corrected by taking the puzzle back and recording it again" {
   with_server(() => {
-    (_, hal) = open_forked_study()
+    (_, hal) = open_study()
     game = host_game(hal, "Cats")
     game.at(90).solve("a")
     game.at(100).take_back("a")
@@ -1247,7 +1247,7 @@ test "a reading is corrected by taking the puzzle back and recording it again" {
 
 test "a finished game shows its greatest reading, which needn't be the last to be recorded" {
   with_server(() => {
-    (_, hal) = open_forked_study()
+    (_, hal) = open_study()
     game = host_game(hal, "Owls")
     game.at(100).solve("a")
     game.at(605).solve("b")
@@ -1262,7 +1262,7 @@ test "a finished game shows its greatest reading, which needn't be the last to b
 
 test "a late solve that's refused changes nothing" {
   with_server(() => {
-    (_, hal) = open_forked_study()
+    (_, hal) = open_study()
     game = host_game(hal, "Owls").at(50)
     for ago in ["-1", "1.5", "soon", "", "86401", "1e1", "99999999999999999999"] {
       expect hal.put("{game.path}/solved/a?ago={ago}", "").status() == 400
@@ -1285,7 +1285,7 @@ test "a late solve that's refused changes nothing" {
 
 test "a late solve that's too early is told what's in the way, so the host can put it right" {
   with_server(() => {
-    (_, hal) = open_forked_study()
+    (_, hal) = open_study()
     game = host_game(hal, "Owls")
     game.at(100).solve("side")
     game.at(610).solve("a")
@@ -1308,7 +1308,7 @@ test "a late solve that's too early is told what's in the way, so the host can p
 
 test "whatever fails as hosts record late solves at once, each keeps a reading that it was given" {
   with_server(() => {
-    (_, hal) = open_forked_study()
+    (_, hal) = open_study()
     game = host_game(hal, "Owls")
     game.at(100).pause()
     solves = [("a", 60), ("a", 20), ("b", 30)]
@@ -1376,7 +1376,7 @@ fn set_up_staff(name: Str) -> Customer {
   runes = padlock.replace(`"min_length"`, `"cipher":{"△":"1"},"min_length"`)
   expect lead.put("/puzzle-types/runes-{name}", runes).status() == 201
   draft = "draft-{name}"
-  expect builder.post("/rooms", study.replace("study", draft)).status() == 201
+  expect builder.post("/rooms", parlor.replace("parlor", draft)).status() == 201
   expect builder.put("/rooms/{draft}/pieces/spare", card).status() == 201
   expect builder.put("/rooms/{draft}/pieces/extra", card).status() == 201
   expect builder.delete("/rooms/{draft}/pieces/extra").status() == 204
@@ -1384,7 +1384,7 @@ fn set_up_staff(name: Str) -> Customer {
   live = "live-{name}"
   expect lead.put("/puzzle-types/padlock", padlock).status() is 200 | 201
   expect lead.put("/puzzle-types/keyhole", keyhole).status() is 200 | 201
-  expect builder.post("/rooms", study.replace("study", live)).status() == 201
+  expect builder.post("/rooms", parlor.replace("parlor", live)).status() == 201
   expect builder.put("/rooms/{live}/ready", "").status() == 200
   game = "/rooms/{live}/games/{host.post("/rooms/{live}/games", owls).text_at("id")}"
   expect host.post("{game}/hints/dial", "").status() == 200
