@@ -1,10 +1,10 @@
 // These tests run the real server on a simulated network, disk and clock.
-import json
+import json { Json }
 import runtime
 import tasks
 import server/access_test { Customer }
 import server/request_search
-import server/scenarios { TestClient, anonymous, as_user, kill, move_clock, start, wait }
+import server/scenarios { Reply, TestClient, anonymous, as_user, kill, move_clock, start, wait }
 import server/two_worlds
 
 with scenarios
@@ -29,6 +29,9 @@ fn hire(name: Str, role: Role) -> TestClient {
 fn set_role(by: TestClient, id: Str, role: Role) -> Int {
   by.put("/members/{id}/role", json.object().put("role", role.name).finish()).status()
 }
+
+// This client sends the same idempotency key with every request.
+fn repeating(client: TestClient) -> TestClient { client.with_header("idempotency-key", "k") }
 
 const padlock = `
   {"needs":{"digits":{"kind":"card","many":true}},"reveals":{"opens":{"kind":"box"}},
@@ -322,7 +325,7 @@ test "removing a piece or a room leaves the others as they were, through a crash
 test "rooms don't grow while memory is short, but a repeat still gets its first reply" {
   with_server(() => {
     bea = hire("bea", :builder)
-    repeater = bea.with_header("idempotency-key", "k")
+    repeater = repeating(bea)
     expect repeater.post("/rooms", parlor).status() == 201
 
     runtime.simulate_memory_shortage(true)
@@ -418,7 +421,7 @@ const one_lock = `
   `
 
 // Saves a room where one card spells a puzzle of the type `lock`, and tries to mark it ready.
-fn try_lock(builder: TestClient, room: Str, fragment: Str, answer: Str) -> scenarios.Reply {
+fn try_lock(builder: TestClient, room: Str, fragment: Str, answer: Str) -> Reply {
   body = one_lock.replace("NAME", room).replace("FRAGMENT", fragment).replace("ANSWER", answer)
   expect builder.post("/rooms", body).status() == 201
   builder.put("/rooms/{room}/ready", "")
@@ -548,53 +551,53 @@ test "builders who work on one room at once keep each other's pieces, whatever f
 
 const owls = `{"team":"Owls"}`
 
-// Starts a game in the parlor, and returns its host and its path.
-fn start_game() -> (TestClient, Text) {
-  expect build_parlor().put("/rooms/parlor/ready", "").status() == 200
-  hal = hire("hal", :host)
-  (hal, "/rooms/parlor/games/{hal.post("/rooms/parlor/games", owls).text_at("id")}")
+// Makes the parlor ready, and returns its builder and a host.
+fn open_parlor() -> (TestClient, TestClient) {
+  bea = build_parlor()
+  expect bea.put("/rooms/parlor/ready", "").status() == 200
+  (bea, hire("hal", :host))
 }
 
 test "a host follows a game from its start to its finish, through a crash" {
   with_server(() => {
-    (hal, game) = start_game()
+    (_, hal) = open_parlor()
+    game = host_game(hal, "Owls", "parlor")
     expect hal.get("/rooms/parlor/games").text_at("items.0.team") == "Owls"
-    expect hal.get(game).json_at("available") == `["dial"]`
-    expect hal.get(game).json_at("within_reach") == `["desk","red","blue"]`
-    expect hal.put("{game}/solved/door", "").text_at("error") == "not_available"
-    expect hal.put("{game}/solved/chest", "").status() == 404
-    expect hal.put("{game}/solved/dial", "").json_at("available") == `["door"]`
+    expect game.view().json_at("available") == `["dial"]`
+    expect game.view().json_at("within_reach") == `["desk","red","blue"]`
+    expect game.try_solve("door").text_at("error") == "not_available"
+    expect game.try_solve("chest").status() == 404
+    expect game.try_solve("dial").json_at("available") == `["door"]`
 
     kill()
     start([])
-    expect hal.get(game).json_at("finished") == "false"
-    expect hal.get(game).json_at("within_reach") == `["desk","red","blue","chest","brass"]`
-    expect hal.put("{game}/solved/door", "").json_at("finished") == "true"
-    expect hal.delete("{game}/solved/dial").text_at("error") == "led_to_others"
-    expect hal.delete("{game}/solved/door").json_at("solved") == `["dial"]`
+    expect game.view().json_at("finished") == "false"
+    expect game.view().json_at("within_reach") == `["desk","red","blue","chest","brass"]`
+    expect game.try_solve("door").json_at("finished") == "true"
+    expect game.try_take_back("dial").text_at("error") == "led_to_others"
+    expect game.try_take_back("door").json_at("solved") == `["dial"]`
   })
 }
 
 test "a solved puzzle is listed once, and stays while another waits for it" {
   with_server(() => {
-    (hal, game) = start_game()
-    for puzzle in ["dial", "door", "door"] {
-      expect hal.put("{game}/solved/{puzzle}", "").status() == 200
-    }
+    (_, hal) = open_parlor()
+    game = host_game(hal, "Owls", "parlor")
+    for puzzle in ["dial", "door", "door"] { game.solve(puzzle) }
 
-    refusal = hal.delete("{game}/solved/dial")
+    refusal = game.try_take_back("dial")
     expect refusal.status() == 409 and refusal.text_at("error") == "led_to_others"
-    expect hal.get(game).json_at("solved") == `["dial","door"]`
+    expect game.view().json_at("solved") == `["dial","door"]`
   })
 }
 
 test "a room is only played while it's ready, and stays ready until its games end" {
   with_server(() => {
-    (hal, game) = start_game()
-    bea = enter("/login", "bea")
+    (bea, hal) = open_parlor()
+    game = host_game(hal, "Owls", "parlor")
     expect bea.delete("/rooms/parlor/ready").text_at("error") == "room_in_play"
-    expect hal.delete(game).status() == 204
-    expect hal.get(game).status() == 404
+    game.end()
+    expect game.view().status() == 404
 
     statuses = simulate(only: [], () => tasks.map_index(2, i => {
       if i == 0 {
@@ -610,15 +613,15 @@ test "a room is only played while it's ready, and stays ready until its games en
 
 test "a game belongs to its own room, and ending it leaves the others" {
   with_server(() => {
-    (hal, first) = start_game()
-    bea = enter("/login", "bea")
+    (bea, hal) = open_parlor()
+    first = host_game(hal, "Owls", "parlor")
     expect bea.post("/rooms", parlor.replace("parlor", "parlor-2")).status() == 201
     expect bea.put("/rooms/parlor-2/ready", "").status() == 200
-    second = hal.post("/rooms/parlor/games", owls).text_at("id")
-    elsewhere = hal.post("/rooms/parlor-2/games", owls).text_at("id")
+    second = host_game(hal, "Owls", "parlor").id
+    elsewhere = host_game(hal, "Owls", "parlor-2").id
     expect hal.get("/rooms/parlor/games/{elsewhere}").status() == 404
 
-    expect hal.delete(first).status() == 204
+    first.end()
     for (room, id) in [("parlor", second), ("parlor-2", elsewhere)] {
       listed = hal.get("/rooms/{room}/games")
       expect listed.int_at("items.size") == 1 and listed.text_at("items.0.id") == id
@@ -628,39 +631,40 @@ test "a game belongs to its own room, and ending it leaves the others" {
 
 test "hints fit a team's progress, and come in order" {
   with_server(() => {
-    (hal, game) = start_game()
-    expect hal.get("{game}/hints").json_at("hints")
+    (_, hal) = open_parlor()
+    game = host_game(hal, "Owls", "parlor")
+    expect game.view_hints().json_at("hints")
       == `[{"puzzle":"dial","given":[],"next":"Look in the desk.","seconds":0,"usual":null}]`
-    expect hal.post("{game}/hints/door", "").text_at("error") == "not_available"
+    expect game.try_hint("door").text_at("error") == "not_available"
 
-    expect hal.post("{game}/hints/dial", "").text_at("hint") == "Look in the desk."
-    expect hal.post("{game}/hints/dial", "").text_at("hint") == "Red first."
-    expect hal.post("{game}/hints/dial", "").text_at("error") == "no_more_hints"
-    expect hal.get("{game}/hints").json_at("hints.0.next") == "null"
+    expect game.try_hint("dial").text_at("hint") == "Look in the desk."
+    expect game.try_hint("dial").text_at("hint") == "Red first."
+    expect game.try_hint("dial").text_at("error") == "no_more_hints"
+    expect game.view_hints().json_at("hints.0.next") == "null"
 
-    expect hal.put("{game}/solved/dial", "").status() == 200
-    expect hal.get("{game}/hints").json_at("hints")
+    game.solve("dial")
+    expect game.view_hints().json_at("hints")
       == `[{"puzzle":"door","given":[],"next":"Try the key.","seconds":0,"usual":null}]`
-    expect hal.post("{game}/hints/dial", "").text_at("error") == "not_available"
+    expect game.try_hint("dial").text_at("error") == "not_available"
 
     // Another team's progress is its own, and a puzzle that's taken back takes its hints with it.
-    other = hal.post("/rooms/parlor/games", owls).text_at("id")
-    expect hal.get("/rooms/parlor/games/{other}/hints").text_at("hints.0.next")
-      == "Look in the desk."
-    expect hal.delete("{game}/solved/dial").status() == 200
-    expect not hal.get("{game}/hints").contains("Try the key.")
+    other = host_game(hal, "Owls", "parlor")
+    expect other.view_hints().text_at("hints.0.next") == "Look in the desk."
+    game.take_back("dial")
+    expect not game.view_hints().contains("Try the key.")
   })
 }
 
 test "whatever fails, hosts who give hints at once and retry don't skip or repeat one" {
   with_server(() => {
-    (hal, game) = start_game()
-    hosts = [hal, hire("hana", :host)].map(host => host.with_header("idempotency-key", "k"))
-    _ = simulate(() => tasks.map_index(2, i => hosts[i].post("{game}/hints/dial", "")))
+    (_, hal) = open_parlor()
+    game = host_game(hal, "Owls", "parlor")
+    by_each_host = [hal, hire("hana", :host)].map(host => Hosted { ..game, host: repeating(host) })
+    _ = simulate(() => tasks.map_index(2, i => by_each_host[i].try_hint("dial")))
 
-    hints = hosts.map(host => host.post("{game}/hints/dial", "").text_at("hint"))
+    hints = by_each_host.map(hosted => hosted.try_hint("dial").text_at("hint"))
     expect hints.sorted() == ["Look in the desk.", "Red first."]
-    expect hal.get("{game}/hints").int_at("hints.0.given.size") == 2
+    expect game.view_hints().int_at("hints.0.given.size") == 2
   })
 }
 
@@ -684,12 +688,13 @@ fn open_study() -> (TestClient, TestClient) {
 }
 
 // A game as its host sees it. `began` is in the scene's milliseconds, which are never set back.
-data Hosted { host: TestClient, path: Text, began: Int }
+data Hosted { host: TestClient, id: Text, path: Text, began: Int }
 
-fn host_game(host: TestClient, team: Str, room: Str = "study") -> Hosted {
-  body = json.object().put("team", team).put("time_limit", 600).finish()
-  id = host.post("/rooms/{room}/games", body).text_at("id")
-  Hosted { host, path: "/rooms/{room}/games/{id}", began: scenarios.now() }
+data NewGame is Json { team: Text, time_limit: Int? }
+
+fn host_game(host: TestClient, team: Str, room: Str = "study", time_limit: Int? = 600) -> Hosted {
+  id = host.post("/rooms/{room}/games", json.encode(NewGame { team, time_limit })).text_at("id")
+  Hosted { host, id, path: "/rooms/{room}/games/{id}", began: scenarios.now() }
 }
 
 // Waits until this many real seconds after the game was started.
@@ -698,34 +703,56 @@ fn Hosted.at(self, seconds: Int) -> Hosted {
   self
 }
 
-fn Hosted.send(self, method: Str, rest: Str) {
-  expect @host.call(method, "{@path}/{rest}", "").status() == 200
+// Kills the server at `from`, moves the machine's clock by `step`, and starts the server at `to`.
+fn Hosted.outage(self, from: Int, to: Int, step: Duration = 0s) {
+  _ = @at(from)
+  kill()
+  move_clock(step)
+  _ = @at(to)
+  start([])
 }
 
-fn Hosted.solve(self, puzzle: Str) { @send("PUT", "solved/{puzzle}") }
-fn Hosted.take_back(self, puzzle: Str) { @send("DELETE", "solved/{puzzle}") }
-fn Hosted.hint(self, puzzle: Str) { @send("POST", "hints/{puzzle}") }
-fn Hosted.pause(self) { @send("PUT", "paused") }
-fn Hosted.resume(self) { @send("DELETE", "paused") }
-fn Hosted.shows(self, names: Str) -> Text { fields(@host.get(@path), names) }
+fn Hosted.send(self, method: Str, rest: Str) -> Reply { @host.call(method, "{@path}/{rest}", "") }
 
-fn Hosted.close(self) -> scenarios.Reply {
-  closed = @host.post("{@path}/close", "")
+// These return the reply, which may be a refusal.
+fn Hosted.try_solve(self, puzzle: Str) -> Reply { @send("PUT", "solved/{puzzle}") }
+fn Hosted.try_take_back(self, puzzle: Str) -> Reply { @send("DELETE", "solved/{puzzle}") }
+fn Hosted.try_hint(self, puzzle: Str) -> Reply { @send("POST", "hints/{puzzle}") }
+fn Hosted.try_pause(self) -> Reply { @send("PUT", "paused") }
+fn Hosted.try_resume(self) -> Reply { @send("DELETE", "paused") }
+fn Hosted.try_close(self) -> Reply { @send("POST", "close") }
+
+fn Hosted.try_solve_late(self, puzzle: Str, ago: Int) -> Reply {
+  @send("PUT", "solved/{puzzle}?ago={ago}")
+}
+
+// These have to succeed.
+fn Hosted.solve(self, puzzle: Str) { expect @try_solve(puzzle).status() == 200 }
+fn Hosted.take_back(self, puzzle: Str) { expect @try_take_back(puzzle).status() == 200 }
+fn Hosted.hint(self, puzzle: Str) { expect @try_hint(puzzle).status() == 200 }
+fn Hosted.pause(self) { expect @try_pause().status() == 200 }
+fn Hosted.resume(self) { expect @try_resume().status() == 200 }
+fn Hosted.end(self) { expect @host.delete(@path).status() == 204 }
+
+fn Hosted.close(self) -> Reply {
+  closed = @try_close()
   expect closed.status() == 201
   closed
 }
 
-fn Hosted.offers(self) -> List<Text> {
-  rows(@host.get("{@path}/hints"), "hints", "puzzle seconds usual")
-}
+// These only look.
+fn Hosted.view(self) -> Reply { @host.get(@path) }
+fn Hosted.view_hints(self) -> Reply { @host.get("{@path}/hints") }
+fn Hosted.shows(self, names: Str) -> Text { fields(@view(), names) }
+fn Hosted.offers(self) -> List<Text> { rows(@view_hints(), "hints", "puzzle seconds usual") }
 
 // The values of these fields. Both the names and the values have spaces between them.
-fn fields(reply: scenarios.Reply, names: Str, prefix: Str = "") -> Text {
+fn fields(reply: Reply, names: Str, prefix: Str = "") -> Text {
   names.words().map(name => reply.json_at("{prefix}{name}").replace(`"`, "")).join(" ")
 }
 
 // Those fields of each item of a list.
-fn rows(reply: scenarios.Reply, list: Str, names: Str) -> List<Text> {
+fn rows(reply: Reply, list: Str, names: Str) -> List<Text> {
   List.filled_by(reply.int_at("{list}.size"), i => fields(reply, names, "{list}.{i}."))
 }
 
@@ -745,12 +772,12 @@ test "a paused game can be played, and no pause counts, even one after the finis
   with_server(() => {
     (_, hal) = open_study()
     game = host_game(hal, "Owls")
-    expect fields(hal.put("{game.at(10).path}/paused", ""), "elapsed paused") == "10 true"
+    expect fields(game.at(10).try_pause(), "elapsed paused") == "10 true"
     game.at(20).hint("a")
     game.solve("a")
     kill()
     start([])
-    expect fields(hal.delete("{game.at(30).path}/paused"), "elapsed paused") == "10 false"
+    expect fields(game.at(30).try_resume(), "elapsed paused") == "10 false"
     game.at(35).resume()
     game.solve("b")
     game.at(40).solve("side")
@@ -781,7 +808,7 @@ test "an offer is overdue by how far it's past what's usual in this edition" {
     cats_give_up(hal)
     game = host_game(hal, "Foxes")
     expect game.at(100).offers() == ["side 100 90", "a 100 120"]
-    expect hal.delete(game.path).status() == 204
+    game.end()
 
     expect bea.delete("/rooms/study/ready").status() == 200
     expect bea.delete("/rooms/study/pieces/side").status() == 204
@@ -790,7 +817,7 @@ test "an offer is overdue by how far it's past what's usual in this edition" {
   })
 }
 
-fn puzzles_in(closed: scenarios.Reply) -> List<Text> {
+fn puzzles_in(closed: Reply) -> List<Text> {
   rows(closed, "puzzles", "puzzle solved seconds hints")
 }
 
@@ -799,7 +826,7 @@ fn teams_with_results(host: TestClient) -> List<Text> {
 }
 
 // Returns their result.
-fn owls_escape(hal: TestClient) -> scenarios.Reply {
+fn owls_escape(hal: TestClient) -> Reply {
   game = host_game(hal, "Owls")
   identity = game.shows("id team started time_limit")
   game.at(100).hint("a")
@@ -816,7 +843,7 @@ fn owls_escape(hal: TestClient) -> scenarios.Reply {
   expect fields(closed, "id team started time_limit") == identity
   expect fields(closed, "outcome edition elapsed") == "escaped 1 300"
   expect puzzles_in(closed) == ["a true 120 1", "b true 110 0", "side true 300 0"]
-  expect hal.get(game.path).status() == 404 and hal.post("{game.path}/close", "").status() == 404
+  expect game.view().status() == 404 and game.try_close().status() == 404
   closed
 }
 
@@ -900,7 +927,7 @@ test "statistics cover the results that are kept for one edition of one room" {
     expect bea.post("/rooms", study.replace("study", "study-2")).status() == 201
     expect bea.put("/rooms/study-2/ready", "").status() == 200
     _ = host_game(hal, "Foxes", "study-2").close()
-    expect hal.delete(host_game(hal, "Moles").path).status() == 204
+    host_game(hal, "Moles").end()
     expect teams_with_results(hal) == [] and statistics_seen(hal) == ["1 0 0"]
 
     escape = owls_escape(hal).text_at("id")
@@ -1011,15 +1038,6 @@ test "a game gains no time when the machine's clock is an hour fast for a while"
   })
 }
 
-// Kills the server at `from`, moves the machine's clock by `step`, and starts the server at `to`.
-fn Hosted.outage(self, from: Int, to: Int, step: Duration = 0s) {
-  _ = @at(from)
-  kill()
-  move_clock(step)
-  _ = @at(to)
-  start([])
-}
-
 test "across a restart a game goes by the machine's clock, but never back past its last solve" {
   with_server(() => {
     (_, hal) = open_study()
@@ -1029,7 +1047,7 @@ test "across a restart a game goes by the machine's clock, but never back past i
     game.outage(150, 200)
     expect game.at(250).shows("elapsed") == "250"
     game.outage(260, 270, step: -1h)
-    expect hal.put("{game.at(280).path}/solved/side", "").int_at("elapsed") == 110
+    expect game.at(280).try_solve("side").int_at("elapsed") == 110
     expect game.at(300).shows("elapsed") == "130"
   })
 }
@@ -1055,15 +1073,15 @@ test "whatever is done to the machine's clock, every time that's shown is a stop
         :wait(_) => {}
         :pause | :resume => {
           is_paused = move is :pause
-          method = if is_paused { "PUT" } else { "DELETE" }
-          expect hal.call(method, "{game.path}/paused", "").int_at("elapsed") == played
+          reply = if is_paused { game.try_pause() } else { game.try_resume() }
+          expect reply.int_at("elapsed") == played
         }
         :solve => {
-          expect hal.put("{game.path}/solved/a", "").int_at("elapsed") == played
+          expect game.try_solve("a").int_at("elapsed") == played
           solved_at = solved_at else played
         }
         :take_back => if solved_at.take() is not none {
-          expect hal.delete("{game.path}/solved/a").int_at("elapsed") == played
+          expect game.try_take_back("a").int_at("elapsed") == played
         }
       }
 
@@ -1087,7 +1105,7 @@ test "whatever is done to the machine's clock, every time that's shown is a stop
 test "no game starts while memory is short, but a repeat still gets its first reply" {
   with_server(() => {
     (_, hal) = open_study()
-    repeater = hal.with_header("idempotency-key", "k")
+    repeater = repeating(hal)
     started = repeater.post("/rooms/study/games", owls)
 
     runtime.simulate_memory_shortage(true)
@@ -1100,12 +1118,12 @@ test "no game starts while memory is short, but a repeat still gets its first re
 test "a game stays if there's no space for its result, but a repeat still gets its first reply" {
   with_server(() => {
     (_, hal) = open_study()
-    first = Hosted { ..host_game(hal, "Owls"), host: hal.with_header("idempotency-key", "k") }
+    first = Hosted { ..host_game(hal, "Owls"), host: repeating(hal) }
     (closed, second) = (first.close(), host_game(hal, "Bats"))
 
     runtime.simulate_memory_shortage(true)
     expect first.close().body == closed.body
-    refusal = hal.post("{second.path}/close", "")
+    refusal = second.try_close()
     expect refusal.status() == 507 and refusal.text_at("error") == "no_space"
     expect refusal.contains("game's result") and refusal.contains("builder")
     expect second.shows("team") == "Bats" and teams_with_results(hal) == ["Owls"]
@@ -1176,14 +1194,14 @@ test "while memory is short, every route that adds data is refused, and all the 
 test "whatever fails as hosts close a game at once, it has one result or is still in play" {
   with_server(() => {
     (_, hal) = open_study()
-    game = host_game(hal, "Owls").path
+    game = host_game(hal, "Owls")
     replies = simulate(() => tasks.map_index(3, i => {
-      if i == 0 { hal.put("{game}/solved/a", "") } else { hal.post("{game}/close", "") }
+      if i == 0 { game.try_solve("a") } else { game.try_close() }
     }))
 
     listed = hal.get("/rooms/study/results")
     kept = listed.int_at("items.size")
-    expect (hal.get(game).status(), kept) is (200, 0) | (404, 1)
+    expect (game.view().status(), kept) is (200, 0) | (404, 1)
     expect replies.count(reply => reply.end is :status(201)) <= kept
     if kept == 1 and replies[0].end is :status(200) {
       expect listed.json_at("items.0.puzzles.0.solved") == "true"
@@ -1191,24 +1209,21 @@ test "whatever fails as hosts close a game at once, it has one result or is stil
   })
 }
 
-fn Hosted.solve_late(self, puzzle: Str, ago: Int) -> scenarios.Reply {
-  @host.put("{@path}/solved/{puzzle}?ago={ago}", "")
-}
-
-fn refusal_in(reply: scenarios.Reply) -> Text { "{reply.status()} {reply.text_at("error")}" }
+fn refusal_in(reply: Reply) -> Text { "{reply.status()} {reply.text_at("error")}" }
 
 test "offers, the result and the statistics go by when a late solve happened" {
   with_server(() => {
     (_, hal) = open_study()
     game = host_game(hal, "Owls")
-    expect fields(game.at(150).solve_late("a", 30), "elapsed remaining") == "150 450"
+    expect fields(game.at(150).try_solve_late("a", 30), "elapsed remaining") == "150 450"
     expect game.at(160).offers() == ["side 160 null", "b 40 null"]
-    expect game.at(200).solve_late("a", 10).status() == 200
-    expect game.solve_late("a", 86_400).status() == 200
+    expect game.at(200).try_solve_late("a", 10).status() == 200
+    expect game.try_solve_late("a", 86_400).status() == 200
     expect game.offers() == ["side 200 null", "b 80 null"]
 
-    expect game.at(300).solve_late("side", 0).status() == 200
-    expect fields(game.at(620).solve_late("b", 25), "finished elapsed remaining") == "true 595 5"
+    expect game.at(300).try_solve_late("side", 0).status() == 200
+    expect fields(game.at(620).try_solve_late("b", 25), "finished elapsed remaining")
+      == "true 595 5"
     closed = game.at(700).close()
     expect fields(closed, "outcome elapsed") == "escaped 595"
     expect puzzles_in(closed) == ["a true 120 0", "b true 475 0", "side true 300 0"]
@@ -1221,10 +1236,10 @@ test "a late solve goes back by the game's clock, and outlasts a restart" {
     (_, hal) = open_study()
     game = host_game(hal, "Bats")
     game.at(100).pause()
-    expect fields(game.at(250).solve_late("a", 20), "paused elapsed") == "true 100"
+    expect fields(game.at(250).try_solve_late("a", 20), "paused elapsed") == "true 100"
     expect game.offers() == ["side 100 null", "b 20 null"]
     game.at(300).resume()
-    expect game.at(310).solve_late("side", 15).int_at("elapsed") == 110
+    expect game.at(310).try_solve_late("side", 15).int_at("elapsed") == 110
 
     kill()
     start([])
@@ -1240,7 +1255,7 @@ test "a reading is corrected by taking the puzzle back and recording it again" {
     game = host_game(hal, "Cats")
     game.at(90).solve("a")
     game.at(100).take_back("a")
-    expect game.at(110).solve_late("a", 60).status() == 200
+    expect game.at(110).try_solve_late("a", 60).status() == 200
     expect game.offers() == ["side 110 null", "b 60 null"]
   })
 }
@@ -1251,10 +1266,10 @@ test "a finished game shows its greatest reading, which needn't be the last to b
     game = host_game(hal, "Owls")
     game.at(100).solve("a")
     game.at(605).solve("b")
-    expect fields(game.at(620).solve_late("side", 30), "finished elapsed") == "true 605"
+    expect fields(game.at(620).try_solve_late("side", 30), "finished elapsed") == "true 605"
     game.at(630).take_back("b")
     expect game.shows("finished elapsed") == "false 630"
-    expect fields(game.solve_late("b", 50), "elapsed remaining") == "590 10"
+    expect fields(game.try_solve_late("b", 50), "elapsed remaining") == "590 10"
     expect game.shows("solved") == "[a,side,b]"
     expect fields(game.close(), "outcome elapsed") == "escaped 590"
   })
@@ -1268,16 +1283,16 @@ test "a late solve that's refused changes nothing" {
       expect hal.put("{game.path}/solved/a?ago={ago}", "").status() == 400
     }
 
-    expect refusal_in(game.solve_late("b", 5)) == "409 not_available"
-    expect game.solve_late("box", 5).status() == 404
+    expect refusal_in(game.try_solve_late("b", 5)) == "409 not_available"
+    expect game.try_solve_late("box", 5).status() == 404
     for ago in [51, 86_400] {
-      expect refusal_in(game.solve_late("a", ago)) == "409 too_early"
+      expect refusal_in(game.try_solve_late("a", ago)) == "409 too_early"
     }
 
     expect game.shows("solved elapsed") == "[] 50"
 
     game.solve("a")
-    refusal = game.at(70).solve_late("b", 21)
+    refusal = game.at(70).try_solve_late("b", 21)
     expect refusal_in(refusal) == "409 too_early" and refusal.contains("at most 20")
     expect puzzles_in(game.close()) == ["a true 50 0", "b false 20 0", "side false 70 0"]
   })
@@ -1289,7 +1304,7 @@ test "a late solve that's too early is told what's in the way, so the host can p
     game = host_game(hal, "Owls")
     game.at(100).solve("side")
     game.at(610).solve("a")
-    refusals = [25, 700].map(ago => game.at(620).solve_late("b", ago))
+    refusals = [25, 700].map(ago => game.at(620).try_solve_late("b", ago))
     expect refusals.all(refusal => refusal_in(refusal) == "409 too_early")
     expect refusals.map(refusal => refusal.text_at("message")) == [
       "that puzzle waits for a, which was solved at 610, so ago can be at most 10. "
@@ -1298,8 +1313,8 @@ test "a late solve that's too early is told what's in the way, so the host can p
     ]
 
     game.at(630).take_back("a")
-    expect game.solve_late("a", 130).status() == 200
-    expect game.at(640).solve_late("b", 45).status() == 200
+    expect game.try_solve_late("a", 130).status() == 200
+    expect game.at(640).try_solve_late("b", 45).status() == 200
     closed = game.close()
     expect fields(closed, "outcome elapsed") == "escaped 595"
     expect puzzles_in(closed) == ["a true 500 0", "b true 95 0", "side true 100 0"]
@@ -1312,7 +1327,7 @@ test "whatever fails as hosts record late solves at once, each keeps a reading t
     game = host_game(hal, "Owls")
     game.at(100).pause()
     solves = [("a", 60), ("a", 20), ("b", 30)]
-    replies = simulate(() => tasks.map_index(3, i => game.solve_late(solves[i].0, solves[i].1)))
+    replies = simulate(() => tasks.map_index(3, i => game.try_solve_late(solves[i].0, solves[i].1)))
 
     kept = rows(game.close(), "puzzles", "solved seconds")[..2].join(", ")
     expect kept is "false 100, false null" | "true 80, false 20" | "true 40, false 60"
@@ -1354,15 +1369,16 @@ test "a guest or a stranger can't tell that a room, its types or its games exist
 
 test "a host who has left can't get a hint again by repeating its request" {
   with_server(() => {
-    (hal, game) = start_game()
-    repeater = hal.with_header("idempotency-key", "k")
+    (_, hal) = open_parlor()
+    game = host_game(hal, "Owls", "parlor")
+    repeater = Hosted { ..game, host: repeating(hal) }
     for _ in 0..2 {
-      expect repeater.post("{game}/hints/dial", "").text_at("hint") == "Look in the desk."
+      expect repeater.try_hint("dial").text_at("hint") == "Look in the desk."
     }
 
     id = anonymous().post("/login", "name=hal&password=hal+password", :form).text_at("id")
     expect set_role(owner(), id, :guest) == 204
-    refusal = repeater.post("{game}/hints/dial", "")
+    refusal = repeater.try_hint("dial")
     expect refusal.status() == 403 and not refusal.contains("Look in the desk.")
   })
 }
@@ -1386,12 +1402,12 @@ fn set_up_staff(name: Str) -> Customer {
   expect lead.put("/puzzle-types/keyhole", keyhole).status() is 200 | 201
   expect builder.post("/rooms", parlor.replace("parlor", live)).status() == 201
   expect builder.put("/rooms/{live}/ready", "").status() == 200
-  game = "/rooms/{live}/games/{host.post("/rooms/{live}/games", owls).text_at("id")}"
-  expect host.post("{game}/hints/dial", "").status() == 200
-  expect host.put("{game}/solved/dial", "").status() == 200
-  expect host.put("{game}/paused", "").status() == 200
-  expect host.put("{game}/solved/door", "").status() == 200
-  expect host.delete("{game}/solved/door").status() == 200
+  game = host_game(host, "Owls", live, time_limit: none)
+  game.hint("dial")
+  game.solve("dial")
+  game.pause()
+  game.solve("door")
+  game.take_back("door")
   closed = ["Bats", "Cats"].map(team => host_game(host, team, live).close().text_at("id"))
   expect builder.delete("/rooms/{live}/results/{closed[0]}").status() == 204
 
