@@ -13,15 +13,18 @@ fn with_server(scene: fn()) {
   scenarios.run(main, settings: ["OWNER_NAME=olga", "OWNER_PASSWORD=olga password"], scene)
 }
 
-fn enter(path: Str, name: Str) -> TestClient {
-  as_user(name).with_login(anonymous().post(path, "name={name}&password={name}+password", :form))
+// The path is /join or /login. Everyone's password is their name and the word "password".
+fn send_password(path: Str, name: Str) -> Reply {
+  anonymous().post(path, "name={name}&password={name}+password", :form)
 }
+
+fn enter(path: Str, name: Str) -> TestClient { as_user(name).with_login(send_password(path, name)) }
 
 fn owner() -> TestClient { enter("/login", "olga") }
 
 // Someone who joins, and is given this role by the owner.
 fn hire(name: Str, role: Role) -> TestClient {
-  joined = anonymous().post("/join", "name={name}&password={name}+password", :form)
+  joined = send_password("/join", name)
   expect set_role(owner(), joined.text_at("id"), role) == 204
   as_user(name).with_login(joined)
 }
@@ -132,12 +135,7 @@ fn refused_start(name: Str, password: Str) -> Text {
 }
 
 // Each member's name and role, in the order that they joined.
-fn roles_seen(by: TestClient) -> List<Text> {
-  listed = by.get("/members")
-  List.filled_by(listed.int_at("items.size"), i => {
-    "{listed.text_at("items.{i}.name")} {listed.text_at("items.{i}.role")}"
-  })
-}
+fn roles_seen(by: TestClient) -> List<Text> { rows(by.get("/members"), "items", "name role") }
 
 test "a new owner replaces the old one, who becomes a member like any other" {
   with_server(() => {
@@ -281,7 +279,7 @@ test "a room is assembled a piece at a time" {
   with_server(() => {
     bea = hire("bea", :builder)
     expect bea.post("/rooms", parlor).int_at("puzzles") == 2
-    expect bea.post("/rooms", parlor).text_at("error") == "taken"
+    expect refusal_in(bea.post("/rooms", parlor)) == "409 taken"
 
     expect bea.put("/rooms/parlor/pieces/green", card).status() == 201
     expect bea.put("/rooms/parlor/pieces/red", card).status() == 200
@@ -334,7 +332,7 @@ test "rooms don't grow while memory is short, but a repeat still gets its first 
       bea.post("/rooms", `{"name":"attic"}`),
       bea.put("/rooms/parlor/pieces/green", card),
     ] {
-      expect refusal.status() == 507 and refusal.text_at("error") == "no_space"
+      expect refusal_in(refusal) == "507 no_space"
       expect refusal.contains("delete a room")
     }
 
@@ -478,11 +476,11 @@ test "a ready room and its types can't change until it's a draft again" {
     kill()
     start([])
 
-    expect bea.put("/rooms/parlor/pieces/blue", wrong_card).text_at("error") == "room_is_ready"
-    expect bea.delete("/rooms/parlor/pieces/blue").text_at("error") == "room_is_ready"
-    expect bea.delete("/rooms/parlor").text_at("error") == "room_is_ready"
-    expect lea.put("/puzzle-types/padlock", keyhole).text_at("error") == "type_in_use"
-    expect lea.delete("/puzzle-types/padlock").text_at("error") == "type_in_use"
+    expect refusal_in(bea.put("/rooms/parlor/pieces/blue", wrong_card)) == "409 room_is_ready"
+    expect refusal_in(bea.delete("/rooms/parlor/pieces/blue")) == "409 room_is_ready"
+    expect refusal_in(bea.delete("/rooms/parlor")) == "409 room_is_ready"
+    expect refusal_in(lea.put("/puzzle-types/padlock", keyhole)) == "409 type_in_use"
+    expect refusal_in(lea.delete("/puzzle-types/padlock")) == "409 type_in_use"
     described = padlock.replace(`"needs"`, `"description":"A dial","needs"`)
     expect lea.put("/puzzle-types/padlock", described).status() == 200
     expect lea.get("/puzzle-types/padlock").text_at("description") == "A dial"
@@ -565,7 +563,7 @@ test "a host follows a game from its start to its finish, through a crash" {
     expect hal.get("/rooms/parlor/games").text_at("items.0.team") == "Owls"
     expect game.view().json_at("available") == `["dial"]`
     expect game.view().json_at("within_reach") == `["desk","red","blue"]`
-    expect game.try_solve("door").text_at("error") == "not_available"
+    expect refusal_in(game.try_solve("door")) == "409 not_available"
     expect game.try_solve("chest").status() == 404
     expect game.try_solve("dial").json_at("available") == `["door"]`
 
@@ -574,7 +572,7 @@ test "a host follows a game from its start to its finish, through a crash" {
     expect game.view().json_at("finished") == "false"
     expect game.view().json_at("within_reach") == `["desk","red","blue","chest","brass"]`
     expect game.try_solve("door").json_at("finished") == "true"
-    expect game.try_take_back("dial").text_at("error") == "led_to_others"
+    expect refusal_in(game.try_take_back("dial")) == "409 led_to_others"
     expect game.try_take_back("door").json_at("solved") == `["dial"]`
   })
 }
@@ -585,8 +583,7 @@ test "a solved puzzle is listed once, and stays while another waits for it" {
     game = host_game(hal, "Owls", "parlor")
     for puzzle in ["dial", "door", "door"] { game.solve(puzzle) }
 
-    refusal = game.try_take_back("dial")
-    expect refusal.status() == 409 and refusal.text_at("error") == "led_to_others"
+    expect refusal_in(game.try_take_back("dial")) == "409 led_to_others"
     expect game.view().json_at("solved") == `["dial","door"]`
   })
 }
@@ -595,7 +592,7 @@ test "a room is only played while it's ready, and stays ready until its games en
   with_server(() => {
     (bea, hal) = open_parlor()
     game = host_game(hal, "Owls", "parlor")
-    expect bea.delete("/rooms/parlor/ready").text_at("error") == "room_in_play"
+    expect refusal_in(bea.delete("/rooms/parlor/ready")) == "409 room_in_play"
     game.end()
     expect game.view().status() == 404
 
@@ -635,17 +632,17 @@ test "hints fit a team's progress, and come in order" {
     game = host_game(hal, "Owls", "parlor")
     expect game.view_hints().json_at("hints")
       == `[{"puzzle":"dial","given":[],"next":"Look in the desk.","seconds":0,"usual":null}]`
-    expect game.try_hint("door").text_at("error") == "not_available"
+    expect refusal_in(game.try_hint("door")) == "409 not_available"
 
     expect game.try_hint("dial").text_at("hint") == "Look in the desk."
     expect game.try_hint("dial").text_at("hint") == "Red first."
-    expect game.try_hint("dial").text_at("error") == "no_more_hints"
+    expect refusal_in(game.try_hint("dial")) == "409 no_more_hints"
     expect game.view_hints().json_at("hints.0.next") == "null"
 
     game.solve("dial")
     expect game.view_hints().json_at("hints")
       == `[{"puzzle":"door","given":[],"next":"Try the key.","seconds":0,"usual":null}]`
-    expect game.try_hint("dial").text_at("error") == "not_available"
+    expect refusal_in(game.try_hint("dial")) == "409 not_available"
 
     // Another team's progress is its own, and a puzzle that's taken back takes its hints with it.
     other = host_game(hal, "Owls", "parlor")
@@ -1124,7 +1121,7 @@ test "a game stays if there's no space for its result, but a repeat still gets i
     runtime.simulate_memory_shortage(true)
     expect first.close().body == closed.body
     refusal = second.try_close()
-    expect refusal.status() == 507 and refusal.text_at("error") == "no_space"
+    expect refusal_in(refusal) == "507 no_space"
     expect refusal.contains("game's result") and refusal.contains("builder")
     expect second.shows("team") == "Bats" and teams_with_results(hal) == ["Owls"]
 
@@ -1185,7 +1182,7 @@ test "while memory is short, every route that adds data is refused, and all the 
       reply = olga.call(method, path, body)
       expect (route, reply.status()) == (route, status)
       if status == 507 {
-        expect reply.text_at("error") == "no_space" and reply.contains("builder")
+        expect refusal_in(reply) == "507 no_space" and reply.contains("builder")
       }
     }
   })
@@ -1376,7 +1373,7 @@ test "a host who has left can't get a hint again by repeating its request" {
       expect repeater.try_hint("dial").text_at("hint") == "Look in the desk."
     }
 
-    id = anonymous().post("/login", "name=hal&password=hal+password", :form).text_at("id")
+    id = send_password("/login", "hal").text_at("id")
     expect set_role(owner(), id, :guest) == 204
     refusal = repeater.try_hint("dial")
     expect refusal.status() == 403 and not refusal.contains("Look in the desk.")
