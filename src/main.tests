@@ -1,72 +1,24 @@
 // These tests run the real server on a simulated network, disk and clock.
-import json { Json }
+import json
 import runtime
 import tasks
 import server/access_test { Customer }
 import server/request_search
-import server/scenarios { Reply, TestClient, anonymous, as_user, kill, move_clock, start, wait }
+import server/scenarios { Reply, TestClient, anonymous, kill, move_clock, start, wait }
 import server/two_worlds
+import ./scenes/helpers/games {
+  Hosted, host_game, owls, puzzles_in, statistics_seen, teams_with_results,
+}
+import ./scenes/helpers/replies { fields, refusal_in, rows }
+import ./scenes/helpers/rooms {
+  build_parlor, card, card_in_chest, keyhole, open_parlor, open_study, padlock, parlor, study,
+  wrong_card,
+}
+import ./scenes/helpers/staff {
+  enter, hire, owner, repeating, send_password, set_role, with_server,
+}
 
 with scenarios
-
-fn with_server(scene: fn()) {
-  scenarios.run(main, settings: ["OWNER_NAME=olga", "OWNER_PASSWORD=olga password"], scene)
-}
-
-// The path is /join or /login. Everyone's password is their name and the word "password".
-fn send_password(path: Str, name: Str) -> Reply {
-  anonymous().post(path, "name={name}&password={name}+password", :form)
-}
-
-fn enter(path: Str, name: Str) -> TestClient { as_user(name).with_login(send_password(path, name)) }
-
-fn owner() -> TestClient { enter("/login", "olga") }
-
-// Someone who joins, and is given this role by the owner.
-fn hire(name: Str, role: Role) -> TestClient {
-  joined = send_password("/join", name)
-  expect set_role(owner(), joined.text_at("id"), role) == 204
-  as_user(name).with_login(joined)
-}
-
-fn set_role(by: TestClient, id: Str, role: Role) -> Int {
-  by.put("/members/{id}/role", json.object().put("role", role.name).finish()).status()
-}
-
-// This client sends the same idempotency key with every request.
-fn repeating(client: TestClient) -> TestClient { client.with_header("idempotency-key", "k") }
-
-const padlock = `
-  {"needs":{"digits":{"kind":"card","many":true}},"reveals":{"opens":{"kind":"box"}},
-  "answer":{"symbols":"0123456789","min_length":3,"max_length":4,"spelled_by":"digits"}}
-  `
-
-const keyhole = `{"needs":{"key":{"kind":"key"}}}`
-
-// Two cards open a chest, which has the key to the door.
-const parlor = `
-  {"name":"parlor","pieces":{
-    "desk":{"piece":"container","kind":"drawer"},
-    "red":{"piece":"clue","kind":"card","inside":"desk","fragment":"47"},
-    "blue":{"piece":"clue","kind":"card","fragment":"1"},
-    "dial":{"piece":"puzzle","type":"padlock","answer":"471","hints":["Look in the desk.","Red first."],
-      "inputs":{"digits":["red","blue"]},"rewards":{"opens":["chest"]}},
-    "chest":{"piece":"container","kind":"box"},
-    "brass":{"piece":"clue","kind":"key","inside":"chest"},
-    "door":{"piece":"puzzle","type":"keyhole","inputs":{"key":["brass"]},"hints":["Try the key."]}}}
-  `
-
-// Saves the parlor and its types, and returns its builder.
-fn build_parlor() -> TestClient {
-  (lea, bea) = (hire("lea", :lead), hire("bea", :builder))
-  expect lea.put("/puzzle-types/padlock", padlock).status() == 201
-  expect lea.put("/puzzle-types/keyhole", keyhole).status() == 201
-  expect bea.post("/rooms", parlor).status() == 201
-  bea
-}
-
-const wrong_card = `{"piece":"clue","kind":"card","fragment":"2"}`
-const card = `{"piece":"clue","kind":"card"}`
 
 test "a puzzle type is defined, and survives a crash" {
   with_server(() => {
@@ -185,6 +137,7 @@ test "a server with no members doesn't start if it can't add its first owner" {
 }
 
 type Person = olga | hal | pia | quin
+
 type Attempt = usual | in_capitals | with_bad_name | with_bad_password | with_no_password
 
 test "after any two restarts, the server only runs if OWNER_NAME is empty or the sole owner" {
@@ -357,8 +310,6 @@ test "a piece that makes no sense is refused" {
     }
   })
 }
-
-const card_in_chest = `{"piece":"clue","kind":"card","inside":"chest","fragment":"1"}`
 
 test "a room's check reports a circular lock with its loop" {
   with_server(() => {
@@ -547,15 +498,6 @@ test "builders who work on one room at once keep each other's pieces, whatever f
   })
 }
 
-const owls = `{"team":"Owls"}`
-
-// Makes the parlor ready, and returns its builder and a host.
-fn open_parlor() -> (TestClient, TestClient) {
-  bea = build_parlor()
-  expect bea.put("/rooms/parlor/ready", "").status() == 200
-  (bea, hire("hal", :host))
-}
-
 test "a host follows a game from its start to its finish, through a crash" {
   with_server(() => {
     (_, hal) = open_parlor()
@@ -665,94 +607,6 @@ test "whatever fails, hosts who give hints at once and retry don't skip or repea
   })
 }
 
-// `a` opens the box that has `b` in it, and `side` waits for nothing.
-const study = `
-  {"name":"study","pieces":{
-    "box":{"piece":"container","kind":"box"},
-    "a":{"piece":"puzzle","type":"opener","rewards":{"opens":["box"]},"hints":["a1","a2"]},
-    "b":{"piece":"puzzle","type":"plain","inside":"box","hints":["b1","b2"]},
-    "side":{"piece":"puzzle","type":"plain","hints":["s1","s2"]}}}
-  `
-
-// Makes the study ready, and returns its builder and a host.
-fn open_study() -> (TestClient, TestClient) {
-  (olga, bea) = (owner(), hire("bea", :builder))
-  expect olga.put("/puzzle-types/opener", `{"reveals":{"opens":{"kind":"box"}}}`).status() == 201
-  expect olga.put("/puzzle-types/plain", `{}`).status() == 201
-  expect bea.post("/rooms", study).status() == 201
-  expect bea.put("/rooms/study/ready", "").status() == 200
-  (bea, hire("hal", :host))
-}
-
-// A game as its host sees it. `began` is in the scene's milliseconds, which are never set back.
-data Hosted { host: TestClient, id: Text, path: Text, began: Int }
-
-data NewGame is Json { team: Text, time_limit: Int? }
-
-fn host_game(host: TestClient, team: Str, room: Str = "study", time_limit: Int? = 600) -> Hosted {
-  id = host.post("/rooms/{room}/games", json.encode(NewGame { team, time_limit })).text_at("id")
-  Hosted { host, id, path: "/rooms/{room}/games/{id}", began: scenarios.now() }
-}
-
-// Waits until this many real seconds after the game was started.
-fn Hosted.at(self, seconds: Int) -> Hosted {
-  wait(Duration.from_ms(@began + seconds * 1_000 - scenarios.now()))
-  self
-}
-
-// Kills the server at `from`, moves the machine's clock by `step`, and starts the server at `to`.
-fn Hosted.outage(self, from: Int, to: Int, step: Duration = 0s) {
-  _ = @at(from)
-  kill()
-  move_clock(step)
-  _ = @at(to)
-  start([])
-}
-
-fn Hosted.send(self, method: Str, rest: Str) -> Reply { @host.call(method, "{@path}/{rest}", "") }
-
-// These return the reply, which may be a refusal.
-fn Hosted.try_solve(self, puzzle: Str) -> Reply { @send("PUT", "solved/{puzzle}") }
-fn Hosted.try_take_back(self, puzzle: Str) -> Reply { @send("DELETE", "solved/{puzzle}") }
-fn Hosted.try_hint(self, puzzle: Str) -> Reply { @send("POST", "hints/{puzzle}") }
-fn Hosted.try_pause(self) -> Reply { @send("PUT", "paused") }
-fn Hosted.try_resume(self) -> Reply { @send("DELETE", "paused") }
-fn Hosted.try_close(self) -> Reply { @send("POST", "close") }
-
-fn Hosted.try_solve_late(self, puzzle: Str, ago: Int) -> Reply {
-  @send("PUT", "solved/{puzzle}?ago={ago}")
-}
-
-// These have to succeed.
-fn Hosted.solve(self, puzzle: Str) { expect @try_solve(puzzle).status() == 200 }
-fn Hosted.take_back(self, puzzle: Str) { expect @try_take_back(puzzle).status() == 200 }
-fn Hosted.hint(self, puzzle: Str) { expect @try_hint(puzzle).status() == 200 }
-fn Hosted.pause(self) { expect @try_pause().status() == 200 }
-fn Hosted.resume(self) { expect @try_resume().status() == 200 }
-fn Hosted.end(self) { expect @host.delete(@path).status() == 204 }
-
-fn Hosted.close(self) -> Reply {
-  closed = @try_close()
-  expect closed.status() == 201
-  closed
-}
-
-// These only look.
-fn Hosted.view(self) -> Reply { @host.get(@path) }
-fn Hosted.view_hints(self) -> Reply { @host.get("{@path}/hints") }
-fn Hosted.shows(self, names: Str) -> Text { fields(@view(), names) }
-fn Hosted.offers(self) -> List<Text> { rows(@view_hints(), "hints", "puzzle seconds usual") }
-
-// The values of these fields. Both the names and the values have spaces between them.
-fn fields(reply: Reply, names: Str, prefix: Str = "") -> Text {
-  names.words().map(name => reply.json_at("{prefix}{name}").replace(`"`, "")).join(" ")
-}
-
-// Those fields of each item of a list.
-fn rows(reply: Reply, list: Str, names: Str) -> List<Text> {
-  List.filled_by(reply.int_at("{list}.size"), i => fields(reply, names, "{list}.{i}."))
-}
-
 test "a game has an hour unless it's given a time limit" {
   with_server(() => {
     (_, hal) = open_study()
@@ -812,14 +666,6 @@ test "an offer is overdue by how far it's past what's usual in this edition" {
     expect bea.put("/rooms/study/ready", "").status() == 200
     expect host_game(hal, "Hares").offers() == ["a 0 null"]
   })
-}
-
-fn puzzles_in(closed: Reply) -> List<Text> {
-  rows(closed, "puzzles", "puzzle solved seconds hints")
-}
-
-fn teams_with_results(host: TestClient) -> List<Text> {
-  rows(host.get("/rooms/study/results"), "items", "team")
 }
 
 // Returns their result.
@@ -909,13 +755,6 @@ test "results are kept through a restart and a new edition, until they or their 
     expect bea.post("/rooms", study).int_at("edition") == 0
     expect teams_with_results(hal) == []
   })
-}
-
-// The totals, and then a line for each puzzle.
-fn statistics_seen(host: TestClient, query: Str = "") -> List<Text> {
-  seen = host.get("/rooms/study/stats{query}")
-  [fields(seen, "edition games escaped")]
-    + rows(seen, "puzzles", "puzzle reached solved hints usual")
 }
 
 test "statistics cover the results that are kept for one edition of one room" {
@@ -1205,8 +1044,6 @@ test "whatever fails as hosts close a game at once, it has one result or is stil
     }
   })
 }
-
-fn refusal_in(reply: Reply) -> Text { "{reply.status()} {reply.text_at("error")}" }
 
 test "offers, the result and the statistics go by when a late solve happened" {
   with_server(() => {
