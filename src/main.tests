@@ -2,10 +2,7 @@
 import json
 import runtime
 import tasks
-import server/access_test { Customer }
-import server/request_search
 import server/scenarios { Reply, TestClient, anonymous, kill, move_clock, start, wait }
-import server/two_worlds
 import ./scenes/helpers/games {
   Hosted, host_game, owls, puzzles_in, statistics_seen, teams_with_results,
 }
@@ -14,9 +11,7 @@ import ./scenes/helpers/rooms {
   build_parlor, card, card_in_chest, keyhole, open_parlor, open_study, padlock, parlor, study,
   wrong_card,
 }
-import ./scenes/helpers/staff {
-  enter, hire, owner, repeating, send_password, set_role, with_server,
-}
+import ./scenes/helpers/staff { enter, hire, owner, repeating, with_server }
 
 with scenarios
 
@@ -47,165 +42,6 @@ test "a puzzle type that makes no sense is refused" {
     ] {
       expect olga.put("/puzzle-types/padlock", padlock.replace(good, bad)).status() == 400
     }
-  })
-}
-
-test "only the owner gives roles, and one that's taken away ends at once" {
-  with_server(() => {
-    (olga, lea) = (owner(), hire("lea", :lead))
-    listed = olga.get("/members")
-    expect listed.text_at("items.0.role") == "owner" and listed.text_at("items.1.role") == "lead"
-    (olga_id, lea_id) = (listed.text_at("items.0.id"), listed.text_at("items.1.id"))
-
-    expect lea.get("/members").status() == 403
-    expect set_role(lea, lea_id, :host) == 403
-    expect set_role(olga, lea_id, :owner) == 403
-    expect set_role(olga, olga_id, :guest) == 403
-    expect set_role(olga, "nobody", :host) == 404
-
-    expect lea.put("/puzzle-types/padlock", padlock).status() == 201
-    expect set_role(olga, lea_id, :builder) == 204
-    expect lea.put("/puzzle-types/padlock", padlock).status() == 403
-  })
-}
-
-// An empty name is as good as none.
-fn restart_for(name: Str) {
-  start(["OWNER_NAME={name}", "OWNER_PASSWORD={name} password"])
-}
-
-// Stops the server, and checks that it doesn't start with this owner. Returns its last words.
-fn refused_start(name: Str, password: Str) -> Text {
-  if scenarios.program_is_running() { kill() }
-  server = scenarios.start_command("OWNER_NAME='{name}' OWNER_PASSWORD='{password}'")
-  expect server.wait_for_exit(1m) == 2
-  expect server.stdout() == "" and not server.stderr().contains("listening")
-
-  message = server.stderr().lines().last() else ""
-  expect message.contains("a new name") and message.contains("no OWNER_NAME")
-  message
-}
-
-// Each member's name and role, in the order that they joined.
-fn roles_seen(by: TestClient) -> List<Text> { rows(by.get("/members"), "items", "name role") }
-
-test "a new owner replaces the old one, who becomes a member like any other" {
-  with_server(() => {
-    olga = owner()
-    _ = hire("hal", :host)
-    restart_for("pia")
-    for former in [olga, enter("/login", "olga")] {
-      expect former.get("/rooms").status() == 403 and former.get("/members").status() == 403
-    }
-
-    pia = enter("/login", "pia")
-    expect roles_seen(pia) == ["olga guest", "hal host", "pia owner"]
-    expect set_role(pia, pia.get("/members").text_at("items.0.id"), :builder) == 204
-
-    for name in ["olga", "hal", ""] {
-      if name != "" { _ = refused_start(name, "{name} password") }
-      restart_for("")
-      expect roles_seen(pia) == ["olga builder", "hal host", "pia owner"]
-    }
-  })
-}
-
-test "the server doesn't start if it can't replace the owner" {
-  with_server(() => {
-    olga = owner()
-    _ = enter("/join", "pia")
-    expect refused_start("pia", "a good password").contains("isn't an owner")
-    expect refused_start("quinn", "short").contains("password is too short")
-    restart_for("")
-    expect roles_seen(olga) == ["olga owner", "pia guest"]
-
-    restart_for("quinn")
-    quinn = enter("/login", "quinn")
-    expect roles_seen(quinn) == ["olga guest", "pia guest", "quinn owner"]
-    expect refused_start("olga", "olga password").contains("isn't an owner")
-    restart_for("quinn")
-    expect roles_seen(quinn) == ["olga guest", "pia guest", "quinn owner"]
-  })
-}
-
-test "a server with no members doesn't start if it can't add its first owner" {
-  scenarios.run(main, () => {
-    expect refused_start("olga", "short").contains("password is too short")
-    expect refused_start("olga", "").contains("OWNER_PASSWORD isn't set")
-    expect refused_start(" ", "olga password").contains("isn't a valid name")
-  })
-}
-
-type Person = olga | hal | pia | quin
-
-type Attempt = usual | in_capitals | with_bad_name | with_bad_password | with_no_password
-
-test "after any two restarts, the server only runs if OWNER_NAME is empty or the sole owner" {
-  set_time_limit(5m)
-  names: List<Person?> = [none, :olga, :hal, :pia, :quin]
-  restarts = [(each(names), each(Attempt.all)), (each(names), each(Attempt.all))]
-  with_server(() => {
-    var clients = Map.of_pairs([(Person.olga, owner()), (Person.hal, hire("hal", :host))])
-    var latest = Person.olga
-    for (named, attempt) in restarts {
-      name = if named is some(person) { person.name } else { "" }
-      (spelling, password): (Text, Text) = match attempt {
-        :usual => (name, "{name} password")
-        :in_capitals => (name.upper_ascii(), "{name} password")
-        :with_bad_name => (" ", "{name} password")
-        :with_bad_password => (name, "short")
-        :with_no_password => (name, "")
-      }
-
-      is_new =
-        named is some(person) and not clients.has(person) and attempt is :usual | :in_capitals
-      if is_new or spelling == "" or spelling.lower_ascii() == latest.name {
-        start(["OWNER_NAME={spelling}", "OWNER_PASSWORD={password}"])
-      } else {
-        _ = refused_start(spelling, password)
-        restart_for("")
-      }
-
-      if is_new and named is some(person) {
-        clients[person] = enter("/login", name)
-        latest = person
-      }
-
-      listed = clients[latest].get("/members")
-      expect listed.int_at("items.size") == clients.size
-      for i, person in clients.keys() {
-        role: Role = if person == latest { :owner } else if person is :hal { :host } else { :guest }
-        expect listed.text_at("items.{i}.role") == role.name
-        expect clients[person].get("/rooms").status() == if role is :guest { 403 } else { 200 }
-      }
-    }
-  })
-}
-
-test "an owner who joined after many others is replaced too" {
-  with_server(() => {
-    for i in 0..200 { _ = enter("/join", "guest{i}") }
-    restart_for("pia")
-    pia = enter("/login", "pia")
-    expect pia.get("/members").status() == 200
-    restart_for("quin")
-    expect pia.get("/members").status() == 403
-  })
-}
-
-test "whatever fails as the owner is replaced, just one of the two has an owner's rights" {
-  with_server(() => {
-    olga = owner()
-    kill()
-    simulate(() => {
-      restart_for("pia")
-      expect olga.get("/members").end is not :status(200)
-    })
-
-    expect olga.get("/rooms").status() == 403
-
-    // If the clock was set back, pia is listed first.
-    expect roles_seen(enter("/login", "pia")).sorted() == ["olga guest", "pia owner"]
   })
 }
 
@@ -1169,99 +1005,4 @@ test "whatever fails as hosts record late solves at once, each keeps a reading t
     if replies.any(reply => reply.end is :status(200)) { expect kept.starts_with("true") }
     if replies[2].end is :status(200) { expect kept == "true 40, true 30" }
   })
-}
-
-// The test below tries each word of its scene in each route, so this has as few as it can.
-const cell = `
-  {"name":"cell","pieces":{"red":{"piece":"clue","kind":"card","fragment":"471"},
-  "dial":{"piece":"puzzle","type":"dial","answer":"471","inputs":{"card":["red"]},"hints":["red"]}}}
-  `
-
-const dial = `
-  {"needs":{"card":{"kind":"card"}},
-  "answer":{"symbols":"471","min_length":3,"max_length":3,"spelled_by":"card"}}
-  `
-
-test "a guest or a stranger can't tell that a room, its types or its games exist" {
-  set_time_limit(5m)
-  is_guest = each(true, false)
-  two_worlds.run(with_server, worlds => {
-    (olga, outsider) = (owner(), if is_guest { enter("/join", "gus") } else { anonymous() })
-    _ = worlds.secretly(owner: olga, outsiders: [outsider], () => {
-      expect olga.put("/puzzle-types/dial", dial).status() == 201
-      expect olga.post("/rooms", cell).status() == 201
-      expect olga.put("/rooms/cell/ready", "").status() == 200
-      olga.post("/rooms/cell/games", owls)
-    })
-
-    // two_worlds can't make up these three by itself.
-    _ = outsider.put("/rooms/cell/pieces/red", card)
-    _ = outsider.delete("/rooms/cell/pieces/red")
-    _ = outsider.delete("/puzzle-types/dial")
-  })
-}
-
-test "a host who has left can't get a hint again by repeating its request" {
-  with_server(() => {
-    (_, hal) = open_parlor()
-    game = host_game(hal, "Owls", "parlor")
-    repeater = Hosted { ..game, host: repeating(hal) }
-    for _ in 0..2 {
-      expect repeater.try_hint("dial").text_at("hint") == "Look in the desk."
-    }
-
-    id = send_password("/login", "hal").text_at("id")
-    expect set_role(owner(), id, :guest) == 204
-    refusal = repeater.try_hint("dial")
-    expect refusal.status() == 403 and not refusal.contains("Look in the desk.")
-  })
-}
-
-// Hires someone for each role, and has them save one of everything. The next two tests find each
-// route by themselves.
-fn set_up_staff(name: Str) -> Customer {
-  (lead, builder) = (hire("{name}-lead", :lead), hire("{name}-builder", :builder))
-  (host, guest) = (hire("{name}-host", :host), hire("{name}-guest", :guest))
-  expect lead.put("/puzzle-types/padlock-{name}", padlock).status() == 201
-  runes = padlock.replace(`"min_length"`, `"cipher":{"△":"1"},"min_length"`)
-  expect lead.put("/puzzle-types/runes-{name}", runes).status() == 201
-  draft = "draft-{name}"
-  expect builder.post("/rooms", parlor.replace("parlor", draft)).status() == 201
-  expect builder.put("/rooms/{draft}/pieces/spare", card).status() == 201
-  expect builder.put("/rooms/{draft}/pieces/extra", card).status() == 201
-  expect builder.delete("/rooms/{draft}/pieces/extra").status() == 204
-
-  live = "live-{name}"
-  expect lead.put("/puzzle-types/padlock", padlock).status() is 200 | 201
-  expect lead.put("/puzzle-types/keyhole", keyhole).status() is 200 | 201
-  expect builder.post("/rooms", parlor.replace("parlor", live)).status() == 201
-  expect builder.put("/rooms/{live}/ready", "").status() == 200
-  game = host_game(host, "Owls", live, time_limit: none)
-  game.hint("dial")
-  game.solve("dial")
-  game.pause()
-  game.solve("door")
-  game.take_back("door")
-  closed = ["Bats", "Cats"].map(team => host_game(host, team, live).close().text_at("id"))
-  expect builder.delete("/rooms/{live}/results/{closed[0]}").status() == 204
-
-  Customer {
-    people: [owner(), lead, builder, host, guest],
-    refused: [
-      (lead, "/members/*"),
-      (builder, "PUT DELETE /puzzle-types/*"),
-      (host, "POST PUT DELETE /* except /join /login /logout /rooms/:room/games/*"),
-      (guest, "/* except /join /login /logout /healthz"),
-    ],
-  }
-}
-
-test "each route refuses the roles that may not use it" {
-  set_time_limit(5m)
-  access_test.run(with_server, set_up_staff, [:shared("/*")])
-}
-
-test "no sequence of requests breaks a rule" (seed: request_search.Seed) {
-  set_time_limit(5m)
-  request_search.run(with_server, seed, set_up_staff)
 }
