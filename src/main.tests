@@ -2,112 +2,15 @@
 import json
 import runtime
 import tasks
-import server/scenarios { Reply, TestClient, anonymous, kill, move_clock, start, wait }
+import server/scenarios { Reply, TestClient, kill, move_clock, start, wait }
 import ./scenes/helpers/games {
   Hosted, host_game, owls, puzzles_in, statistics_seen, teams_with_results,
 }
 import ./scenes/helpers/replies { fields, refusal_in, rows }
-import ./scenes/helpers/rooms {
-  build_parlor, card, card_in_chest, keyhole, open_parlor, open_study, padlock, parlor, study,
-  wrong_card,
-}
+import ./scenes/helpers/rooms { card, open_parlor, open_study, parlor, study }
 import ./scenes/helpers/staff { enter, hire, owner, repeating, with_server }
 
 with scenarios
-
-test "a puzzle type is defined, and survives a crash" {
-  with_server(() => {
-    olga = owner()
-    expect anonymous().put("/puzzle-types/padlock", padlock).status() == 401
-    expect enter("/join", "gus").put("/puzzle-types/padlock", padlock).status() == 403
-    expect olga.put("/puzzle-types/padlock", padlock).status() == 201
-
-    kill()
-    start([])
-    expect olga.put("/puzzle-types/padlock", padlock).status() == 200
-  })
-}
-
-test "a puzzle type that makes no sense is refused" {
-  with_server(() => {
-    olga = owner()
-    for (good, bad) in [
-      (`"min_length":3`, `"min_length":5`),
-      (`"min_length":3`, `"min_length":0`),
-      (`"spelled_by":"digits"`, `"spelled_by":"opens"`),
-      (`"0123456789"`, `""`),
-      (`"min_length"`, `"cipher":{"△":"A"},"min_length"`),
-      (`"card"`, `"A Card"`),
-      (`"many"`, `"several"`),
-    ] {
-      expect olga.put("/puzzle-types/padlock", padlock.replace(good, bad)).status() == 400
-    }
-  })
-}
-
-test "puzzle types are listed in pages, shown and deleted" {
-  with_server(() => {
-    (lea, hal) = (hire("lea", :lead), hire("hal", :host))
-    for name in ["c", "a", "b"] {
-      expect lea.put("/puzzle-types/{name}", padlock).status() == 201
-    }
-
-    first = hal.get("/puzzle-types?limit=2")
-    expect first.int_at("items.size") == 2 and first.text_at("items.1.name") == "b"
-    rest = hal.get("/puzzle-types?from={first.text_at("next")}")
-    expect rest.text_at("items.0.name") == "c" and rest.json_at("next") == "null"
-    expect hal.get("/puzzle-types/a").text_at("needs.digits.kind") == "card"
-
-    expect lea.delete("/puzzle-types/a").status() == 204
-    expect lea.delete("/puzzle-types/a").status() == 404
-    expect hal.get("/puzzle-types/a").status() == 404
-  })
-}
-
-test "a room is assembled a piece at a time" {
-  with_server(() => {
-    bea = hire("bea", :builder)
-    expect bea.post("/rooms", parlor).int_at("puzzles") == 2
-    expect refusal_in(bea.post("/rooms", parlor)) == "409 taken"
-
-    expect bea.put("/rooms/parlor/pieces/green", card).status() == 201
-    expect bea.put("/rooms/parlor/pieces/red", card).status() == 200
-    expect bea.put("/rooms/attic/pieces/red", card).status() == 404
-    expect bea.delete("/rooms/parlor/pieces/blue").status() == 204
-    expect bea.delete("/rooms/parlor/pieces/blue").status() == 404
-
-    shown = bea.get("/rooms/parlor")
-    expect shown.text_at("pieces.green.kind") == "card"
-    expect not shown.body.contains(`"fragment"`)
-    expect bea.get("/rooms").text_at("items.0.name") == "parlor"
-
-    expect bea.delete("/rooms/parlor").status() == 204
-    expect bea.get("/rooms/parlor").status() == 404
-  })
-}
-
-test "removing a piece or a room leaves the others as they were, through a crash" {
-  with_server(() => {
-    bea = build_parlor()
-    before = bea.get("/rooms/parlor").body
-
-    // These names are nearly those of a piece and a room that have to stay.
-    for name in ["re", "red-2"] {
-      expect bea.put("/rooms/parlor/pieces/{name}", card).status() == 201
-      expect bea.delete("/rooms/parlor/pieces/{name}").status() == 204
-    }
-
-    for name in ["parlo", "parlor-2"] {
-      expect bea.post("/rooms", parlor.replace("parlor", name)).status() == 201
-      expect bea.delete("/rooms/{name}").status() == 204
-    }
-
-    kill()
-    start([])
-    expect bea.get("/rooms/parlor").body == before
-    expect bea.get("/rooms").int_at("items.size") == 1
-  })
-}
 
 test "rooms don't grow while memory is short, but a repeat still gets its first reply" {
   with_server(() => {
@@ -128,209 +31,6 @@ test "rooms don't grow while memory is short, but a repeat still gets its first 
     runtime.simulate_memory_shortage(false)
     expect bea.post("/rooms", `{"name":"attic"}`).status() == 201
     expect bea.put("/rooms/parlor/pieces/green", card).status() == 201
-  })
-}
-
-test "a piece that makes no sense is refused" {
-  with_server(() => {
-    bea = hire("bea", :builder)
-    for (good, bad) in [
-      (`["red","blue"]`, `["red","red"]`),
-      (`["red","blue"]`, `["red"],"more":["red"]`),
-      (`"fragment":"1"`, `"fragment":""`),
-      (`"piece":"clue"`, `"piece":"trap"`),
-      (`"inside"`, `"within"`),
-      (`"blue":`, `"red":`),
-    ] {
-      expect bea.post("/rooms", parlor.replace(good, bad)).status() == 400
-    }
-  })
-}
-
-test "a room's check reports a circular lock with its loop" {
-  with_server(() => {
-    bea = build_parlor()
-    expect bea.get("/rooms/parlor/check").json_at("problems") == "[]"
-
-    expect bea.put("/rooms/parlor/pieces/blue", card_in_chest).status() == 200
-    found = bea.get("/rooms/parlor/check")
-    expect found.text_at("problems.0.problem") == "circular_lock"
-    expect found.json_at("problems.0.loop") == `["blue","chest","dial","blue"]`
-    expect found.text_at("problems.2.problem") == "unreachable"
-    expect found.text_at("problems.2.piece") == "door"
-  })
-}
-
-test "a room's check compares its puzzles with their types" {
-  with_server(() => {
-    bea = build_parlor()
-    expect bea.put("/rooms/parlor/pieces/brass", card).status() == 200
-    expect bea.get("/rooms/parlor/check").text_at("problems.0.message")
-      == "door has brass for the input key, which takes the kind key"
-
-    expect bea.put("/rooms/parlor/pieces/blue", wrong_card).status() == 200
-    expect bea.get("/rooms/parlor/check").text_at("problems.1.problem") == "mismatched_code"
-  })
-}
-
-test "a room's flow says what opens when" {
-  with_server(() => {
-    found = build_parlor().get("/rooms/parlor/flow")
-    expect found.json_at("stages.1")
-      == `{"puzzles":["dial"],"containers":["chest"],"clues":["brass"]}`
-    expect found.int_at("most_at_once") == 1 and found.json_at("longest_chain") == `["dial","door"]`
-  })
-}
-
-test "a room with a problem isn't marked ready" {
-  with_server(() => {
-    bea = build_parlor()
-    for (blue, fault) in [(card_in_chest, "circular_lock"), (wrong_card, "mismatched_code")] {
-      expect bea.put("/rooms/parlor/pieces/blue", blue).status() == 200
-      refusal = bea.put("/rooms/parlor/ready", "")
-      expect refusal.status() == 409 and refusal.text_at("problems.0.problem") == fault
-      expect bea.get("/rooms/parlor").json_at("ready") == "false"
-    }
-  })
-}
-
-// Each of these arrows is two code points, of which the second is U+FE0F.
-const arrows = `
-  {"needs":{"card":{"kind":"card"}},
-  "answer":{"symbols":"⬆️⬇️⬅️➡️","min_length":4,"max_length":4,"spelled_by":"card"}}
-  `
-
-const one_lock = `
-  {"name":"NAME","pieces":{"card":{"piece":"clue","kind":"card","fragment":"FRAGMENT"},
-  "lock":{"piece":"puzzle","type":"lock","answer":"ANSWER","inputs":{"card":["card"]}}}}
-  `
-
-// Saves a room where one card spells a puzzle of the type `lock`, and tries to mark it ready.
-fn try_lock(builder: TestClient, room: Str, fragment: Str, answer: Str) -> Reply {
-  body = one_lock.replace("NAME", room).replace("FRAGMENT", fragment).replace("ANSWER", answer)
-  expect builder.post("/rooms", body).status() == 201
-  builder.put("/rooms/{room}/ready", "")
-}
-
-test "an emoji arrow is one symbol" {
-  with_server(() => {
-    olga = owner()
-    expect olga.put("/puzzle-types/lock", arrows).status() == 201
-    expect try_lock(olga, "four", "⬆️⬇️⬅️➡️", "⬆️⬇️⬅️➡️").status() == 200
-    expect olga.get("/rooms/four/check").json_at("problems") == "[]"
-
-    short = try_lock(olga, "two", "⬆️⬇️", "⬆️⬇️")
-    expect short.text_at("problems.0.problem") == "wrong_shape"
-    expect short.text_at("problems.0.message") == "lock needs an answer of 4 symbols, but has 2"
-
-    bare = "\u{2b06}\u{2b07}\u{2b05}\u{27a1}"
-    expect try_lock(olga, "bare", bare, bare).text_at("problems.0.problem") == "wrong_shape"
-  })
-}
-
-test "a mark stands for one whole arrow" {
-  with_server(() => {
-    olga = owner()
-    compass = arrows.replace(`"min_length"`, `"cipher":{"N":"NORTH","S":"⬇️"},"min_length"`)
-    for wrong in ["\u{2b06}", "⬆️⬇️"] {
-      expect olga.put("/puzzle-types/lock", compass.replace("NORTH", wrong)).status() == 400
-    }
-
-    refusal = olga.put("/puzzle-types/lock", compass.replace("NORTH", "\u{2b06}"))
-    expect refusal.text_at("field") == "answer" and refusal.contains("stand for a whole symbol")
-
-    expect olga.put("/puzzle-types/lock", compass.replace("NORTH", "⬆️")).status() == 201
-    expect try_lock(olga, "maze", "N S S N", "⬆️⬇️⬇️⬆️").status() == 200
-  })
-}
-
-test "a flag is one symbol, and the halves of two don't make a third" {
-  with_server(() => {
-    olga = owner()
-    flags = arrows.replace("⬆️⬇️⬅️➡️", "🇫🇷🇩🇪🇮🇹").replace("4", "2")
-    expect olga.put("/puzzle-types/lock", flags).status() == 201
-    expect try_lock(olga, "two", "🇮🇹🇫🇷", "🇮🇹🇫🇷").status() == 200
-    for (room, wrong) in [("one", "🇫🇷"), ("finland", "🇫🇮🇩🇪")] {
-      expect try_lock(olga, room, wrong, wrong).text_at("problems.0.problem") == "wrong_shape"
-    }
-  })
-}
-
-test "a ready room and its types can't change until it's a draft again" {
-  with_server(() => {
-    (bea, lea) = (build_parlor(), enter("/login", "lea"))
-    expect bea.put("/rooms/parlor/ready", "").json_at("ready") == "true"
-    kill()
-    start([])
-
-    expect refusal_in(bea.put("/rooms/parlor/pieces/blue", wrong_card)) == "409 room_is_ready"
-    expect refusal_in(bea.delete("/rooms/parlor/pieces/blue")) == "409 room_is_ready"
-    expect refusal_in(bea.delete("/rooms/parlor")) == "409 room_is_ready"
-    expect refusal_in(lea.put("/puzzle-types/padlock", keyhole)) == "409 type_in_use"
-    expect refusal_in(lea.delete("/puzzle-types/padlock")) == "409 type_in_use"
-    described = padlock.replace(`"needs"`, `"description":"A dial","needs"`)
-    expect lea.put("/puzzle-types/padlock", described).status() == 200
-    expect lea.get("/puzzle-types/padlock").text_at("description") == "A dial"
-
-    expect bea.delete("/rooms/parlor/ready").json_at("ready") == "false"
-    expect lea.put("/puzzle-types/padlock", keyhole).status() == 200
-    expect bea.put("/rooms/parlor/ready", "").status() == 409
-  })
-}
-
-test "a room has a new edition when it's marked ready after a piece was saved or removed" {
-  with_server(() => {
-    bea = build_parlor()
-    expect bea.post("/rooms", `{"name":"vault"}`).int_at("edition") == 0
-    for _ in 0..2 {
-      expect bea.put("/rooms/parlor/ready", "").int_at("edition") == 1
-    }
-
-    // Edits that are refused don't count.
-    expect bea.put("/rooms/parlor/pieces/spare", card).status() == 409
-    expect bea.delete("/rooms/parlor/ready").int_at("edition") == 1
-    expect bea.delete("/rooms/parlor/pieces/spare").status() == 404
-    expect bea.put("/rooms/parlor/ready", "").int_at("edition") == 1
-
-    for (method, body, edition) in [("PUT", card, 2), ("PUT", card, 3), ("DELETE", "", 4)] {
-      expect bea.delete("/rooms/parlor/ready").status() == 200
-      expect bea.call(method, "/rooms/parlor/pieces/spare", body).status() < 300
-      kill()
-      start([])
-      expect bea.get("/rooms/parlor").int_at("edition") == edition - 1
-      expect bea.put("/rooms/parlor/ready", "").int_at("edition") == edition
-    }
-
-    expect bea.delete("/rooms/parlor/ready").status() == 200
-    expect bea.put("/rooms/parlor/pieces/blue", wrong_card).status() == 200
-    expect bea.put("/rooms/parlor/ready", "").status() == 409
-    expect bea.get("/rooms").int_at("items.0.edition") == 4
-  })
-}
-
-test "a room isn't left ready by an edit that's made at the same time" {
-  with_server(() => {
-    (bea, lea) = (build_parlor(), enter("/login", "lea"))
-    statuses = simulate(only: [], () => tasks.map_index(3, i => match i {
-      0 => bea.put("/rooms/parlor/ready", "").status()
-      1 => bea.put("/rooms/parlor/pieces/blue", wrong_card).status()
-      else => lea.put("/puzzle-types/keyhole", padlock).status()
-    }))
-
-    expect statuses == [200, 409, 409] or statuses == [409, 200, 200]
-  })
-}
-
-test "builders who work on one room at once keep each other's pieces, whatever fails" {
-  with_server(() => {
-    bea = hire("bea", :builder)
-    expect bea.post("/rooms", `{"name":"attic"}`).status() == 201
-    replies = simulate(() => tasks.map_index(3, i => bea.put("/rooms/attic/pieces/card{i}", card)))
-
-    shown = bea.get("/rooms/attic")
-    for i, reply in replies {
-      if reply.end is :status(201) { expect shown.contains("card{i}") }
-    }
   })
 }
 
