@@ -1,8 +1,10 @@
 // Assembling a draft, and looking at its check and its flow.
+import json
 import tasks
-import server/scenarios { kill, start }
-import ./helpers/replies { refusal_in }
-import ./helpers/rooms { build_parlor, card, card_in_chest, parlor, wrong_card }
+import server/scenarios { TestClient, kill, start }
+import ./helpers/games { host_game }
+import ./helpers/replies { refusal_in, rows }
+import ./helpers/rooms { build_parlor, build_study, card, card_in_chest, parlor, wrong_card }
 import ./helpers/staff { hire, with_server }
 
 with scenarios
@@ -26,6 +28,29 @@ test "a room is assembled a piece at a time" {
 
     expect bea.delete("/rooms/parlor").status() == 204
     expect bea.get("/rooms/parlor").status() == 404
+  })
+}
+
+fn pieces_seen(by: TestClient) -> List<Text> {
+  shown = json.parse(by.get("/rooms/study").body)
+  shown.at("pieces").entries().map(piece => piece.name)
+}
+
+test "a piece that's saved again keeps its place, unless it was removed first" {
+  with_server(() => {
+    bea = build_study()
+    piece = bea.get("/rooms/study").json_at("pieces.a")
+    expect bea.put("/rooms/study/pieces/a", piece).status() == 200
+    expect pieces_seen(bea) == ["box", "a", "b", "side"]
+
+    expect bea.delete("/rooms/study/pieces/a").status() == 204
+    expect bea.put("/rooms/study/pieces/a", piece).status() == 201
+    expect pieces_seen(bea) == ["box", "b", "side", "a"]
+
+    expect bea.put("/rooms/study/ready", "").status() == 200
+    game = host_game(bea, "Owls")
+    expect game.shows("available") == "[side,a]"
+    expect rows(game.close(), "puzzles", "puzzle") == ["b", "side", "a"]
   })
 }
 

@@ -1,9 +1,10 @@
 // Starting a game, recording its puzzles and ending it.
+import json
 import tasks
 import server/scenarios { kill, start }
 import ./helpers/games { host_game, owls }
-import ./helpers/replies { refusal_in }
-import ./helpers/rooms { open_parlor, parlor }
+import ./helpers/replies { refusal_in, rows }
+import ./helpers/rooms { open_parlor, open_study, parlor }
 import ./helpers/staff { with_server }
 
 with scenarios
@@ -75,5 +76,43 @@ test "a game belongs to its own room, and ending it leaves the others" {
       listed = hal.get("/rooms/{room}/games")
       expect listed.int_at("items.size") == 1 and listed.text_at("items.0.id") == id
     }
+  })
+}
+
+test "a team's name has 1 to 200 bytes" {
+  with_server(() => {
+    (_, hal) = open_study()
+    longest = "é".repeat(100)
+    for (team, status) in [(longest, 201), ("{longest}x", 400), ("", 400)] {
+      body = json.object().put("team", team).finish()
+      expect hal.post("/rooms/study/games", body).status() == status
+    }
+  })
+}
+
+test "a room has up to 1,000 games, which are listed in pages in the order that they started" {
+  set_time_limit(5m)
+  with_server(() => {
+    (_, hal) = open_study()
+    started = List.filled_by(1_000, _ => host_game(hal, "Owls"))
+    refusal = hal.post("/rooms/study/games", owls)
+    expect refusal.status() == 409
+    expect refusal.text_at("message") == "The room has too many games. End some of them."
+
+    expect hal.get("/rooms/study/games").int_at("items.size") == 50
+    var listed = List<Text>(), from = ""
+    for number in 1..=5 {
+      page = hal.get("/rooms/study/games?limit=200&from={from}")
+      listed += rows(page, "items", "id")
+      if number < 5 { from = page.text_at("next") } else { expect page.json_at("next") == "null" }
+    }
+
+    expect listed == started.map(game => game.id)
+    for limit in [0, 201] {
+      expect hal.get("/rooms/study/games?limit={limit}").status() == 400
+    }
+
+    _ = started[0].close()
+    expect hal.post("/rooms/study/games", owls).status() == 201
   })
 }

@@ -2,7 +2,7 @@
 import tasks
 import server/scenarios
 import ./helpers/games { Hosted, host_game }
-import ./helpers/replies { refusal_in }
+import ./helpers/replies { refusal_in, rows }
 import ./helpers/rooms { open_parlor, open_study }
 import ./helpers/staff { hire, repeating, with_server }
 
@@ -31,6 +31,23 @@ test "hints fit a team's progress, and come in order" {
     expect other.view_hints().text_at("hints.0.next") == "Look in the desk."
     game.take_back("dial")
     expect not game.view_hints().contains("Try the key.")
+  })
+}
+
+test "a hint stays given while its puzzle is out of reach, and a puzzle may have none" {
+  with_server(() => {
+    (_, hal) = open_study()
+    game = host_game(hal, "Owls")
+    game.solve("a")
+    expect game.try_hint("b").text_at("hint") == "b1"
+    game.take_back("a")
+    expect game.try_take_back("a").status() == 404
+    expect refusal_in(game.try_hint("b")) == "409 not_available"
+
+    game.solve("a")
+    expect rows(game.view_hints(), "hints", "puzzle given next") == ["b [b1] b2", "side [] null"]
+    expect refusal_in(game.try_hint("side")) == "409 no_more_hints"
+    expect game.try_hint("box").status() == 404
   })
 }
 

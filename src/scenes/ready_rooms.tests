@@ -1,9 +1,12 @@
 // Marking a room ready, what can't change while it is, and its editions.
 import tasks
 import server/scenarios { kill, start }
-import ./helpers/replies { refusal_in }
-import ./helpers/rooms { build_parlor, card, card_in_chest, keyhole, padlock, wrong_card }
-import ./helpers/staff { enter, with_server }
+import ./helpers/games { owls }
+import ./helpers/replies { fields, refusal_in, rows }
+import ./helpers/rooms {
+  build_parlor, build_study, card, card_in_chest, keyhole, padlock, wrong_card,
+}
+import ./helpers/staff { enter, owner, with_server }
 
 with scenarios
 
@@ -16,6 +19,23 @@ test "a room with a problem isn't marked ready" {
       expect refusal.status() == 409 and refusal.text_at("problems.0.problem") == fault
       expect bea.get("/rooms/parlor").json_at("ready") == "false"
     }
+  })
+}
+
+test "a room with no pieces can't be marked ready or played" {
+  with_server(() => {
+    olga = owner()
+    expect olga.post("/rooms", `{"name":"attic"}`).status() == 201
+    found = olga.get("/rooms/attic/check")
+    expect rows(found, "problems", "problem") == ["no_puzzles"]
+    expect not found.body.contains(`"piece"`)
+
+    expect refusal_in(olga.put("/rooms/attic/ready", "")) == "409 has_problems"
+    expect refusal_in(olga.post("/rooms/attic/games", owls)) == "409 room_not_ready"
+    expect olga.get("/rooms/attic/games").json_at("items") == "[]"
+    reopened = olga.delete("/rooms/attic/ready")
+    expect reopened.status() == 200 and fields(reopened, "ready edition") == "false 0"
+    expect olga.get("/rooms/cellar/games").status() == 404
   })
 }
 
@@ -68,6 +88,23 @@ test "a room has a new edition when it's marked ready after a piece was saved or
     expect bea.put("/rooms/parlor/pieces/blue", wrong_card).status() == 200
     expect bea.put("/rooms/parlor/ready", "").status() == 409
     expect bea.get("/rooms").int_at("items.0.edition") == 4
+  })
+}
+
+test "a draft whose type is deleted and defined again is ready with the same edition" {
+  with_server(() => {
+    (bea, olga) = (build_study(), owner())
+    expect bea.put("/rooms/study/ready", "").int_at("edition") == 1
+    expect bea.delete("/rooms/study/ready").status() == 200
+
+    expect olga.delete("/puzzle-types/opener").status() == 204
+    expect rows(bea.get("/rooms/study/check"), "problems", "problem piece") == ["unknown_type a"]
+    expect refusal_in(bea.put("/rooms/study/ready", "")) == "409 has_problems"
+
+    opens_many = `{"reveals":{"opens":{"kind":"box","many":true}}}`
+    expect olga.put("/puzzle-types/opener", opens_many).status() == 201
+    marked = bea.put("/rooms/study/ready", "")
+    expect marked.status() == 200 and marked.int_at("edition") == 1
   })
 }
 

@@ -45,21 +45,27 @@ pub fn open_parlor() -> (TestClient, TestClient) {
   (bea, hire("hal", :host))
 }
 
-// `a` opens the box that has `b` in it, and `side` waits for nothing.
+// `a` opens the box that has `b` in it, and `side` waits for nothing and has no hints.
 pub const study = `
   {"name":"study","pieces":{
     "box":{"piece":"container","kind":"box"},
     "a":{"piece":"puzzle","type":"opener","rewards":{"opens":["box"]},"hints":["a1","a2"]},
     "b":{"piece":"puzzle","type":"plain","inside":"box","hints":["b1","b2"]},
-    "side":{"piece":"puzzle","type":"plain","hints":["s1","s2"]}}}
+    "side":{"piece":"puzzle","type":"plain"}}}
   `
 
-// Makes the study ready, and returns its builder and a host.
-pub fn open_study() -> (TestClient, TestClient) {
+// Saves the study and its types, and returns its builder.
+pub fn build_study() -> TestClient {
   (olga, bea) = (owner(), hire("bea", :builder))
   expect olga.put("/puzzle-types/opener", `{"reveals":{"opens":{"kind":"box"}}}`).status() == 201
   expect olga.put("/puzzle-types/plain", `{}`).status() == 201
   expect bea.post("/rooms", study).status() == 201
+  bea
+}
+
+// Makes the study ready, and returns its builder and a host.
+pub fn open_study() -> (TestClient, TestClient) {
+  bea = build_study()
   expect bea.put("/rooms/study/ready", "").status() == 200
   (bea, hire("hal", :host))
 }
