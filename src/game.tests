@@ -56,8 +56,9 @@ test "a game agrees with a plain model" (sketches: List<Sketch>, steps: List<Ste
   }
 }
 
-test "a puzzle's time runs from the latest solve that it waits for, through any pieces" {
-  pieces = samples.room([
+// The key to `door` is in a chest that `left` and `right` both lock. `side` waits for nothing.
+fn room_with_two_locks() -> Design {
+  samples.room([
     ("door", samples.lock(["brass"])),
     ("brass", samples.key("chest")),
     ("chest", samples.box()),
@@ -65,7 +66,10 @@ test "a puzzle's time runs from the latest solve that it waits for, through any 
     ("right", samples.lock([], ["chest"])),
     ("side", samples.lock()),
   ])
+}
 
+test "a puzzle's time runs from the latest solve that it waits for, through any pieces" {
+  pieces = room_with_two_locks()
   (first, second) = each((Name("left"), Name("right")), (Name("right"), Name("left")))
   var game = new_game()
   for i, puzzle in [first, second, "side"] {
@@ -76,15 +80,7 @@ test "a puzzle's time runs from the latest solve that it waits for, through any 
 }
 
 test "a late solve can go back to when its puzzle became available, and no further" {
-  pieces = samples.room([
-    ("door", samples.lock(["brass"])),
-    ("brass", samples.key("chest")),
-    ("chest", samples.box()),
-    ("left", samples.lock([], ["chest"])),
-    ("right", samples.lock([], ["chest"])),
-    ("side", samples.lock()),
-  ])
-
+  pieces = room_with_two_locks()
   now = after(100_999ms)
   var game = new_game()
   game.solve(pieces, "left", now, 30)
