@@ -2,13 +2,8 @@
 import json
 from contextlib import contextmanager
 
-from harness import PUZZLES, build_the_widest_room, call, largest_room, log_in, send, start, start_game
-
-
-def ready_room(name, size):
-    pieces = {puzzle: {"piece": "puzzle", "type": "bare", "hints": ["Look up."]} for puzzle in PUZZLES[:size]}
-    call("POST", "/rooms", {"name": name, "pieces": pieces}, 201)
-    call("PUT", f"/rooms/{name}/ready")
+from harness import call, log_in, send, start, start_game
+from rooms import largest_room, open_bare_rooms, save_the_largest_room
 
 
 def send_until_refused(requests):
@@ -38,18 +33,16 @@ class FullServer:
 
     def fill(self, rooms):
         log_in()
-        build_the_widest_room()
-        call("PUT", "/rooms/wide/ready")
-        call("PUT", "/puzzle-types/bare", {}, 201)
-        for name, size in ({"small": 15} | rooms).items():
-            ready_room(name, size)
-        self.small_game, self.wide_game = start_game("small"), start_game("wide")
+        save_the_largest_room()
+        call("PUT", "/rooms/largest/ready")
+        open_bare_rooms({"small": 15} | rooms)
+        self.small_game, self.largest_game = start_game("small"), start_game("largest")
         send_until_refused(("POST", "/rooms", {"name": f"draft{i}", "pieces": largest_room()}) for i in range(100))
 
     def delete_the_largest_room(self):
-        call("DELETE", self.wide_game, status=204)
-        call("DELETE", "/rooms/wide/ready")
-        call("DELETE", "/rooms/wide", status=204)
+        call("DELETE", self.largest_game, status=204)
+        call("DELETE", "/rooms/largest/ready")
+        call("DELETE", "/rooms/largest", status=204)
 
 
 @contextmanager

@@ -3,7 +3,8 @@
 from concurrent.futures import ThreadPoolExecutor
 
 from filling import full_server, new_games, send_until_refused
-from harness import PUZZLES, call, log_in, start_game
+from harness import call, log_in, start_game
+from rooms import PUZZLES
 
 
 def games_stop_starting_before_they_stop_closing():
@@ -24,8 +25,8 @@ def games_stop_starting_before_they_stop_closing():
         call("GET", games[kept])
         assert sum(call("GET", f"/rooms/{room}/stats")["games"] for room in ["big0", "big1"]) == kept
 
-        call("GET", f"{server.wide_game}/hints")
-        call("PUT", f"{server.wide_game}/solved/{PUZZLES[0]}")
+        call("GET", f"{server.largest_game}/hints")
+        call("PUT", f"{server.largest_game}/solved/{PUZZLES[0]}")
         server.delete_the_largest_room()
 
 
@@ -35,13 +36,13 @@ def games_are_refused_while_the_largest_room_can_be_played():
         for message in hosts.map(send_until_refused, [new_games(list(rooms)[i::8]) for i in range(8)]):
             assert "game" in message, message
         call("POST", f"{server.small_game}/close", status=201)
-        call("GET", f"{server.wide_game}/hints")
-        call("PUT", f"{server.wide_game}/solved/{PUZZLES[0]}")
+        call("GET", f"{server.largest_game}/hints")
+        call("PUT", f"{server.largest_game}/solved/{PUZZLES[0]}")
 
         server.stop()
         server.start()
         log_in()
-        call("GET", f"{server.wide_game}/hints")
+        call("GET", f"{server.largest_game}/hints")
         call("DELETE", "/rooms/draft0", status=204)
 
 

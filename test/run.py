@@ -10,22 +10,27 @@ import subprocess
 import time
 from datetime import datetime
 
-from harness import (
-    BOXES, CARDS, PROSE, PUZZLES, VAULT,
-    build_the_widest_room, call, encode, largest_room, log_in, names, puzzle, send, start, start_game,
+from harness import call, encode, log_in, send, start, start_game
+from rooms import (
+    BOXES, CARDS, PROSE, PUZZLES, VAULT, largest_room, names, open_bare_rooms, puzzle, save_the_largest_room,
 )
 
 CRAMMED_BYTES = (8 << 20) - 200  # The largest body, less what goes around the part that fills it.
 
 
-def play_the_widest_room():
-    """Returns the path of a game in it."""
-    assert len(call("GET", "/rooms/wide")["pieces"]) == 1000
-    assert call("GET", "/rooms/wide/check")["problems"] == []
-    assert call("GET", "/rooms/wide/flow")["most_at_once"] == 200
-    call("PUT", "/rooms/wide/ready")
+def check_the_limit_on_pieces():
+    call("PUT", "/rooms/largest/pieces/one-more", {"piece": "clue", "kind": "card"}, 409)
+    call("PUT", f"/rooms/largest/pieces/{PUZZLES[0]}", puzzle())
 
-    game = "/rooms/wide/games/" + call("POST", "/rooms/wide/games", {"team": "Owls"}, 201)["id"]
+
+def play_the_largest_room():
+    """Returns the path of a game in it."""
+    assert len(call("GET", "/rooms/largest")["pieces"]) == 1000
+    assert call("GET", "/rooms/largest/check")["problems"] == []
+    assert call("GET", "/rooms/largest/flow")["most_at_once"] == 200
+    call("PUT", "/rooms/largest/ready")
+
+    game = "/rooms/largest/games/" + call("POST", "/rooms/largest/games", {"team": "Owls"}, 201)["id"]
     assert len(call("GET", f"{game}/hints")["hints"]) == 200
     call("POST", f"{game}/hints/{PUZZLES[2]}")
     call("PUT", f"{game}/solved/{PUZZLES[0]}")
@@ -90,10 +95,7 @@ def ready_the_room_with_the_most_symbols():
 
 def keep_the_most_results():
     """Each has 200 puzzles. One more game is closed than the room can keep."""
-    call("PUT", "/puzzle-types/bare", {}, 201)
-    pieces = {name: {"piece": "puzzle", "type": "bare"} for name in PUZZLES}
-    call("POST", "/rooms", {"name": "busy", "pieces": pieces}, 201)
-    call("PUT", "/rooms/busy/ready")
+    open_bare_rooms({"busy": 200})
     closed = []
     for _ in range(2001):
         game = start_game("busy")
@@ -168,7 +170,7 @@ def play_games_until_refused(room):
 
 def use_a_server_that_is_full_of_rooms():
     """However much builders have saved, a room can still be checked, played and deleted."""
-    build_the_widest_room()
+    save_the_largest_room()
     drafts = names("draft", 500)
     for room in drafts:
         call("POST", "/rooms", {"name": room}, 201)
@@ -179,11 +181,11 @@ def use_a_server_that_is_full_of_rooms():
     call("GET", "/rooms/" + names("filler-1000-", 70)[-1])
 
     log_in()
-    game = play_the_widest_room()
+    game = play_the_largest_room()
     call("DELETE", game, status=204)
-    play_games_until_refused("wide")
-    call("DELETE", "/rooms/wide/ready")
-    call("DELETE", "/rooms/wide", status=204)
+    play_games_until_refused("largest")
+    call("DELETE", "/rooms/largest/ready")
+    call("DELETE", "/rooms/largest", status=204)
 
 
 def unpack(archive, folder):
@@ -288,8 +290,9 @@ def close_games_that_were_timed_by_the_machine():
 server = start()
 try:
     log_in()
-    build_the_widest_room()
-    game = play_the_widest_room()
+    save_the_largest_room()
+    check_the_limit_on_pieces()
+    game = play_the_largest_room()
     check_the_longest_room()
     check_the_most_broken_room()
     check_the_longest_fragments()
@@ -302,7 +305,7 @@ try:
     server = start()
     assert call("GET", game)["solved"] == [PUZZLES[1]]
     assert [found["puzzle"] for found in call("POST", f"{game}/close", status=201)["puzzles"]] == PUZZLES
-    assert [room["ready"] for room in call("GET", "/rooms")["items"]] == [False, False, False, True]
+    assert [room["ready"] for room in call("GET", "/rooms")["items"]] == [False, True, False, False]
 
     ready_the_room_with_the_most_symbols()
     server.terminate()

@@ -6,7 +6,8 @@ from concurrent.futures import ThreadPoolExecutor
 from contextlib import suppress
 
 from filling import full_server, send_until_refused
-from harness import PUZZLES, call, headers, largest_room, log_in, send, start_game
+from harness import call, headers, log_in, send, start_game
+from rooms import PUZZLES, largest_room
 
 
 def games_go_on_once_rooms_are_refused():
@@ -53,9 +54,9 @@ def a_type_is_refused_once_rooms_are():
             assert "type" in message and "builder" in message, message
 
         assert [found["name"] for found in call("GET", "/puzzle-types")["items"]] == ["bare", "vault"]
-        call("GET", f"{server.wide_game}/hints")
-        call("POST", f"{server.wide_game}/hints/{PUZZLES[0]}")
-        call("PUT", f"{server.wide_game}/solved/{PUZZLES[0]}")
+        call("GET", f"{server.largest_game}/hints")
+        call("POST", f"{server.largest_game}/hints/{PUZZLES[0]}")
+        call("PUT", f"{server.largest_game}/solved/{PUZZLES[0]}")
         call("DELETE", "/rooms/draft0", status=204)
 
 
@@ -80,7 +81,7 @@ def staff_can_free_space_after_everything_is_refused():
         del headers["idempotency-key"]
 
         log_in()
-        call("GET", f"{server.wide_game}/hints")
+        call("GET", f"{server.largest_game}/hints")
         call("DELETE", "/rooms/draft0", status=204)
 
         server.stop()
