@@ -1,20 +1,49 @@
-"""Ways to start and call the built server."""
+"""Ways to start and call the built server.
+
+A script is run in an empty folder, with the program's path in PROGRAM and a free port in PORT.
+"""
 import http.client
 import json
 import os
 import subprocess
 import time
+from contextlib import contextmanager
 
 OWNER = {"name": "olga", "password": "a long password"}
 headers = {"content-type": "application/json"}
 
 
-def start(**settings):
-    settings = {"OWNER_NAME": OWNER["name"], "OWNER_PASSWORD": OWNER["password"]} | settings
-    env = {name: value for name, value in (dict(os.environ) | settings).items() if value is not None}
-    server = subprocess.Popen([os.environ["PROGRAM"]], env=env, stdout=subprocess.PIPE)
-    assert server.stdout.readline(), "the server didn't start"
-    return server
+class Server:
+    """Its settings are environment variables, and one that's None is unset."""
+
+    def __init__(self, settings):
+        self.settings = {"OWNER_NAME": OWNER["name"], "OWNER_PASSWORD": OWNER["password"]} | settings
+        self.start()
+
+    def start(self):
+        env = {name: value for name, value in (dict(os.environ) | self.settings).items() if value is not None}
+        self.process = subprocess.Popen([os.environ["PROGRAM"]], env=env, stdout=subprocess.PIPE)
+        assert self.process.stdout.readline(), "the server didn't start"
+
+    def kill(self):
+        self.process.kill()
+        self.process.wait()
+
+    def kill_and_restart(self, **changed_settings):
+        self.kill()
+        self.settings |= changed_settings
+        self.start()
+
+
+@contextmanager
+def serving(**settings):
+    """Runs a server until the block ends, with its owner logged in."""
+    server = Server(settings)
+    try:
+        log_in()
+        yield server
+    finally:
+        server.kill()
 
 
 def encode(value):

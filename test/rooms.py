@@ -45,3 +45,8 @@ def open_bare_rooms(sizes):
         pieces = {name: {"piece": "puzzle", "type": "bare", "hints": ["Look up."]} for name in PUZZLES[:size]}
         call("POST", "/rooms", {"name": room, "pieces": pieces}, 201)
         call("PUT", f"/rooms/{room}/ready")
+
+
+def delete_ready_room(room):
+    call("DELETE", f"/rooms/{room}/ready")
+    call("DELETE", f"/rooms/{room}", status=204)

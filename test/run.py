@@ -10,7 +10,7 @@ import subprocess
 import time
 from datetime import datetime
 
-from harness import call, encode, log_in, send, start, start_game
+from harness import call, encode, log_in, send, serving, start_game
 from rooms import (
     BOXES, CARDS, PROSE, PUZZLES, VAULT, largest_room, names, open_bare_rooms, puzzle, save_the_largest_room,
 )
@@ -287,9 +287,7 @@ def close_games_that_were_timed_by_the_machine():
     assert [result["puzzles"][0]["seconds"] for result in [running, paused]] == [2, 2]
 
 
-server = start()
-try:
-    log_in()
+with serving() as server:
     save_the_largest_room()
     check_the_limit_on_pieces()
     game = play_the_largest_room()
@@ -300,57 +298,37 @@ try:
     refuse_crammed_bodies()
 
     # The data is really on the disk.
-    server.kill()
-    server.wait()
-    server = start()
+    server.kill_and_restart()
     assert call("GET", game)["solved"] == [PUZZLES[1]]
     assert [found["puzzle"] for found in call("POST", f"{game}/close", status=201)["puzzles"]] == PUZZLES
     assert [room["ready"] for room in call("GET", "/rooms")["items"]] == [False, True, False, False]
 
     ready_the_room_with_the_most_symbols()
-    server.terminate()
-    assert server.wait(10) == 0, "the server didn't stop cleanly"
+    server.process.terminate()
+    assert server.process.wait(10) == 0, "the server didn't stop cleanly"
 
-    server = start(DATA=unpack_old_data("old"), OWNER_NAME=None)
-    log_in()
+with serving(DATA=unpack_old_data("old"), OWNER_NAME=None) as server:
     assert roles() == {"olga": "owner", "pia": "owner"}
-    server.kill()
-    server.wait()
-
-    server = start(DATA="old", OWNER_PASSWORD="a password that's ignored")
+    server.kill_and_restart(OWNER_NAME="olga", OWNER_PASSWORD="a password that's ignored")
     log_in()
     assert roles() == {"olga": "owner", "pia": "guest"}
     show_old_types()
     play_an_old_room_that_now_has_a_problem()
-    server.kill()
-    server.wait()
 
-    refuse_to_start(DATA="old", OWNER_NAME="pia", OWNER_PASSWORD="a good password")
-    refuse_to_start(DATA="old", OWNER_NAME="quinn", OWNER_PASSWORD="short")
+refuse_to_start(DATA="old", OWNER_NAME="pia", OWNER_PASSWORD="a good password")
+refuse_to_start(DATA="old", OWNER_NAME="quinn", OWNER_PASSWORD="short")
 
-    server = start(DATA=unpack_untimed_data("untimed"))
-    log_in()
+with serving(DATA=unpack_untimed_data("untimed")):
     play_a_game_that_has_no_clock()
     check_the_editions_of_old_rooms()
-    server.kill()
-    server.wait()
 
-    server = start(DATA=unpack_timed_data("timed"))
-    log_in()
+with serving(DATA=unpack_timed_data("timed")):
     close_games_that_were_timed_by_the_machine()
-    server.kill()
-    server.wait()
 
-    server = start(DATA="small", STET_MEMORY="256M")
-    log_in()
+with serving(DATA="small", STET_MEMORY="256M"):
     use_a_server_that_is_full_of_rooms()
-    server.kill()
-    server.wait()
 
-    server = start(DATA="busy", STET_MEMORY="256M")
-    log_in()
+with serving(DATA="busy", STET_MEMORY="256M"):
     keep_the_most_results()
     add_rooms_until_refused()
     use_the_most_results()
-finally:
-    server.kill()

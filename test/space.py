@@ -5,14 +5,15 @@ import uuid
 from concurrent.futures import ThreadPoolExecutor
 from contextlib import suppress
 
-from filling import full_server, send_until_refused
-from harness import call, headers, log_in, send, start_game
-from rooms import PUZZLES, largest_room
+from filling import fill_with_drafts, send_until_refused
+from harness import call, headers, log_in, send, serving, start_game
+from rooms import PUZZLES, delete_ready_room, largest_room
 
 
 def games_go_on_once_rooms_are_refused():
-    with full_server("rooms") as server:
-        call("POST", f"{server.small_game}/close", status=201)
+    with serving(DATA="rooms", STET_MEMORY="256M"):
+        small_game, _ = fill_with_drafts()
+        call("POST", f"{small_game}/close", status=201)
         for _ in range(100):
             game = start_game("small")
             for puzzle in PUZZLES[:15]:
@@ -27,12 +28,13 @@ def builders_who_save_at_once_leave_space_for_games():
         with suppress(ConnectionError):  # A busy server may refuse a body without reading it.
             send("POST", "/rooms", {"name": f"rushed{number}", "pieces": largest_room()})
 
-    with full_server("rush") as server, ThreadPoolExecutor(12) as builders:
+    with serving(DATA="rush", STET_MEMORY="256M"), ThreadPoolExecutor(12) as builders:
+        small_game, _ = fill_with_drafts()
         for room in ["draft0", "draft1"]:
             call("DELETE", f"/rooms/{room}", status=204)
         list(builders.map(save, range(12)))
         start_game("small")
-        call("POST", f"{server.small_game}/close", status=201)
+        call("POST", f"{small_game}/close", status=201)
 
 
 SYMBOL = "é" + "\u0301" * 498
@@ -46,7 +48,9 @@ LARGE_TYPE = {
 
 
 def a_type_is_refused_once_rooms_are():
-    with full_server("type") as server:
+    with serving(DATA="type", STET_MEMORY="256M"):
+        _, largest_game = fill_with_drafts()
+
         # The server frees some memory once it's idle, which mustn't let the type in.
         for delay in [0, 2]:
             time.sleep(delay)
@@ -54,9 +58,9 @@ def a_type_is_refused_once_rooms_are():
             assert "type" in message and "builder" in message, message
 
         assert [found["name"] for found in call("GET", "/puzzle-types")["items"]] == ["bare", "vault"]
-        call("GET", f"{server.largest_game}/hints")
-        call("POST", f"{server.largest_game}/hints/{PUZZLES[0]}")
-        call("PUT", f"{server.largest_game}/solved/{PUZZLES[0]}")
+        call("GET", f"{largest_game}/hints")
+        call("POST", f"{largest_game}/hints/{PUZZLES[0]}")
+        call("PUT", f"{largest_game}/solved/{PUZZLES[0]}")
         call("DELETE", "/rooms/draft0", status=204)
 
 
@@ -68,7 +72,8 @@ def with_new_keys(requests):
 
 
 def staff_can_free_space_after_everything_is_refused():
-    with full_server("everything", {"big0": 200, "big1": 200}) as server:
+    with serving(DATA="everything", STET_MEMORY="256M") as server:
+        _, largest_game = fill_with_drafts({"big0": 200, "big1": 200})
         played = [start_game("small") for _ in range(900)]
         closed = [start_game(room) for room in ["big0", "big1"] for _ in range(900)]
         send_until_refused(("PUT", f"/puzzle-types/large{i}", LARGE_TYPE) for i in range(900))
@@ -81,21 +86,21 @@ def staff_can_free_space_after_everything_is_refused():
         del headers["idempotency-key"]
 
         log_in()
-        call("GET", f"{server.largest_game}/hints")
+        call("GET", f"{largest_game}/hints")
         call("DELETE", "/rooms/draft0", status=204)
 
-        server.stop()
-        server.start()
+        server.kill_and_restart()
         log_in()
         call("DELETE", "/rooms/draft1", status=204)
-        server.delete_the_largest_room()
+        call("DELETE", largest_game, status=204)
+        delete_ready_room("largest")
 
 
 def a_draft_can_be_deleted_past_every_limit():
     """An earlier release could fill memory that far, and so can idempotency keys."""
-    with full_server("overfull", memory="396M") as server:
-        server.stop()
-        server.start("256M")
+    with serving(DATA="overfull", STET_MEMORY="396M") as server:
+        fill_with_drafts()
+        server.kill_and_restart(STET_MEMORY="256M")
         log_in()
         call("DELETE", "/rooms/draft0", status=204)
 
