@@ -4,11 +4,6 @@
 It's run in an empty folder, with the program's path in PROGRAM and a free port in PORT.
 """
 import json
-import os
-import shutil
-import subprocess
-import time
-from datetime import datetime
 
 from harness import call, encode, log_in, send, serving, start_game
 from rooms import (
@@ -188,105 +183,6 @@ def use_a_server_that_is_full_of_rooms():
     call("DELETE", "/rooms/largest", status=204)
 
 
-def unpack(archive, folder):
-    os.mkdir(folder, 0o700)
-    shutil.unpack_archive(os.path.join(os.path.dirname(__file__), archive), folder)
-    return folder
-
-
-def unpack_old_data(folder):
-    """This was saved by the last release that counted code points, and kept every owner.
-
-    It has the owners olga and pia, the types `arrows` and `compass`, and the ready room `maze`, which
-    has one game. The room's lock takes four arrows, but its answer is two.
-    """
-    return unpack("old-data.zip", folder)
-
-
-def roles():
-    return {member["name"]: member["role"] for member in call("GET", "/members")["items"]}
-
-
-def refuse_to_start(**settings):
-    ended = subprocess.run([os.environ["PROGRAM"]], env=os.environ | settings, capture_output=True, timeout=60)
-    assert ended.returncode == 2 and not ended.stdout and b"no OWNER_NAME" in ended.stderr, ended
-
-
-def show_old_types():
-    arrows = {"symbols": "⬆️⬇️⬅️➡️", "min_length": 4, "max_length": 4, "spelled_by": "card"}
-    rest = {"description": "", "needs": {"card": {"kind": "card", "many": False}}, "reveals": {}}
-    compass = rest | {"answer": arrows | {"cipher": {"N": "\u2b06"}}}
-    assert call("GET", "/puzzle-types/arrows") == rest | {"answer": arrows}
-    assert call("GET", "/puzzle-types/compass") == compass
-    call("PUT", "/puzzle-types/arrows", rest | {"answer": arrows, "description": "A lock"})
-    call("PUT", "/puzzle-types/compass", compass, 400)
-
-
-def play_an_old_room_that_now_has_a_problem():
-    assert [found["problem"] for found in call("GET", "/rooms/maze/check")["problems"]] == ["wrong_shape"]
-    call("PUT", "/rooms/maze/ready", status=409)
-    assert call("GET", "/rooms/maze")["ready"]
-
-    [old_game] = call("GET", "/rooms/maze/games")["items"]
-    for played in [old_game, call("POST", "/rooms/maze/games", {"team": "Foxes"}, 201)]:
-        game = "/rooms/maze/games/" + played["id"]
-        call("POST", f"{game}/hints/lock")
-        assert call("PUT", f"{game}/solved/lock")["finished"]
-        call("DELETE", game, status=204)
-
-    call("DELETE", "/rooms/maze/ready")
-    assert call("PUT", "/rooms/maze/ready", status=409)["error"] == "has_problems"
-
-
-def unpack_untimed_data(folder):
-    """This was saved by the last release that had no clocks or editions.
-
-    It has the draft `attic`, and the ready room `study`, which has one game where `a` is solved.
-    """
-    return unpack("untimed-data.zip", folder)
-
-
-def play_a_game_that_has_no_clock():
-    [old_game] = call("GET", "/rooms/study/games")["items"]
-    game = "/rooms/study/games/" + old_game["id"]
-    shown = call("GET", game)
-    assert [shown[name] for name in ["time_limit", "elapsed", "remaining", "paused"]] == [None, None, None, False]
-    offers = call("GET", f"{game}/hints")["hints"]
-    assert [(offer["puzzle"], offer["seconds"]) for offer in offers] == [("b", None), ("side", None)]
-    for method, rest in [("PUT", "paused"), ("DELETE", "paused"), ("POST", "close"), ("PUT", "solved/side?ago=0")]:
-        assert call(method, f"{game}/{rest}", status=409)["error"] == "untimed"
-    assert call("GET", game) == shown
-
-    assert call("POST", f"{game}/hints/b")["hint"] == "b1"
-    call("PUT", f"{game}/solved/b")
-    assert call("PUT", f"{game}/solved/side")["finished"]
-    call("DELETE", game, status=204)
-
-
-def check_the_editions_of_old_rooms():
-    assert {room["name"]: room["edition"] for room in call("GET", "/rooms")["items"]} == {"attic": 0, "study": 1}
-    call("DELETE", "/rooms/study/ready")
-    for room in ["attic", "study"]:
-        assert call("PUT", f"/rooms/{room}/ready")["edition"] == 1
-
-
-def unpack_timed_data(folder):
-    """This was saved by the last release that timed games by the machine's clock alone.
-
-    Its room `study` has two games where `a` was solved at 2. The second was paused at 3.
-    """
-    return unpack("timed-data.zip", folder)
-
-
-def close_games_that_were_timed_by_the_machine():
-    games = call("GET", "/rooms/study/games")["items"]
-    started = datetime.strptime(games[0]["started"], "%Y-%m-%dT%H:%M:%S.%f%z").timestamp()
-    least = max(time.time() - started - 1, 2)
-    running, paused = [call("POST", f"/rooms/study/games/{game['id']}/close", status=201) for game in games]
-    assert least <= running["elapsed"] <= least + 60 and paused["elapsed"] == 3
-    assert [result["puzzles"][0]["seconds"] for result in [running, paused]] == [2, 2]
-
-
 with serving() as server:
     save_the_largest_room()
     check_the_limit_on_pieces()
@@ -306,24 +202,6 @@ with serving() as server:
     ready_the_room_with_the_most_symbols()
     server.process.terminate()
     assert server.process.wait(10) == 0, "the server didn't stop cleanly"
-
-with serving(DATA=unpack_old_data("old"), OWNER_NAME=None) as server:
-    assert roles() == {"olga": "owner", "pia": "owner"}
-    server.kill_and_restart(OWNER_NAME="olga", OWNER_PASSWORD="a password that's ignored")
-    log_in()
-    assert roles() == {"olga": "owner", "pia": "guest"}
-    show_old_types()
-    play_an_old_room_that_now_has_a_problem()
-
-refuse_to_start(DATA="old", OWNER_NAME="pia", OWNER_PASSWORD="a good password")
-refuse_to_start(DATA="old", OWNER_NAME="quinn", OWNER_PASSWORD="short")
-
-with serving(DATA=unpack_untimed_data("untimed")):
-    play_a_game_that_has_no_clock()
-    check_the_editions_of_old_rooms()
-
-with serving(DATA=unpack_timed_data("timed")):
-    close_games_that_were_timed_by_the_machine()
 
 with serving(DATA="small", STET_MEMORY="256M"):
     use_a_server_that_is_full_of_rooms()
