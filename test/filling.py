@@ -5,14 +5,19 @@ from harness import call, send, start_game
 from rooms import largest_room, open_bare_rooms, save_the_largest_room
 
 
-def send_until_refused(requests):
-    """Returns the message of the first that's refused, which has to be for lack of space."""
+def send_until_refused(requests, then=None):
+    """Returns the message of the first that's refused, which has to be for lack of space.
+
+    `then` is called with the reply to each one that's accepted.
+    """
     for request in requests:
         status, text = send(*request)
         if status >= 300:
             refusal = json.loads(text)
             assert (status, refusal["error"]) == (507, "no_space"), (request[:2], status, refusal)
             return refusal["message"]
+        if then:
+            then(json.loads(text))
     raise AssertionError("none was refused")
 
 
@@ -33,5 +38,5 @@ def new_rooms(rooms, pieces):
     return (("POST", "/rooms", {"name": room, "pieces": pieces}) for room in rooms)
 
 
-def new_games(rooms):
-    return (("POST", f"/rooms/{room}/games", {"team": "t" * 200}) for room in rooms for _ in range(1000))
+def new_games(rooms, count=1000):
+    return (("POST", f"/rooms/{room}/games", {"team": "t" * 200}) for room in rooms for _ in range(count))

@@ -38,6 +38,23 @@ def save_the_largest_room():
     call("POST", "/rooms", {"name": "largest", "pieces": largest_room()}, 201)
 
 
+def play_the_largest_room():
+    """Checks it, marks it ready and returns the path of a game where just PUZZLES[1] is solved."""
+    assert len(call("GET", "/rooms/largest")["pieces"]) == 1000
+    assert call("GET", "/rooms/largest/check")["problems"] == []
+    assert call("GET", "/rooms/largest/flow")["most_at_once"] == 200
+    call("PUT", "/rooms/largest/ready")
+
+    game = "/rooms/largest/games/" + call("POST", "/rooms/largest/games", {"team": "Owls"}, 201)["id"]
+    assert len(call("GET", f"{game}/hints")["hints"]) == 200
+    call("POST", f"{game}/hints/{PUZZLES[2]}")
+    call("PUT", f"{game}/solved/{PUZZLES[0]}")
+    assert call("PUT", f"{game}/solved/{PUZZLES[1]}?ago=86400", status=409)["error"] == "too_early"
+    call("PUT", f"{game}/solved/{PUZZLES[1]}?ago=0")
+    call("DELETE", f"{game}/solved/{PUZZLES[0]}")
+    return game
+
+
 def open_bare_rooms(sizes):
     """Makes a room ready under each name, with that many puzzles, which wait for nothing."""
     call("PUT", "/puzzle-types/bare", {}, 201)
