@@ -24,6 +24,9 @@ pub type Game {
 pub Game is store.Row
 pub Game is Equal
 
+// `started` is only shown, and the clock goes by `now`. It isn't `now.machine_time`, but the
+// store's time for the write, which is in whole milliseconds and stands still through a small step
+// back.
 pub fn Game.new(team: Team, time_limit: TimeLimit, started: Moment, now: Now) -> Game {
   claim result.is_new()
 
@@ -74,7 +77,7 @@ pub proof fn new_game_is_in_order(game: Game, pieces: Design) {
 
 // Whether these seconds are neither negative nor more than the game's `elapsed`.
 pub spec fn Game.has_lasted(self, pieces: Design, seconds: Int, now: Now) -> Bool {
-  @clock is some(clock) and 0 <= seconds <= clock.elapsed(@is_finished(pieces), now)
+  @clock_face(pieces, now) is some(face) and 0 <= seconds <= face.elapsed
 }
 
 pub spec fn Game.hints_had(self, puzzle: Name) -> Int { @hints_given.get(puzzle) else 0 }
@@ -143,6 +146,34 @@ pub fn Game.hint_count(self, puzzle: Name) -> Size { @hints_given.get(puzzle) el
 // Fails with 409 if the game has no clock.
 pub fn Game.required_clock(self) -> GameClock {
   @clock else fail error.conflict("the game was started without a clock", code: "untimed")
+}
+
+// What a game's clock shows.
+pub data ClockFace { time_limit: TimeLimit, elapsed: Int }
+
+pub fn ClockFace.remaining(self) -> Int { max(@time_limit - @elapsed, 0) }
+
+pub fn Game.clock_face(self, pieces: Design, now: Now) -> ClockFace? {
+  @face_of(try @clock, pieces, now)
+}
+
+// Fails with 409 if the game has no clock.
+pub fn Game.required_clock_face(self, pieces: Design, now: Now) -> ClockFace {
+  @face_of(@required_clock(), pieces, now)
+}
+
+// A finished game's clock seems to stop, though it runs on unseen.
+fn Game.face_of(self, clock: GameClock, pieces: Design, now: Now) -> ClockFace {
+  claim if @is_finished(pieces) { result.elapsed == clock.greatest_solve_reading() }
+  claim if not @is_finished(pieces) { result.elapsed == clock.running_reading(now) }
+
+  elapsed = if @is_finished(pieces) {
+    clock.greatest_solve_reading()
+  } else {
+    clock.running_reading(now)
+  }
+
+  ClockFace { time_limit: clock.limit, elapsed }
 }
 
 pub fn Game.set_paused(edit self, is_paused: Bool, now: Now) {
@@ -215,14 +246,14 @@ pub fn Game.seconds_on(self, pieces: Design, puzzles: [Name], now: Now) -> Map<N
   }
 
   claim every puzzle, seconds in result {
-    @clock is some(clock) and {
-      end = clock.solves.get(puzzle) else clock.elapsed(@is_finished(pieces), now)
+    @clock is some(clock) and @clock_face(pieces, now) is some(face) and {
+      end = clock.solves.get(puzzle) else face.elapsed
       timing.is_start(pieces, clock.solves, puzzle, end - seconds)
     }
   }
 
   clock = @clock else return Map()
-  elapsed = clock.elapsed(@is_finished(pieces), now)
+  elapsed = @face_of(clock, pieces, now).elapsed
   starts = timing.starts(pieces, clock.solves)
   Map.of(puzzles, puzzle => (puzzle, (clock.solves.get(puzzle) else elapsed) - starts[puzzle]))
 }
@@ -311,7 +342,7 @@ spec fn Game.is_at(self, pieces: Design, puzzle: Name) -> Bool {
 // Whether, that many seconds ago, the game had begun and all that the puzzle waits for was solved.
 spec fn Game.has_spent(self, pieces: Design, puzzle: Name, seconds: Int, now: Now) -> Bool {
   @clock is some(clock) and {
-    reading = clock.elapsed(false, now) - seconds
+    reading = clock.running_reading(now) - seconds
     reading >= 0 and every other, at in clock.solves {
       if depends_on(pieces, puzzle, other) { at <= reading }
     }
@@ -342,7 +373,7 @@ fn Game.check_has_spent(self, pieces: Design, puzzle: Name, seconds: Ago, now: N
   claim succeeds == @has_spent(pieces, puzzle, seconds, now)
 
   clock = @required_clock()
-  elapsed = clock.elapsed(false, now)
+  elapsed = clock.running_reading(now)
   start = timing.starts(pieces, clock.solves)[puzzle]
   spent = elapsed - start
   if seconds <= spent { return }

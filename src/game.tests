@@ -49,9 +49,8 @@ test "a game agrees with a plain model" (sketches: List<Sketch>, steps: List<Ste
 
     expect Set.of(game.solved) == solved and game.solved.size == solved.size
 
-    clock = game.required_clock()
-    expect clock.solves == solved_at
-    expect clock.elapsed(game.is_finished(pieces), now)
+    expect game.required_clock().solves == solved_at
+    expect game.required_clock_face(pieces, now).elapsed
       == if solved == puzzles { solved_at.values().max() else 0 } else { now.uptime.seconds() }
   }
 }

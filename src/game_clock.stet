@@ -54,7 +54,7 @@ pub spec fn GameClock.adds_solve_to(
 ) -> Bool {
   @is_paused() == earlier.is_paused()
     and @goes_on_from(earlier, now)
-    and @solves.get(puzzle) == earlier.elapsed(false, now) - ago
+    and @solves.get(puzzle) == earlier.running_reading(now) - ago
     and every other: Name {
       other == puzzle or @solves.get(other) == earlier.solves.get(other)
     }
@@ -62,20 +62,21 @@ pub spec fn GameClock.adds_solve_to(
 
 pub fn GameClock.is_paused(self) -> Bool { @running_since is none }
 
-// A finished game shows its greatest reading. The clock runs on unseen, in case of a take-back.
-pub fn GameClock.elapsed(self, is_finished: Bool, now: Now) -> Int {
+// The whole seconds that have been played. It runs on after the last solve, in case of a take-back.
+pub fn GameClock.running_reading(self, now: Now) -> Int {
   claim result >= 0 and every _, at in @solves { at <= result }
-  claim if is_finished {
-    result <= @played(now).seconds() and (result == 0 or any _, at in @solves { at == result })
-  } else {
-    result == @played(now).seconds()
-  }
+  claim 0s <= @played(now) - Duration.from_seconds(result) < 1s
 
-  if is_finished { @solves.values().max() else 0 } else { @played(now).seconds() }
+  @played(now).seconds()
 }
 
-pub fn GameClock.remaining(self, is_finished: Bool, now: Now) -> Int {
-  max(@limit - @elapsed(is_finished, now), 0)
+// It's 0 if nothing is solved.
+pub fn GameClock.greatest_solve_reading(self) -> Int {
+  claim result >= 0 and every _, at in @solves { at <= result }
+  claim result == 0 or any _, at in @solves { at == result }
+  claim every now: Now { result <= @played(now).seconds() }
+
+  @solves.values().max() else 0
 }
 
 pub fn GameClock.set_paused(edit self, is_paused: Bool, now: Now) {
@@ -93,7 +94,7 @@ pub fn GameClock.set_paused(edit self, is_paused: Bool, now: Now) {
 
 // This also saves the time played, so that the clock never reads less, whatever `now` is later.
 pub fn GameClock.record_solve(edit self, puzzle: Name, now: Now, ago: Ago = 0) {
-  proved require ago <= @elapsed(false, now)
+  proved require ago <= @running_reading(now)
   claim @adds_solve_to(old self, puzzle, now, ago)
   claim @solves.get(puzzle) is some(reading) and every _, at in @solves { at <= reading + ago }
 
@@ -109,10 +110,8 @@ fn GameClock.played(self, now: Now) -> Duration {
   @counted + now.since(stamp)
 }
 
-// This goes for any clock, even one that an earlier run or release saved.
+// This goes for any clock, even one that an earlier run or release saved. No other reading is given
+// a `Now`.
 pub proof fn machine_time_changes_no_reading(clock: GameClock, now: Now, set_to: Moment) {
-  claim every is_finished: Bool {
-    clock.elapsed(is_finished, Now { ..now, machine_time: set_to })
-      == clock.elapsed(is_finished, now)
-  }
+  claim clock.running_reading(Now { ..now, machine_time: set_to }) == clock.running_reading(now)
 }

@@ -1,3 +1,4 @@
+import ./game { ClockFace }
 import ./samples { after }
 
 // `restart` has the milliseconds for which the server is down.
@@ -39,17 +40,18 @@ test "a clock agrees with a stopwatch, and only a restart brings in steps of the
       }
       :solve(late) => {
         (saved_ms, saved_at) = (played_ms, now.machine_time)
-        reading = clock.elapsed(false, now)
+        reading = clock.running_reading(now)
         ago = Int(late) % (reading + 1)
         clock.record_solve("a", now, ago)
         expect clock.solves["a"] == reading - ago
       }
     }
 
-    elapsed = clock.elapsed(false, now)
+    elapsed = clock.running_reading(now)
     expect elapsed == played_ms / 1_000
-    expect 0 <= clock.elapsed(true, now) <= elapsed
-    expect clock.remaining(false, now) == if elapsed < 60 { 60 - elapsed } else { 0 }
+    expect 0 <= clock.greatest_solve_reading() <= elapsed
+    face = ClockFace { time_limit: clock.limit, elapsed }
+    expect face.remaining() == if elapsed < 60 { 60 - elapsed } else { 0 }
     expect clock.is_paused() == is_paused
   }
 }
@@ -58,8 +60,8 @@ test "after a restart with the machine's clock set back, a clock runs on from it
   var clock = GameClock(60, after(12h))
   clock.record_solve("a", after(12h + 30s))
   now = restarted(after(13h), Moment.epoch() + 11h)
-  expect clock.elapsed(false, now) == 30
-  expect clock.elapsed(false, waited(now, 2s)) == 32
+  expect clock.running_reading(now) == 30
+  expect clock.running_reading(waited(now, 2s)) == 32
   clock.record_solve("b", waited(now, 2s))
-  expect clock.elapsed(false, waited(now, 5s)) == 35
+  expect clock.running_reading(waited(now, 5s)) == 35
 }

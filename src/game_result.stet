@@ -35,16 +35,15 @@ pub fn of(id: Str, game: Game, room: Room, now: Now) -> GameResult {
     }
   }
 
-  clock = game.required_clock()
-  is_finished = game.is_finished(room.design)
+  face = game.required_clock_face(room.design, now)
   GameResult {
     id,
     team: game.team,
     started: game.started,
-    time_limit: clock.limit,
-    elapsed: clock.elapsed(is_finished, now),
+    time_limit: face.time_limit,
+    elapsed: face.elapsed,
     edition: room.edition,
-    outcome: outcome(is_finished, clock.remaining(is_finished, now)),
+    outcome: outcome(game.is_finished(room.design), face.remaining()),
     puzzles: puzzle_results(game, room.design, now),
   }
 }

@@ -50,16 +50,16 @@ fn view(id: Str, game: Game, pieces: Design, now: Now) -> GameView {
   claim result.solved == game.solved and result.available.all_distinct(name => name)
 
   reached = progress.reached(pieces, game.solved)
-  finished = game.is_finished(pieces)
+  face = game.clock_face(pieces, now)
   GameView {
     id,
     team: game.team,
     started: game.started,
-    time_limit: game.clock?.limit,
-    elapsed: game.clock.map(clock => clock.elapsed(finished, now)),
-    remaining: game.clock.map(clock => clock.remaining(finished, now)),
+    time_limit: face?.time_limit,
+    elapsed: face?.elapsed,
+    remaining: face?.remaining(),
     paused: game.clock is some(clock) and clock.is_paused(),
-    finished,
+    finished: game.is_finished(pieces),
     solved: game.solved,
     available: progress.available(pieces, game.solved),
     within_reach: pieces.keys()
