@@ -33,16 +33,6 @@ pub fn starts(pieces: Design, solves: Solves) -> Map<Name, Int> {
   found
 }
 
-// Of the solves that the piece depends on, the one with the greatest reading, or on a tie the last
-// in `solved`.
-pub fn latest_awaited(pieces: Design, solves: Solves, solved: [Name], name: Name) -> Name? {
-  ordered = solved.sorted_by(puzzle => solves[puzzle])
-
-  // With each solve's place in that order as its reading, the piece's start is the place to look.
-  places = Map.of_pairs(List.filled_by(ordered.size, i => (ordered[i], i + 1)))
-  ordered.get(starts(pieces, places)[name] - 1)
-}
-
 spec fn is_latest(needed: [Name], solves: Solves, found: Map<Name, Int>, latest: Int) -> Bool {
   latest >= 0
     and (every other in needed {
@@ -92,4 +82,26 @@ proof fn start_follows_from_needs(
   } by {
     dependence.adds_first_link(pieces, name, next, other)
   }
+}
+
+// Of the solves that the piece depends on, the one with the greatest reading, or on a tie the last
+// in `solved`. It's none if the piece depends on no solve.
+pub fn latest_awaited(pieces: Design, solves: Solves, solved: [Name], name: Name) -> Name? {
+  awaited = all_awaited(pieces, name)
+  candidates = solved.filter(puzzle => awaited.has(puzzle))
+  greatest = try candidates.map(puzzle => solves[puzzle]).max()
+  candidates.last_where(puzzle => solves[puzzle] == greatest)
+}
+
+// All that a piece of a ready room waits for, however indirectly.
+fn all_awaited(pieces: Design, name: Name) -> Set<Name> {
+  needs = play.prerequisites(pieces)
+  var awaited = Set.of(needs[name])
+
+  // Each piece comes before what it waits for, so one pass finds them all.
+  for other in reverse play.earliest_first(needs) {
+    if awaited.has(other) { awaited.extend(needs[other]) }
+  }
+
+  awaited
 }
