@@ -12,7 +12,7 @@ limits src/main.stet
   only src/ownership may use members.allowed_by_app
   only src/main may use src/ownership.stet
   // An error's message is logged. The one for too_early has a puzzle's name, and no other text.
-  only src/game may use error.any_text
+  only src/too_early may use error.any_text
   // Only the routes for accounts take a caller with no role. They can't read the tables outside
   // a write.
   only src/accounts may use http.Anyone.admit, http.SignedIn.admit

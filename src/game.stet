@@ -12,6 +12,7 @@ import ./play { Playthrough }
 import ./progress
 import ./real_time { Now }
 import ./timing
+import ./too_early { TooEarly }
 
 pub type Team = Text where 1 <= it.size <= 200, "must be 1 to 200 bytes"
 

@@ -21,32 +21,35 @@ pub fn Game.is_finished(self, pieces: Design) -> Bool {
 }
 
 // Recording a puzzle again changes nothing, since two hosts may both see it solved.
-pub fn Game.solve(edit self, pieces: Design, puzzle: Name, now: Now, ago: Ago? = none) {
-  spec is_repeat = (old @solved).has(puzzle) and (ago is none or old @clock is not none)
+pub fn Game.solve(edit self, pieces: Design, puzzle: Name, now: Now, given_ago: Ago? = none) {
+  spec is_repeat = (old @solved).has(puzzle) and (given_ago is none or old @clock is not none)
   spec is_recorded = (old self).is_at(pieces, puzzle)
-    and if ago is some(seconds) { (old self).has_spent(pieces, puzzle, seconds, now) }
+    and if given_ago is some(ago) { (old self).allows_ago(pieces, puzzle, ago, now) }
   claim succeeds == (is_repeat or is_recorded)
   claim @solved == if is_recorded { old @solved + [puzzle] } else { old @solved }
   claim identical(self, Game { ..old self, solved: @solved, clock: @clock })
   claim if not is_recorded { identical(self, old self) }
   claim if is_recorded and old @clock is some(was) {
-    @clock is some(clock) and clock.adds_solve_to(was, puzzle, now, ago else 0)
+    @clock is some(clock) and clock.adds_solve_to(was, puzzle, now, given_ago else 0)
   }
 
   claim if (old self).is_possible(pieces) { @is_possible(pieces) }
   claim @keeps_time(old self, pieces)
 
-  if ago is not none { _ = @required_clock() }
+  if given_ago is not none { _ = @required_clock() }
   if @solved.has(puzzle) { return }
   @check_is_available(pieces, puzzle)
-  if ago is some(seconds) { @check_has_spent(pieces, puzzle, seconds, now) }
+  if given_ago is some(ago) and @why_too_early(pieces, puzzle, ago, now) is some(reason) {
+    fail reason.refusal()
+  }
+
   proof all_before_are_solved(pieces, @solved, puzzle)
   prove if @is_possible(pieces) {
     every other in @solved { not depends_on(pieces, other, puzzle) }
   }
 
   @solved.push(puzzle)
-  if edit @clock is some(clock) { clock.record_solve(puzzle, now, ago else 0) }
+  if edit @clock is some(clock) { clock.record_solve(puzzle, now, given_ago else 0) }
 }
 
 // Takes back a puzzle that was recorded by mistake.

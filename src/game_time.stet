@@ -64,36 +64,29 @@ pub spec fn Game.has_lasted(self, pieces: Design, seconds: Int, now: Now) -> Boo
   @clock_face(pieces, now) is some(face) and 0 <= seconds <= face.elapsed
 }
 
-// A solve from before the team could work on the puzzle would give it negative seconds.
-fn Game.check_has_spent(self, pieces: Design, puzzle: Name, seconds: Ago, now: Now) {
-  claim succeeds == @has_spent(pieces, puzzle, seconds, now)
+// A solve from before the team could work on the puzzle would give it negative seconds. Fails with
+// 409 if the game has no clock.
+fn Game.why_too_early(self, pieces: Design, puzzle: Name, ago: Ago, now: Now) -> TooEarly? {
+  claim fails == (@clock is none)
+  claim if succeeds { (result is none) == @allows_ago(pieces, puzzle, ago, now) }
 
   clock = @required_clock()
-  elapsed = clock.running_reading(now)
+  reading = clock.running_reading(now)
   start = timing.starts(pieces, clock.solves)[puzzle]
-  spent = elapsed - start
-  if seconds <= spent { return }
-  if seconds > elapsed {
-    fail too_early("that's before the game's start, and ago can be at most {spent}")
-  }
+  max_ago = reading - start
+  if ago <= max_ago { return none }
+  if ago > reading { return TooEarly { obstacle: :game_start, max_ago } }
 
   awaited = timing.latest_awaited(pieces, clock.solves, @solved, puzzle)
     else panic("a start after 0 comes from a solve")
-
-  // A Name has only letters, digits, - and _, so it's safe in a reply or a log.
-  cause = error.any_text("that puzzle waits for {awaited}, which was solved at {start}")
-  advice = error.any_text("If {awaited} was solved earlier, take it back and record it with ago")
-  fail too_early("{cause}, so ago can be at most {spent}. {advice}")
+  TooEarly { obstacle: :solve(awaited, start), max_ago }
 }
 
-fn too_early(take message: error.Sentence) -> error.Error {
-  error.conflict(message, code: "too_early")
-}
-
-// Whether, that many seconds ago, the game had begun and all that the puzzle waits for was solved.
-spec fn Game.has_spent(self, pieces: Design, puzzle: Name, seconds: Int, now: Now) -> Bool {
+// Whether, `ago` seconds before now, the game had begun and all that the puzzle waits for was
+// solved.
+spec fn Game.allows_ago(self, pieces: Design, puzzle: Name, ago: Int, now: Now) -> Bool {
   @clock is some(clock) and {
-    reading = clock.running_reading(now) - seconds
+    reading = clock.running_reading(now) - ago
     reading >= 0 and every other, at in clock.solves {
       if depends_on(pieces, puzzle, other) { at <= reading }
     }
