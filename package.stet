@@ -6,7 +6,7 @@ limits src/main.stet
   may read $BACKUP_SENT
   // `including` lets an operator link a subfolder to another disk, which they name in MORE_DATA.
   may edit ($DATA or data) including $MORE_DATA
-  // So the rules that are proved in src/state.stet cover every change.
+  // So the rules that are proved in src/state_rules.stet cover every change.
   nobody may use saved_state.Tx.skip_proof
   // So no route can demote the owner.
   only src/ownership may use members.allowed_by_app
