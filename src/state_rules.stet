@@ -10,7 +10,6 @@ pub State is saved_state.Stored {
     State { types: _, rooms: _, games: _, results: _ } = after
     guard_roles(before, after, edit tx)
     guard_quotas(before, after, edit tx)
-    tx.guard_rule("a room has at most 2,000 results", results_are_few(before, after))
 
     // These are also proved for every route, including any that's added later.
     are_sound = tx.keeps_rule("a ready room has no problems", ready_rooms_are_sound(before, after))
@@ -35,6 +34,9 @@ pub State is saved_state.Stored {
       tx.keeps_rule("a deleted room leaves no results", results_have_rooms(before, after))
     proved require have_rooms
 
+    // `keeps_rule` asks for a proof from any rows at all. This rule's proof is below, since it
+    // needs to know that the rule held before: a route that edits a game doesn't ask if its room is
+    // ready.
     stay_ready = played_rooms_are_ready(before, after)
     tx.guard_rule("only a ready room has games", stay_ready)
 
@@ -62,14 +64,17 @@ fn guard_roles(before: State, after: State, edit tx: Tx) {
   tx.guard_rule("only a host changes a game", by_host)
 
   by_staff = after.results.all_changes(before.results, ((room, _), _, saved) => {
-    is_closing = saved is not none or after.results.count_under(room) == max_results
+    // Closing a game adds a result, and in a full room it also drops the oldest. Any other removal
+    // leaves the room short of full.
+    is_dropped_for_newer = saved is none and after.results.count_under(room) == max_results
+    is_closing = saved is not none or is_dropped_for_newer
     tx.role >= if is_closing { Role.host.rank } else { Role.builder.rank }
   })
 
   tx.guard_rule("only a host closes a game, and only a builder deletes a result", by_staff)
 }
 
-// These have messages, so a request that breaks one gets 409, and routes needn't test them.
+// A request that breaks a rule with a message gets 409, so routes needn't test those.
 fn guard_quotas(before: State, after: State, edit tx: Tx) {
   tx.guard_rule(
     "there are at most 1,000 puzzle types",
@@ -102,12 +107,15 @@ fn guard_quotas(before: State, after: State, edit tx: Tx) {
     ),
     message: "The room has too many games. End some of them.",
   )
-}
 
-fn results_are_few(before: State, after: State) -> Bool {
-  after.results.all_changes(before.results, ((room, _), _, _) => {
-    after.results.count_under(room) <= max_results
-  })
+  // This needs no message, since `close_game` drops the oldest result to stay within it.
+  tx.guard_rule(
+    "a room has at most 2,000 results",
+    after.results.all_changes(
+      before.results,
+      ((room, _), _, _) => after.results.count_under(room) <= max_results,
+    ),
+  )
 }
 
 fn ready_rooms_are_sound(before: State, after: State) -> Bool {
@@ -120,14 +128,14 @@ fn ready_rooms_are_sound(before: State, after: State) -> Bool {
 fn keeps_pieces(before: State, after: State) -> Bool {
   after.rooms.all_changes(before.rooms, (_, earlier, saved) => {
     room = earlier else return true
-    not room.is_ready or saved is some(now) and now.design == room.design
+    not room.is_ready or saved is some(edited) and edited.design == room.design
   })
 }
 
 fn keeps_types(before: State, after: State) -> Bool {
   after.types.all_changes(before.types, (name, earlier, saved) => {
     definition = earlier else return true
-    not after.has_ready_room_with(name) or saved is some(now) and definition.works_like(now)
+    not after.has_ready_room_with(name) or saved is some(edited) and definition.works_like(edited)
   })
 }
 
