@@ -107,22 +107,30 @@ fn end(host: Host, request: Request, room: Name, id: Str) -> Response {
   })
 }
 
-fn pause(host: Host, request: Request, room: Name, id: Str) -> Response {
-  set_paused(host, request, room, id, true)
-}
-
-fn resume(host: Host, request: Request, room: Name, id: Str) -> Response {
-  set_paused(host, request, room, id, false)
-}
-
-fn set_paused(host: Host, request: Request, room: Name, id: Str, is_paused: Bool) -> Response {
+// Makes an edit to a game and saves it, and replies with the game as it then is.
+inline fn edit_game(
+  host: Host,
+  request: Request,
+  room: Name,
+  id: Str,
+  make_edit: pure fn(edit Game, Design, Now) fails error.Error,
+) -> Response {
   database.write(request, host.caller, (state, _) => {
     now = real_time.now()
     var game = state.game(room, id)
-    game.set_paused(is_paused, now)
+    pieces = state.room(room).design
+    make_edit(edit game, pieces, now)
     state.games.put((room, id), game)
-    http.json_of(200, view(id, game, state.room(room).design, now))
+    http.json_of(200, view(id, game, pieces, now))
   })
+}
+
+fn pause(host: Host, request: Request, room: Name, id: Str) -> Response {
+  edit_game(host, request, room, id, (game, _, now) => game.set_paused(true, now))
+}
+
+fn resume(host: Host, request: Request, room: Name, id: Str) -> Response {
+  edit_game(host, request, room, id, (game, _, now) => game.set_paused(false, now))
 }
 
 data Lateness { ago: Ago? }
@@ -137,27 +145,15 @@ fn solve(
   late: Lateness,
 ) -> Response {
   usage = space.usage()
-  database.write(request, host.caller, (state, _) => {
-    now = real_time.now()
-    var game = state.game(room, id)
-    pieces = state.room(room).design
+  edit_game(host, request, room, id, (game, pieces, now) => {
     is_new = not game.solved.has(puzzle)
     game.solve(pieces, puzzle, now, late.ago)
     if is_new { usage.check_allows(:solve) }
-    state.games.put((room, id), game)
-    http.json_of(200, view(id, game, pieces, now))
   })
 }
 
 fn unsolve(host: Host, request: Request, room: Name, id: Str, puzzle: Name) -> Response {
-  database.write(request, host.caller, (state, _) => {
-    now = real_time.now()
-    var game = state.game(room, id)
-    pieces = state.room(room).design
-    game.unsolve(pieces, puzzle)
-    state.games.put((room, id), game)
-    http.json_of(200, view(id, game, pieces, now))
-  })
+  edit_game(host, request, room, id, (game, pieces, _) => game.unsolve(pieces, puzzle))
 }
 
 data Offers is Json { hints: List<Offer> }
