@@ -90,7 +90,7 @@ fn list(_: Host, request: Request, room: Name, wanted: Wanted) -> Listing<GameSu
       GameSummary { id, team: game.team, started: game.started }
     })
 
-    Listing { items: page.items, next: page.next }
+    paging.listing(page)
   })
 }
 

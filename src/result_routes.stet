@@ -36,7 +36,7 @@ fn list(_: Host, request: Request, room: Name, wanted: Wanted) -> Listing<GameRe
 
     // The largest page is about 6 MB, which the store would cut short by default.
     page = last_first.page(wanted.from, wanted.limit, (_, kept) => kept.value, max_bytes: 16 << 20)
-    Listing { items: page.items, next: page.next }
+    paging.listing(page)
   })
 }
 

@@ -64,7 +64,7 @@ fn create(builder: Builder, request: Request, new: NewRoom) -> Response {
 fn list(_: Host, request: Request, wanted: Wanted) -> Listing<RoomSummary> {
   database.read(request, state => {
     page = state.rooms.all().page(wanted.from, wanted.limit, (name, room) => summary(name, room))
-    Listing { items: page.items, next: page.next }
+    paging.listing(page)
   })
 }
 

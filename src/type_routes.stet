@@ -44,7 +44,7 @@ fn list(_: Host, request: Request, wanted: Wanted) -> Listing<TypeSummary> {
       TypeSummary { name, description: definition.description }
     })
 
-    Listing { items: page.items, next: page.next }
+    paging.listing(page)
   })
 }
 
