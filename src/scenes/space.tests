@@ -61,6 +61,29 @@ test "a game stays if there's no space for its result, but a repeat still gets i
   })
 }
 
+test "a refusal says what there's no space for, and who can free some" {
+  with_server(() => {
+    (bea, hal) = open_study()
+    (olga, game) = (owner(), host_game(hal, "Owls"))
+    expect bea.post("/rooms", `{"name":"attic"}`).status() == 201
+
+    runtime.simulate_memory_shortage(true)
+    for (refusal, what) in [
+      (olga.put("/puzzle-types/latch", `{}`), "this puzzle type"),
+      (bea.post("/rooms", parlor), "a new room"),
+      (bea.put("/rooms/attic/pieces/green", card), "this piece"),
+      (hal.post("/rooms/study/games", owls), "a new game"),
+      (game.try_close(), "this game's result"),
+      (game.try_solve("a"), "this game's solve"),
+      (game.try_hint("a"), "this game's hint"),
+    ] {
+      expect refusal_in(refusal) == "507 no_space"
+      expect refusal.text_at("message")
+        == "there's no space for {what}, so a builder has to delete a room"
+    }
+  })
+}
+
 // What each write gets while memory is short, in an order in which all of them are valid. Any that
 // can be repeated to store more has to get 507.
 const writes_when_short: List<(Text, Text, Int)> = [
