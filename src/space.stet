@@ -9,24 +9,14 @@ import server/slots
 //
 // The gaps are wide because that room takes 2.5%, and the measure wavers by about as much.
 // That's also why types stop first, or one could be saved just after a room had been refused.
-pub table Addition | percent: Int {
-  puzzle_type      | 46
-  room             | 52
-  piece            | 52
-  game             | 57
-  result           | 61
-  solve            | 65
-  hint             | 65
-}
-
-table refusal_message(addition: Addition) -> Literal {
-  :puzzle_type => "there's no space for this puzzle type, so a builder has to delete a room"
-  :room        => "there's no space for a new room, so a builder has to delete a room"
-  :piece       => "there's no space for this piece, so a builder has to delete a room"
-  :game        => "there's no space for a new game, so a builder has to delete a room"
-  :result      => "there's no space for this game's result, so a builder has to delete a room"
-  :solve       => "there's no space for this game's solve, so a builder has to delete a room"
-  :hint        => "there's no space for this game's hint, so a builder has to delete a room"
+pub table Addition | percent: Int | wording: Literal {
+  puzzle_type      | 46           | "this puzzle type"
+  room             | 52           | "a new room"
+  piece            | 52           | "this piece"
+  game             | 57           | "a new game"
+  result           | 61           | "this game's result"
+  solve            | 65           | "this game's solve"
+  hint             | 65           | "this game's hint"
 }
 
 pub type Usage { percent: Int }
@@ -42,8 +32,17 @@ pub fn usage() -> Usage {
 // Fails with 507 if there's no space for it.
 pub fn Usage.check_allows(self, addition: Addition) {
   if @percent < addition.percent { return }
-  refusal = error.new(507, "stored data takes {@percent}% of the memory limit", code: "no_space")
-  fail error.with_client_message(refusal, refusal_message(addition))
+  refusal = error.new(
+    507,
+    "there's no space for {addition.wording}, so a builder has to delete a room",
+    code: "no_space",
+  )
+
+  // The client is told the reason, which a 5xx would otherwise hide. Only the log gets the context.
+  fail error.with_context(
+    error.with_public_reason(refusal),
+    "stored data takes {@percent}% of the memory limit",
+  )
 }
 
 // Large additions take turns to measure and save. Otherwise several could each find the same space
