@@ -56,6 +56,7 @@ The promises in SPEC.md are proved, for every room and every team's progress:
 These are proved too:
 
 - A room is only marked ready if its puzzles have the inputs, rewards and shapes of answer that their types ask for. Splitting text into symbols is only tested.
+- A ready room's types keep all but their descriptions, and a room is never ready with two sets of pieces under one edition.
 - A game's solved puzzles are always ones that a team could have solved, each listed once.
 - Paused time never counts, and while the server stays up, changing the machine's clock changes no game's time.
 - A late solve changes no other solve's time, and no puzzle's time is negative or more than the game's.
